@@ -1,0 +1,48 @@
+// What a stranger can let slip, and what it says about a card.
+import ./cards { Card, Fact }
+
+// A clue fits two of a topic's four facts: someone with a drill is a dentist or a carpenter. Its
+// opposite fits the other two.
+pub table Clue | first: Fact | second: Fact | opposite: Clue {
+  drill        | :dentist    | :carpenter   | :applause
+  applause     | :pilot      | :magician    | :drill
+  armrests     | :dentist    | :pilot       | :saw
+  saw          | :carpenter  | :magician    | :armrests
+  assistant    | :dentist    | :magician    | :plane
+  plane        | :carpenter  | :pilot       | :assistant
+  fur          | :dog        | :cat         | :eggs
+  eggs         | :parrot     | :tortoise    | :fur
+  noise        | :dog        | :parrot      | :basking
+  basking      | :cat        | :tortoise    | :noise
+  digging      | :dog        | :tortoise    | :perching
+  perching     | :cat        | :parrot      | :digging
+  orders       | :convent    | :naval       | :knees
+  knees        | :alpine     | :ballet      | :orders
+  heaven       | :convent    | :alpine      | :rail
+  rail         | :naval      | :ballet      | :heaven
+  grace        | :convent    | :ballet      | :ropes
+  ropes        | :naval      | :alpine      | :grace
+  worms        | :gardening  | :fishing     | :warmth
+  warmth       | :knitting   | :baking      | :worms
+  rows         | :gardening  | :knitting    | :batter
+  batter       | :fishing    | :baking      | :rows
+  seeds        | :gardening  | :baking      | :casting
+  casting      | :fishing    | :knitting    | :seeds
+}
+
+pub fn Clue.fits(self, card: Card) -> Bool { card.has(@first) or card.has(@second) }
+
+pub proof fn one_side_fits(clue: Clue, card: Card) {
+  claim clue.fits(card) != clue.opposite.fits(card)
+  claim clue.opposite.opposite == clue
+}
+
+// A clear hint is always true. The others are half heard, and may be the opposite of the truth.
+pub data Hint { clue: Clue, is_clear: Bool }
+
+// A half-heard hint is right this many times for each time that it's wrong.
+pub const half_heard_odds = 3
+
+pub fn Hint.rules_out(self, card: Card) -> Bool { @is_clear and not @clue.fits(card) }
+
+pub fn Hint.favors(self, card: Card) -> Bool { not @is_clear and @clue.fits(card) }
