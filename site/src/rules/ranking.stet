@@ -1,0 +1,49 @@
+// How likely each card is, given some hints. Nothing in this file is told who the stranger is.
+import ./cards { Card }
+import ./hints { Hint, half_heard_odds }
+
+pub fn is_ruled_out(card: Card, hints: [Hint]) -> Bool { hints.any(hint => hint.rules_out(card)) }
+
+// This is Bayes' rule in whole numbers. Every card starts at 1, and its chance of being the
+// stranger's is its share of the book's total weight.
+pub fn weight(card: Card, hints: [Hint]) -> Int {
+  claim result >= 0
+  claim (result == 0) == is_ruled_out(card, hints)
+
+  if is_ruled_out(card, hints) { return 0 }
+  half_heard_odds.pow(hints.count(hint => hint.favors(card)))
+}
+
+// The likeliest card comes first. Cards that tie stay in the book's order.
+pub fn ranked(book: [Card], hints: [Hint]) -> List<Card> {
+  claim is_permutation(result, book)
+  claim every later in 0..result.size {
+    every earlier in 0..later {
+      weight(result[earlier], hints) >= weight(result[later], hints)
+    }
+  }
+
+  book.sorted_by(card => -weight(card, hints))
+}
+
+pub fn top(book: [Card], hints: [Hint]) -> Card {
+  require not book.is_empty()
+  claim book.has(result)
+  claim every card in book { weight(card, hints) <= weight(result, hints) }
+
+  ranked(book, hints)[0]
+}
+
+// A card's chance, to the nearest percent.
+pub fn percent(card: Card, book: [Card], hints: [Hint]) -> Int {
+  claim (result == 0) == is_ruled_out(card, hints)
+
+  share(weight(card, hints), book.sum(other => weight(other, hints)))
+}
+
+// Rounding never makes a long shot look impossible, or a favorite look certain.
+fn share(part: Int, whole: Int) -> Int {
+  if part == 0 { return 0 }
+  if part == whole { return 100 }
+  ((200 * part + whole) / (2 * whole)).clamp(1, 99)
+}
