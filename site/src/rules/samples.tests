@@ -1,5 +1,6 @@
-// A small address book for the rules' tests.
+// A small address book and an encounter, for the rules' tests.
 import ./cards { Card }
+import ./encounter { Encounter }
 import ./hints { Clue, Hint }
 
 pub const ade = Card { name: "Ade", job: :dentist, pet: :dog, school: :convent, hobby: :baking }
@@ -11,3 +12,12 @@ pub const book: List<Card> = [ade, bo, cy, di]
 pub fn clear(clue: Clue) -> Hint { Hint { clue, is_clear: true } }
 
 pub fn half_heard(clue: Clue) -> Hint { Hint { clue, is_clear: false } }
+
+// The stranger is Bo. After each hint the top card is Ade, Cy, Ade, and from then on Bo.
+pub fn meeting_bo() -> Encounter {
+  script: List<Hint> = [
+    half_heard(:fur), half_heard(:ropes), clear(:drill), half_heard(:perching),
+    clear(:saw), clear(:batter), clear(:noise), clear(:rail),
+  ]
+  Encounter { listener: :boss, book, stranger: bo, script }
+}

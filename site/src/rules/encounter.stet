@@ -1,0 +1,36 @@
+// All that is settled before an introduction begins.
+import ./cards { Card }
+import ./hints { Hint }
+import ./listeners { Listener }
+import ./ranking
+import ./timing { Held }
+
+pub const right_name_charm = 100
+
+// The stranger is in the book, and no hint in the script rules them out.
+pub data Encounter { listener: Listener, book: List<Card>, stranger: Card, script: List<Hint> }
+  where script.size == timing.hint_count
+    and book.has(stranger)
+    and not ranking.is_ruled_out(stranger, script)
+
+pub fn Encounter.hints_at(self, held: Held) -> [Hint] { @script[..timing.hints_by(held)] }
+
+// What comes of letting go at some moment. `percent` is the chance that the book gave the name.
+pub data Release { held: Held, said: Card, percent: Int, is_right: Bool, charm: Int }
+
+pub fn Encounter.release_at(self, held: Held) -> Release {
+  claim result.held == held
+  claim result.said == ranking.ranked(@book, @hints_at(held))[0]
+  claim not ranking.is_ruled_out(result.said, @hints_at(held))
+  claim result.is_right == (result.said == @stranger)
+
+  // However long it took, a right name never loses charm, and a wrong one always does.
+  claim result.is_right == (result.charm >= 0)
+
+  hints = @hints_at(held)
+  said = ranking.top(@book, hints)
+  is_right = said == @stranger
+  reward = if is_right { right_name_charm } else { -@listener.gaffe }
+  percent = ranking.percent(said, @book, hints)
+  Release { held, said, percent, is_right, charm: reward - timing.awkwardness(held) }
+}

@@ -1,0 +1,74 @@
+// One introduction, from the first press to the name.
+import ./cards { Card }
+import ./encounter { Encounter, Release }
+import ./hints { Hint }
+import ./listeners { Listener }
+import ./ranking
+import ./timing { Held, breath_ms }
+
+// The encounter is private, so the page can't see the stranger's card or a hint that's still to
+// come until `outcome` gives them out.
+pub type Introduction {
+  encounter: Encounter,
+  pub readonly held: Held,
+  pub readonly spoken: Release?,
+}
+  claim if @spoken is some(release) { release == @encounter.release_at(@held) }
+
+pub data Outcome { encounter: Encounter, release: Release }
+
+pub fn Introduction.new(encounter: Encounter) -> Introduction {
+  claim result.encounter == encounter and result.hints().is_empty() and result.spoken is none
+
+  Introduction { encounter, held: 0, spoken: none }
+}
+
+pub fn Introduction.listener(self) -> Listener { @encounter.listener }
+
+pub fn Introduction.book(self) -> [Card] { @encounter.book }
+
+// The hints that have been shown so far.
+pub fn Introduction.hints(self) -> [Hint] { @encounter.hints_at(@held) }
+
+pub fn Introduction.ranked(self) -> List<Card> { ranking.ranked(@book(), @hints()) }
+
+pub fn Introduction.is_ruled_out(self, card: Card) -> Bool { ranking.is_ruled_out(card, @hints()) }
+
+pub fn Introduction.outcome(self) -> Outcome? {
+  claim (result is none) == (@spoken is none)
+
+  Outcome { encounter: @encounter, release: try @spoken }
+}
+
+// Keeps talking for this many milliseconds. When the breath runs out, the name comes out by itself.
+pub fn Introduction.stall(edit self, ms: Size) {
+  claim @encounter == old @encounter
+  claim if old @spoken is not none { identical(self, old self) }
+  claim if old @spoken is none {
+    @held == min(old @held + ms, breath_ms) and (@spoken is none) == (@held < breath_ms)
+  }
+
+  claim every card: Card {
+    if (old self).is_ruled_out(card) { @is_ruled_out(card) }
+  }
+
+  if @spoken is not none { return }
+  @held = min(@held + ms, breath_ms)
+  if @held == breath_ms { @release() }
+}
+
+pub fn Introduction.release(edit self) {
+  claim @encounter == old @encounter and @held == old @held
+  claim if old @spoken is not none { self == old self }
+  claim @spoken is some(release) and release.said == (old self).ranked()[0]
+
+  @spoken = @encounter.release_at(@held)
+}
+
+// Two introductions that have shown the same things rank the names alike, whoever the strangers
+// are and whatever they'd have said next.
+pub proof fn only_shown_hints_count(one: Introduction, other: Introduction) {
+  claim if one.book() == other.book() and one.hints() == other.hints() {
+    one.ranked() == other.ranked()
+  }
+}
