@@ -1,0 +1,73 @@
+// Deals an encounter at random. The book's percentages are honest only because of how this is done:
+// the stranger is any card with equal chance, and what's talked about, and how clearly it's heard,
+// don't depend on who they are.
+import random { Rng }
+import ./cards { Card, Fact, Topic }
+import ./encounter { Encounter }
+import ./hints { Clue, Hint, half_heard_odds }
+import ./listeners { Listener }
+import ./names { names }
+import ./timing
+
+pub fn deal(edit rng: Rng, listener: Listener, guests: [Text]) -> Encounter {
+  book = deal_book(edit rng, guests)
+  stranger = book[rng.below(book.size)]
+
+  // A clue and its opposite are two sides of one subject, and no subject comes up twice.
+  subjects = Clue.all.filter(clue => Int(clue) < Int(clue.opposite))
+  var script = List<Hint>()
+  for subject in rng.sample(subjects, timing.hint_count) {
+    is_clear = rng.below(100) < listener.clear_percent
+    script.push(deal_hint(edit rng, subject, stranger, is_clear))
+  }
+
+  Encounter { listener, book, stranger, script }
+}
+
+// Deals one encounter for each listener. No name is in two of their books.
+pub fn deal_party(seed: Int) -> List<Encounter> {
+  claim result.size == Listener.all.size
+
+  var rng = random.new(seed), encounters = List<Encounter>(), used = 0
+  guests = rng.sample(names, names.size)
+  for listener in Listener.all {
+    encounters.push(deal(edit rng, listener, guests[used..used + listener.cards]))
+    used += listener.cards
+  }
+
+  encounters
+}
+
+// The book is alphabetical, and no two of its cards have all the same facts.
+fn deal_book(edit rng: Rng, guests: [Text]) -> List<Card> {
+  var book = List<Card>()
+  for name in guests.sorted() {
+    var card = deal_card(edit rng, name)
+    while book.any(other => Card { ..other, name } == card) { card = deal_card(edit rng, name) }
+    book.push(card)
+  }
+
+  book
+}
+
+fn deal_card(edit rng: Rng, name: Str) -> Card {
+  Card {
+    name,
+    job: deal_fact(edit rng, :job),
+    pet: deal_fact(edit rng, :pet),
+    school: deal_fact(edit rng, :school),
+    hobby: deal_fact(edit rng, :hobby),
+  }
+}
+
+fn deal_fact(edit rng: Rng, topic: Topic) -> Fact {
+  rng.choice(Fact.all.filter(fact => fact.topic == topic)) else panic("every topic has facts")
+}
+
+fn deal_hint(edit rng: Rng, subject: Clue, stranger: Card, is_clear: Bool) -> Hint {
+  claim not result.rules_out(stranger)
+
+  truth = if subject.fits(stranger) { subject } else { subject.opposite }
+  is_misheard = not is_clear and rng.below(half_heard_odds + 1) == 0
+  Hint { clue: if is_misheard { truth.opposite } else { truth }, is_clear }
+}

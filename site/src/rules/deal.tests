@@ -1,0 +1,66 @@
+import ./ranking
+
+test "a party's books grow, and share no name" (seed: u32) {
+  books = deal_party(seed).map(encounter => encounter.book)
+  expect books.map(book => book.size) == [4, 5, 6, 7, 8]
+  expect Set.of(books.flat_map(book => book.map(card => card.name))).size == 30
+}
+
+test "a book is alphabetical, and its cards can be told apart" (seed: u32) {
+  for encounter in deal_party(seed) {
+    book = encounter.book
+    expect book == book.sorted_by(card => card.name)
+    expect Set.of(book.map(card => Card { ..card, name: "" })).size == book.size
+  }
+}
+
+test "no subject comes up twice" (seed: u32) {
+  for encounter in deal_party(seed) {
+    sides = encounter.script.flat_map(hint => [hint.clue, hint.clue.opposite])
+    expect Set.of(sides).size == 16
+  }
+}
+
+// This would fail if the dealing gave anything away, or if hints were misheard more or less often
+// than the ranking allows for.
+test "a card that shows about 30% is the stranger about 30% of the time, and so on" {
+  set_time_limit(120s)
+  var cards = [0; 5], promised = [0; 5], found = [0; 5]
+  for seed in 0..600 {
+    for encounter in deal_party(seed) {
+      for card in encounter.book {
+        percent = ranking.percent(card, encounter.book, encounter.script[..3])
+        band = min(percent / 20, 4)
+        cards[band] += 1
+        promised[band] += percent
+        if card == encounter.stranger { found[band] += 100 }
+      }
+    }
+  }
+
+  for band in 0..5 {
+    expect cards[band] > 500
+    expect (promised[band] - found[band]).abs() < 4 * cards[band]
+  }
+}
+
+// The mean charm of an evening, for a player who lets go once the top card has this chance.
+fn mean_charm(parties: [List<Encounter>], nerve: Int) -> Int {
+  parties.sum(party => party.sum(encounter => charm_with(encounter, nerve))) / parties.size
+}
+
+fn charm_with(encounter: Encounter, nerve: Int) -> Int {
+  for hints in 0..timing.hint_count {
+    release = encounter.release_at(timing.time_of(hints))
+    if release.percent >= nerve { return release.charm }
+  }
+
+  encounter.release_at(timing.time_of(timing.hint_count)).charm
+}
+
+test "being sure enough pays better than blurting, and better than being certain" {
+  set_time_limit(120s)
+  parties = List.filled_by(300, seed => deal_party(seed))
+  expect mean_charm(parties, 75) > mean_charm(parties, 30) + 100
+  expect mean_charm(parties, 75) > mean_charm(parties, 100) + 20
+}
