@@ -40,9 +40,19 @@ pub fn Introduction.outcome(self) -> Outcome? {
   Outcome { encounter: @encounter, release: try @spoken }
 }
 
+// What every step has to keep: the stranger and their hints are the same, a name that was ruled out
+// still is, and a name that was said stays said.
+pub spec fn Introduction.follows(self, before: Introduction) -> Bool {
+  @encounter == before.encounter
+    and (before.spoken is none or @spoken == before.spoken)
+    and every card: Card {
+      if before.is_ruled_out(card) { @is_ruled_out(card) }
+    }
+}
+
 // Keeps talking for this many milliseconds. When the breath runs out, the name comes out by itself.
 pub fn Introduction.stall(edit self, ms: Size) {
-  claim @encounter == old @encounter
+  claim @follows(old self)
   claim if old @spoken is not none { identical(self, old self) }
   claim if old @spoken is none {
     @held == min(old @held + ms, breath_ms) and (@spoken is none) == (@held < breath_ms)
@@ -58,7 +68,7 @@ pub fn Introduction.stall(edit self, ms: Size) {
 }
 
 pub fn Introduction.release(edit self) {
-  claim @encounter == old @encounter and @held == old @held
+  claim @follows(old self) and @held == old @held
   claim if old @spoken is not none { self == old self }
   claim @spoken is some(release) and release.said == (old self).ranked()[0]
 
