@@ -1,27 +1,38 @@
 // Deals an encounter at random. The book's percentages are honest only because of how this is done:
 // the stranger is any card with equal chance, and what's talked about, and how clearly it's heard,
-// don't depend on who they are.
+// depend on nothing that the player hasn't seen.
 import random { Rng }
 import ./cards { Card, Fact, Topic }
 import ./encounter { Encounter }
 import ./hints { Clue, Hint, half_heard_odds }
 import ./listeners { Listener }
 import ./names { names }
+import ./ranking
 import ./timing
 
 pub fn deal(edit rng: Rng, listener: Listener, guests: [Text]) -> Encounter {
   book = deal_book(edit rng, guests)
   stranger = book[rng.below(book.size)]
-
-  // A clue and its opposite are two sides of one subject, and no subject comes up twice.
-  subjects = Clue.all.filter(clue => Int(clue) < Int(clue.opposite))
   var script = List<Hint>()
-  for subject in rng.sample(subjects, timing.hint_count) {
+  for _ in 0..timing.hint_count {
+    subject =
+      rng.choice(next_subjects(book, script)) else panic("there are more subjects than hints")
     is_clear = rng.below(100) < listener.clear_percent
     script.push(deal_hint(edit rng, subject, stranger, is_clear))
   }
 
   Encounter { listener, book, stranger, script }
+}
+
+// What may be talked about after these hints. A subject is a clue and its opposite, and goes by the
+// first of the two. None comes up twice, and one that wouldn't move any card is a last resort.
+pub fn next_subjects(book: [Card], hints: [Hint]) -> List<Clue> {
+  subjects = Clue.all.filter(clue => Int(clue) < Int(clue.opposite))
+  fresh =
+    subjects.filter(clue => hints.all(hint => hint.clue != clue and hint.clue != clue.opposite))
+  possible = book.filter(card => not ranking.is_ruled_out(card, hints))
+  telling = fresh.filter(clue => 0 < possible.count(card => clue.fits(card)) < possible.size)
+  if telling.is_empty() { fresh } else { telling }
 }
 
 // Deals one encounter for each listener. No name is in two of their books.

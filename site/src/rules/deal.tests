@@ -1,4 +1,4 @@
-import ./ranking
+import ./samples
 
 test "a party's books grow, and share no name" (seed: u32) {
   books = deal_party(seed).map(encounter => encounter.book)
@@ -63,4 +63,11 @@ test "being sure enough pays better than blurting, and better than being certain
   parties = List.filled_by(300, seed => deal_party(seed))
   expect mean_charm(parties, 75) > mean_charm(parties, 30) + 100
   expect mean_charm(parties, 75) > mean_charm(parties, 100) + 20
+}
+
+test "the talk turns to what would tell the remaining cards apart" {
+  // Only Ade and Bo are left. They both bake, and both have a noisy pet.
+  hints = [samples.clear(:drill), samples.clear(:orders)]
+  expect next_subjects(samples.book, hints)
+    == [:armrests, :assistant, :fur, :digging, :heaven, :grace]
 }

@@ -1,9 +1,9 @@
 // The people who are waiting to be introduced to a stranger, in the evening's order. As it goes on
 // there are more cards, a wrong name is a worse gaffe, and fewer hints are heard clearly.
 pub table Listener | cards: Int | gaffe: Int | clear_percent: Int {
-  flatmate         | 4          | 10         | 60
-  aunt             | 5          | 30         | 50
-  boss             | 6          | 50         | 40
-  ex               | 7          | 70         | 35
+  flatmate         | 4          | 10         | 45
+  aunt             | 5          | 30         | 40
+  boss             | 6          | 50         | 35
+  ex               | 7          | 70         | 32
   ambassador       | 8          | 100        | 30
 }
