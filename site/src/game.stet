@@ -1,0 +1,64 @@
+// The evening that's being played, and the gestures that move it along.
+import router
+import ./rules/cards { Card }
+import ./rules/evening { Evening, Party, party_count }
+import ./rules/hints { Hint }
+
+// What is holding the button down. Only the same finger or key can let it go.
+pub type Grip = pointer(Int) | key(Text)
+
+pub type Phase = waiting | stalling | interrupted | right | wrong
+
+pub var evening = Evening(invited_party() else random_party())
+var grip: Grip? = none
+
+pub live introduction = @evening.current()
+pub live book: List<Card> = @introduction.book()
+pub live hints: List<Hint> = @introduction.hints()
+pub live ranked = @introduction.ranked()
+
+pub live phase: Phase = match @introduction.spoken {
+  some(release) => if release.is_right { :right } else { :wrong }
+  none if @grip is not none => :stalling
+  none => if @introduction.held > 0 { :interrupted } else { :waiting }
+}
+
+fn invited_party() -> Party? { Party.of(try (try router.query("party")).to_int()) }
+
+fn random_party() -> Party { 1 + Random.below(party_count) }
+
+pub fn take_hold(by: Grip) {
+  if @grip is none { @grip = by }
+}
+
+pub fn let_go(by: Grip) {
+  if @grip != by { return }
+  @grip = none
+  @evening.release()
+}
+
+// The player didn't choose to let go, so no name is said, and the introduction waits for them.
+pub fn lose_hold(by: Grip) {
+  if @grip == by { @grip = none }
+}
+
+// A key that's let go in another window is never reported.
+task notice_leaving {
+  loop {
+    await Window.wait_for(["blur", "visibilitychange"])
+    @grip = none
+  }
+}
+
+task keep_talking {
+  run while @phase == :stalling
+
+  var last_frame = await Window.next_frame()
+  loop {
+    now = await Window.next_frame()
+
+    // A browser that freezes for a moment mustn't skip a hint.
+    @evening.stall((now.round() - last_frame.round()).to_int_clamped(0, 500))
+    last_frame = now
+  }
+}

@@ -1,0 +1,63 @@
+.book {
+  display: grid;
+  grid-template-rows: auto 1fr;
+  gap: 0.6rem;
+  height: 100%;
+  padding: 0.8rem 0.8rem 0.5rem;
+  border-left: 0.7rem solid #7d2637;
+  border-radius: 0.5rem 1.1rem 1.1rem 0.5rem;
+  background: repeating-linear-gradient(transparent 0 27px, #2b1d330d 27px 28px), var(--old-paper);
+  box-shadow: inset 10px 0 12px -8px #0006;
+  color: var(--ink);
+}
+
+header { display: flex; align-items: baseline; justify-content: space-between; padding: 0 0.3rem }
+h2 { font: italic 700 1.3rem var(--serif) }
+header p { color: var(--faded-ink); font-size: 0.85rem }
+
+ol {
+  position: relative;
+  min-height: calc(var(--cards) * 3.4rem);
+  max-height: calc(var(--cards) * 5.25rem);
+  margin: 0;
+  padding: 0;
+}
+
+.entry {
+  position: absolute;
+  inset: 0 0 auto;
+  z-index: calc(9 - var(--rank));
+  display: grid;
+  grid-template: "name chance" auto "facts facts" auto / 1fr auto;
+  align-content: center;
+  align-items: center;
+  height: calc(100% / var(--cards) - 6px);
+  margin: 0;
+  padding: 0 0.7rem 0 0.45rem;
+  overflow: hidden;
+  border-radius: 0.5rem;
+  background: var(--paper);
+  box-shadow: 0 1px 3px #4a2c1040;
+  translate: 0 calc(var(--rank) * (100% + 6px));
+  transition: translate 450ms cubic-bezier(0.2, 1.15, 0.4, 1), background-color 450ms;
+}
+
+.top { box-shadow: 0 0 0 2px var(--ink), 0 5px 12px #4a2c1050 }
+
+.bar { position: absolute; inset: 0 auto 0 0; z-index: -1; background: #f6c35c55; transition: width 450ms }
+.top .bar { background: #f6c35ccc }
+
+.name { grid-area: name; padding-left: 0.3rem; font: 700 1.2rem/1.25 var(--serif); white-space: nowrap }
+.chance { grid-area: chance; font: 700 1.3rem/1 var(--serif); text-align: right }
+
+.facts {
+  grid-area: facts;
+  display: grid;
+  grid-template-columns: 1.1fr 1fr 1fr 1.1fr;
+  justify-items: start;
+  font-size: 0.8rem;
+}
+
+.out { background: #e4d6ba; box-shadow: none; color: var(--faded-ink) }
+.out .name { text-decoration: line-through 2px var(--red) }
+.out .chance { color: var(--red); font: 700 0.7rem/1 var(--font-sans); text-transform: uppercase; rotate: -5deg }

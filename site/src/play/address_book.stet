@@ -1,0 +1,48 @@
+// The cards, with the likeliest on top.
+import ../game
+import ../rules/cards { Card, Fact, Topic }
+import ../rules/ranking
+import ./fact_chip { FactChip }
+
+pub view AddressBook() {
+  <section class="book" aria-label="Your address book">
+    <header><h2>"Your address book"</h2><p>"It’s one of these {game.book.size}"</p></header>
+    // The cards stay in the book's order and are placed by their rank, so that they can slide.
+    <ol style.--cards={game.book.size}>
+      for card in game.book key card.name {
+        <Entry card={card} rank={game.ranked.find(card) else panic("every card is ranked")}/>
+      }
+    </ol>
+  </section>
+}
+
+view Entry(card: Card, rank: Int) {
+  live percent = ranking.percent(card, game.book, game.hints)
+
+  <li
+    class="entry"
+    class.top={rank == 0}
+    class.out={@percent == 0}
+    style.--rank={rank}
+    aria-posinset={rank + 1}
+    aria-setsize={game.book.size}
+  >
+    <span class="bar" style.width="{@percent}%"></span>
+    <strong class="name">{card.name}</strong>
+    <span class="facts">
+      for topic in Topic.all {
+        <FactChip
+          fact={card.fact(topic)}
+          is_lit={@percent > 0 and was_just_hinted(card.fact(topic))}
+        />
+      }
+    </span>
+    <span class="chance">
+      if @percent == 0 { "Ruled out" } else { "{@percent}%" }
+    </span>
+  </li>
+}
+
+fn was_just_hinted(fact: Fact) -> Bool {
+  game.hints.last() is some(hint) and (fact == hint.clue.first or fact == hint.clue.second)
+}

@@ -1,0 +1,27 @@
+// Helpers for the page's tests, most of which go to party 2. Its first book is:
+//
+//     Blair Tuppence   magician   parrot     naval     knitting
+//     Drew Mulberry    magician   parrot     alpine    fishing     (the stranger)
+//     Quinn Abara      dentist    tortoise   convent   knitting
+//     Remy Toussaint   dentist    cat        convent   gardening
+//
+// Three hints are half heard: convent or ballet at 1 s, parrot or tortoise at 5 s, and cat or
+// parrot at 9 s. The fourth, at 13 s, is clear: fishing or baking.
+import test_tabs { BrowserTab, css, open_tab, wait }
+
+pub fn arrive() -> BrowserTab {
+  tab = open_tab("/?party=2")
+  tab.set_frame_rate(10)
+  tab
+}
+
+// The address book from top to bottom, as in "Drew 25%".
+pub fn standings(tab: BrowserTab) -> List<Text> {
+  List.filled_by(tab.count(css(".entry")), rank => {
+    entry = ".entry[aria-posinset='{rank + 1}']"
+    name = tab.texts(css("{entry} .name"))[0]
+    "{name.cut(' ').0} {tab.texts(css("{entry} .chance"))[0].lower_ascii()}"
+  })
+}
+
+pub fn button_text(tab: BrowserTab) -> Text { tab.texts(css(".hold > *")).join(" ") }
