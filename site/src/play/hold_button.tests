@@ -1,0 +1,78 @@
+import test_tabs { css, wait }
+import ../playing { arrive, button_text, standings }
+
+with test_tabs
+
+test "a mouse keeps holding when it slides off the button" {
+  tab = arrive()
+  tab.hover(css(".hold"))
+  tab.pointer_down()
+  tab.point_at(css("h1"), 5, 5)
+  wait(2s)
+  expect button_text(tab) == "Let go to say “Quinn Abara!”"
+  tab.pointer_up()
+  expect button_text(tab) == "You said “Quinn Abara!”"
+}
+
+test "a key that repeats is one long hold" {
+  key = each("space", "enter")
+  tab = arrive()
+  tab.key_down(key)
+  wait(1s)
+  tab.key_repeat(key)
+  wait(1s)
+  tab.key_up(key)
+  expect button_text(tab) == "You said “Quinn Abara!”"
+}
+
+test "only the key that took hold can let go" {
+  tab = arrive()
+  tab.key_down("space")
+  tab.click(css(".hold"))
+  tab.press("enter")
+  tab.press("a")
+  wait(2s)
+  expect button_text(tab) == "Let go to say “Quinn Abara!”"
+}
+
+test "a second finger doesn't let go for the first" {
+  tab = arrive()
+  tab.finger_down(css(".hold"), 40, 30)
+  tab.finger_down(css(".hold"), 90, 30, finger: 2)
+  tab.finger_up(finger: 2)
+  wait(2s)
+  tab.finger_up()
+  expect button_text(tab) == "You said “Quinn Abara!”"
+}
+
+test "a right click says nothing" {
+  tab = arrive()
+  tab.right_click(css(".hold"))
+  expect tab.texts(css(".hold strong")) == ["“This is my dear friend…”"]
+}
+
+test "a touch that's interrupted says nothing, and the next goes on from there" {
+  tab = arrive()
+  tab.finger_down(css(".hold"), 40, 30)
+  wait(3s)
+  tab.cancel_touch()
+  wait(20s)
+  expect tab.texts(css(".hold strong")) == ["“As I was saying…”"]
+  expect standings(tab)[0] == "Quinn 38%"
+  tab.finger_down(css(".hold"), 40, 30)
+  wait(3s)
+  expect standings(tab)[0] == "Quinn 50%"
+}
+
+test "leaving the tab with a key down pauses the introduction" {
+  tab = arrive()
+  tab.key_down("space")
+  wait(3s)
+  tab.hide()
+  wait(1m)
+  tab.show()
+  wait(20s)
+  tab.key_up("space")
+  expect tab.texts(css(".hold strong")) == ["“As I was saying…”"]
+  expect standings(tab)[0] == "Quinn 38%"
+}
