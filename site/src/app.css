@@ -7,6 +7,11 @@
 
 .party {
   display: grid;
-  grid-template-columns: minmax(0, 1fr) 27rem;
-  gap: 1.25rem;
+  grid-template: "stage side" minmax(16rem, 1fr) "controls side" auto / minmax(0, 1fr) 27rem;
+  gap: 0.8rem 1.25rem;
+  height: clamp(32rem, 100dvh - 5.5rem, 52rem);
 }
+
+.stage { grid-area: stage; position: relative; container-type: size; overflow: hidden; border-radius: 1.1rem }
+.controls { grid-area: controls; display: grid; gap: 0.7rem }
+.side { grid-area: side }

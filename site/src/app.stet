@@ -1,11 +1,13 @@
 import ./game
 import ./play/address_book { AddressBook }
 import ./play/hold_button { HoldButton }
+import ./play/scene { Scene }
 
 view Page() {
   <div class="page light" on.keydown={press(event)} on.keyup={game.let_go(:key(event.key))}>
     <header><h1>"This Is My Dear Friend"</h1></header>
     <main class="party">
+      <div class="stage"><Scene/></div>
       <div class="controls"><HoldButton/></div>
       <div class="side"><AddressBook/></div>
     </main>
