@@ -17,6 +17,9 @@ pub live book: List<Card> = @introduction.book()
 pub live hints: List<Hint> = @introduction.hints()
 pub live ranked = @introduction.ranked()
 
+// This picks the wording of each line, so that it differs from one stranger to the next.
+pub live variation = @evening.party + @evening.position
+
 pub live phase: Phase = match @introduction.spoken {
   some(release) => if release.is_right { :right } else { :wrong }
   none if @grip is not none => :stalling

@@ -7,6 +7,11 @@ import ./timing { Held }
 
 pub const right_name_charm = 100
 
+pub fn charm_for(listener: Listener, held: Held, is_right: Bool) -> Int {
+  reward = if is_right { right_name_charm } else { -listener.gaffe }
+  reward - timing.awkwardness(held)
+}
+
 // The stranger is in the book, and no hint in the script rules them out.
 pub data Encounter { listener: Listener, book: List<Card>, stranger: Card, script: List<Hint> }
   where script.size == timing.hint_count
@@ -30,7 +35,6 @@ pub fn Encounter.release_at(self, held: Held) -> Release {
   hints = @hints_at(held)
   said = ranking.top(@book, hints)
   is_right = said == @stranger
-  reward = if is_right { right_name_charm } else { -@listener.gaffe }
   percent = ranking.percent(said, @book, hints)
-  Release { held, said, percent, is_right, charm: reward - timing.awkwardness(held) }
+  Release { held, said, percent, is_right, charm: charm_for(@listener, held, is_right) }
 }

@@ -1,0 +1,66 @@
+// The speech bubbles and name tags that lie over the scene.
+import ../game
+import ../rules/hints { Hint }
+import ../rules/introduction { Outcome }
+import ../words/compliments
+import ../words/remarks
+import ../words/small_talk
+import ./fact_chip { FactChip }
+
+live part = small_talk.part(game.introduction.listener())
+
+pub view Speech() {
+  <div class="speech">
+    if game.introduction.outcome() is some(outcome) {
+      <Reactions outcome={outcome}/>
+    } else if game.phase == :waiting {
+      <p class="bubble from-listener" key={game.variation}>{@part.asks}</p>
+      <p class="bubble thought" key={game.variation}>"I have no idea who this is."</p>
+      <p class="bubble from-stranger" key={game.variation}>{small_talk.greeting(game.variation)}</p>
+    } else {
+      <Stalling/>
+    }
+    <p class="tag of-listener">{@part.title}</p>
+    <p class="tag of-player">"You"</p>
+    <p class="tag of-stranger">
+      {game.introduction.outcome()?.encounter.stranger.name else "? ? ?"}
+    </p>
+  </div>
+}
+
+view Stalling() {
+  live line = compliments.compliment(game.introduction.held, game.variation)
+
+  <p class="bubble compliment" key={@line}>{@line}</p>
+  <div aria-live="polite">
+    if game.hints.last() is some(hint) { <Remark hint={hint} key={hint.clue}/> }
+  </div>
+}
+
+view Remark(hint: Hint) {
+  <div class="bubble remark" class.half-heard={not hint.is_clear}>
+    <small>
+      if hint.is_clear { "Heard clearly" } else { "Half heard over the music" }
+    </small>
+    <p>{remarks.remark(hint.clue, game.variation)}</p>
+    <div class="meaning">
+      if not hint.is_clear { "probably " }
+      <FactChip fact={hint.clue.first} is_lit={true}/>
+      " or "
+      <FactChip fact={hint.clue.second} is_lit={true}/>
+    </div>
+  </div>
+}
+
+view Reactions(outcome: Outcome) {
+  <p class="bubble blurt">"{outcome.release.said.name}!"</p>
+  if game.phase == :right {
+    <p class="bubble from-stranger">{small_talk.thank_you(game.variation)}</p>
+    <p class="bubble from-listener">{@part.approves}</p>
+  } else if game.phase == :wrong {
+    <p class="bubble from-stranger">
+      {small_talk.correction(outcome.encounter.stranger.name, game.variation)}
+    </p>
+    <p class="bubble from-listener">{@part.winces}</p>
+  }
+}
