@@ -22,6 +22,19 @@
 
 html, body { background: var(--night) }
 
+button.golden {
+  flex: none;
+  min-height: 2.9rem;
+  padding-inline: 1.2rem;
+  border: 0;
+  background: var(--gold);
+  color: var(--ink);
+  font-size: 1rem;
+  font-weight: 700;
+}
+
+button.golden:hover { background: #ffd985 }
+
 @keyframes pop {
   from { opacity: 0; scale: 0.85 }
 }

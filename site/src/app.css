@@ -1,17 +1,40 @@
 .page {
   min-height: 100dvh;
   padding: 0 max(1.25rem, 50vw - 42rem) 1.25rem;
-  background: radial-gradient(120% 70% at 30% 0%, var(--dusk), var(--night));
+  background: radial-gradient(120% 36rem at 30% 0%, var(--dusk), var(--night));
   color: var(--paper);
 }
 
 .party {
   display: grid;
-  grid-template: "stage side" minmax(16rem, 1fr) "controls side" auto / minmax(0, 1fr) 27rem;
-  gap: 0.8rem 1.25rem;
-  height: clamp(32rem, 100dvh - 5.5rem, 52rem);
+  grid-template:
+    "stage cards" minmax(16rem, 1fr)
+    "gauges cards" auto
+    "controls cards" auto / minmax(0, 1fr) clamp(23.5rem, 34vw, 27rem);
+  gap: 0.7rem 1.25rem;
+  min-height: min(100dvh - 5.25rem, 52rem);
 }
 
 .stage { grid-area: stage; position: relative; container-type: size; overflow: hidden; border-radius: 1.1rem }
-.controls { grid-area: controls; display: grid; gap: 0.7rem }
-.side { grid-area: side }
+.gauges { grid-area: gauges; display: grid; gap: 0.5rem }
+.controls { grid-area: controls; height: 5.6rem; padding-bottom: 6px }
+.cards { grid-area: cards }
+
+/* On a phone it's one column, with the button under the thumb. */
+@media (width < 54rem) {
+  .page { padding: 0 0.5rem 0.5rem }
+
+  .party {
+    grid-template: "stage" min(58vw, 36dvh) "gauges" auto "cards" 1fr "controls" auto / minmax(0, 1fr);
+    gap: 0.4rem;
+    min-height: calc(100dvh - 3.25rem);
+  }
+
+  .gauges { gap: 0.2rem }
+  .controls { position: sticky; bottom: 0.4rem; z-index: 10; height: 4.6rem }
+}
+
+/* On its side, a phone has room for two columns again. */
+@media (width < 54rem) and (height < 30rem) and (orientation: landscape) {
+  .party { grid-template: "stage cards" minmax(10rem, 1fr) "gauges cards" auto "controls cards" auto / minmax(0, 1fr) 19rem }
+}

@@ -1,23 +1,37 @@
 import ./game
+import ./masthead { Masthead }
 import ./play/address_book { AddressBook }
 import ./play/hint_strip { HintStrip }
 import ./play/hold_button { HoldButton }
 import ./play/meter { Meter }
 import ./play/scene { Scene }
 import ./play/speech { Speech }
+import ./play/verdict { Verdict }
 
 view Page() {
   <div class="page light" on.keydown={press(event)} on.keyup={game.let_go(:key(event.key))}>
-    <header><h1>"This Is My Dear Friend"</h1></header>
-    <main class="party">
-      <div class="stage"><Scene/><Speech/></div>
-      <div class="controls"><HintStrip/><Meter/><HoldButton/></div>
-      <div class="side"><AddressBook/></div>
-    </main>
+    <Masthead/>
+    <Party/>
   </div>
 }
 
-// The space bar holds the button wherever the focus is.
+view Party() {
+  <main class="party">
+    <div class="stage"><Scene/><Speech/></div>
+    <div class="gauges"><HintStrip/><Meter/></div>
+    <div class="controls">
+      if game.outcome is some(outcome) { <Verdict outcome={outcome}/> } else { <HoldButton/> }
+    </div>
+    <div class="cards"><AddressBook/></div>
+  </main>
+}
+
 fn press(event: KeyEvent) {
-  if event.key == " " { hold_button.press_key(event) }
+  if event.repeat and event.key is " " | "Enter" {
+    // A key that's still down when the breath runs out mustn't press the next button.
+    event.prevent_default()
+  } else if event.key == " " and game.outcome is none {
+    // The space bar holds the button wherever the focus is.
+    hold_button.press_key(event)
+  }
 }

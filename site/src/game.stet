@@ -3,11 +3,12 @@ import router
 import ./rules/cards { Card }
 import ./rules/evening { Evening, Party, party_count }
 import ./rules/hints { Hint }
+import ./rules/introduction { Outcome }
 
 // What is holding the button down. Only the same finger or key can let it go.
 pub type Grip = pointer(Int) | key(Text)
 
-pub type Phase = waiting | stalling | interrupted | right | wrong
+pub type Phase = waiting | stalling | interrupted | blurting | right | wrong
 
 pub var evening = Evening(invited_party() else random_party())
 var grip: Grip? = none
@@ -21,10 +22,21 @@ pub live ranked = @introduction.ranked()
 pub live variation = @evening.party + @evening.position
 
 pub live phase: Phase = match @introduction.spoken {
+  some(_) if hush.running => :blurting
   some(release) => if release.is_right { :right } else { :wrong }
   none if @grip is not none => :stalling
   none => if @introduction.held > 0 { :interrupted } else { :waiting }
 }
+
+// The introductions whose results the room has had time to react to.
+pub live outcomes: List<Outcome> = if @phase == :blurting {
+  @evening.outcomes()[..@evening.position]
+} else {
+  @evening.outcomes()
+}
+
+pub live outcome: Outcome? = @outcomes.get(@evening.position)
+pub live charm = @outcomes.sum(past => past.release.charm)
 
 fn invited_party() -> Party? { Party.of(try (try router.query("party")).to_int()) }
 
@@ -37,7 +49,33 @@ pub fn take_hold(by: Grip) {
 pub fn let_go(by: Grip) {
   if @grip != by { return }
   @grip = none
+  if @introduction.spoken is none and not walk_in.running { blurt() }
+}
+
+fn blurt() {
   @evening.release()
+  hush()
+}
+
+// The name hangs in the air for a moment before anyone reacts.
+action hush() {
+  restart if running
+
+  await sleep(800ms)
+}
+
+pub fn move_on() {
+  @evening.move_on()
+  walk_in()
+}
+
+// Nothing is said while the guests walk in, or a double click on "Next guest" would blurt
+// out a name.
+action walk_in() {
+  restart if running
+
+  @grip = none
+  await sleep(500ms)
 }
 
 // The player didn't choose to let go, so no name is said, and the introduction waits for them.
@@ -54,7 +92,7 @@ task notice_leaving {
 }
 
 task keep_talking {
-  run while @phase == :stalling
+  run while @phase == :stalling and not walk_in.running
 
   var last_frame = await Window.next_frame()
   loop {
@@ -63,5 +101,6 @@ task keep_talking {
     // A browser that freezes for a moment mustn't skip a hint.
     @evening.stall((now.round() - last_frame.round()).to_int_clamped(0, 500))
     last_frame = now
+    if @introduction.spoken is not none { hush() }
   }
 }

@@ -25,3 +25,13 @@ pub fn standings(tab: BrowserTab) -> List<Text> {
 }
 
 pub fn button_text(tab: BrowserTab) -> Text { tab.texts(css(".hold > *")).join(" ") }
+
+// Holds the button for this long, lets go, and waits for the room to react.
+pub fn stall_for(tab: BrowserTab, time: Duration) {
+  tab.key_down("space")
+  wait(time)
+  tab.key_up("space")
+  wait(1s)
+}
+
+pub fn verdict(tab: BrowserTab) -> List<Text> { tab.texts(css("#verdict > *")) }

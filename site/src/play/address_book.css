@@ -61,3 +61,16 @@ ol {
 .out { background: #e4d6ba; box-shadow: none; color: var(--faded-ink) }
 .out .name { text-decoration: line-through 2px var(--red) }
 .out .chance { color: var(--red); font: 700 0.7rem/1 var(--font-sans); text-transform: uppercase; rotate: -5deg }
+
+/* On a phone each card is one line, and its facts are icons. */
+@media (width < 54rem) {
+  .book { display: block; padding: 0.5rem 0.5rem 0.15rem; border-left-width: 0.4rem }
+  header { display: none }
+  ol { height: 100%; min-height: calc(var(--cards) * 1.8rem); max-height: calc(var(--cards) * 3.2rem) }
+  .entry { grid-template: "name facts chance" / 1fr auto 3.4rem; padding: 0 0.4rem 0 0.1rem }
+  .name, .chance { font-size: 0.95rem }
+  .out .chance { font-size: 0.55rem; white-space: nowrap }
+  .facts { display: flex; gap: 2px }
+  .facts :global(.fact) { padding: 2px 4px; font-size: 0 }
+  .facts :global(svg) { font-size: 0.95rem }
+}

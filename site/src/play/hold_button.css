@@ -3,7 +3,7 @@
   place-content: center;
   gap: 0;
   width: 100%;
-  height: 5.25rem;
+  height: 100%;
   border-radius: 1.1rem;
   background: linear-gradient(#ffd985, var(--gold));
   box-shadow: 0 6px 0 #a8702a;
@@ -27,3 +27,7 @@
 
 small { color: inherit; font-size: 0.875rem; font-weight: 600 }
 strong { font: italic 700 1.9rem/1.2 var(--serif) }
+
+@media (width < 54rem) {
+  strong { font-size: 1.5rem }
+}

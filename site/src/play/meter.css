@@ -16,3 +16,9 @@ i { font: italic 1.05rem var(--serif) }
     linear-gradient(90deg, transparent var(--filled), #43334f 0),
     linear-gradient(90deg, var(--gold), var(--coral) 40%, #ff3b57);
 }
+
+@media (width < 54rem) {
+  .meter { font-size: 0.8rem }
+  b { font-size: 1rem }
+  i { display: none }
+}

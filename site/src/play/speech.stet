@@ -11,8 +11,9 @@ live part = small_talk.part(game.introduction.listener())
 
 pub view Speech() {
   <div class="speech">
-    if game.introduction.outcome() is some(outcome) {
-      <Reactions outcome={outcome}/>
+    if game.introduction.spoken is some(release) {
+      <p class="bubble blurt">"{release.said.name}!"</p>
+      if game.outcome is some(outcome) { <Reactions outcome={outcome}/> }
     } else if game.phase == :waiting {
       <p class="bubble from-listener" key={game.variation}>{@part.asks}</p>
       <p class="bubble thought" key={game.variation}>"I have no idea who this is."</p>
@@ -22,9 +23,7 @@ pub view Speech() {
     }
     <p class="tag of-listener">{@part.title}</p>
     <p class="tag of-player">"You"</p>
-    <p class="tag of-stranger">
-      {game.introduction.outcome()?.encounter.stranger.name else "? ? ?"}
-    </p>
+    <p class="tag of-stranger">{game.outcome?.encounter.stranger.name else "? ? ?"}</p>
   </div>
 }
 
@@ -53,11 +52,10 @@ view Remark(hint: Hint) {
 }
 
 view Reactions(outcome: Outcome) {
-  <p class="bubble blurt">"{outcome.release.said.name}!"</p>
-  if game.phase == :right {
+  if outcome.release.is_right {
     <p class="bubble from-stranger">{small_talk.thank_you(game.variation)}</p>
     <p class="bubble from-listener">{@part.approves}</p>
-  } else if game.phase == :wrong {
+  } else {
     <p class="bubble from-stranger">
       {small_talk.correction(outcome.encounter.stranger.name, game.variation)}
     </p>

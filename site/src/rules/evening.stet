@@ -26,8 +26,6 @@ pub fn Evening.outcomes(self) -> List<Outcome> {
   @introductions.filter_map(introduction => introduction.outcome())
 }
 
-pub fn Evening.charm(self) -> Int { @outcomes().sum(outcome => outcome.release.charm) }
-
 spec fn Evening.follows(self, before: Evening) -> Bool {
   @introductions.size == before.introductions.size
     and every i in 0..@introductions.size { @introductions[i].follows(before.introductions[i]) }

@@ -1,0 +1,30 @@
+// The bar along the top: the title, how far the evening has got, and the score.
+import icons { Icon }
+import ./game
+import ./rules/listeners { Listener }
+import ./words/figures
+import ./words/small_talk
+
+pub view Masthead() {
+  <header class="masthead">
+    <h1>"This Is My Dear Friend" <span aria-hidden="true">"…"</span></h1>
+    <ol class="progress" aria-label="The evening so far">
+      for position, listener in Listener.all key position {
+        <Step position={position} listener={listener}/>
+      }
+    </ol>
+    <p class="score"><b>{figures.plain(game.charm)}</b> " charm"</p>
+  </header>
+}
+
+view Step(position: Int, listener: Listener) {
+  title = small_talk.part(listener).title
+
+  match game.outcomes.get(position)?.release.is_right {
+    some(true) => <li class="right" aria-label="{title}: right"><Icon name={icons.check}/></li>
+    some(false) => <li class="wrong" aria-label="{title}: wrong"><Icon name={icons.x}/></li>
+    none => <li aria-current={if position == game.evening.position { "step" }}>
+      "{position + 1}"
+    </li>
+  }
+}

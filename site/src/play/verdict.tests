@@ -1,0 +1,56 @@
+import test_tabs { css, wait }
+import ../playing { arrive, stall_for, verdict }
+
+with test_tabs
+
+test "a right name earns 100, less the awkwardness" {
+  tab = arrive()
+  stall_for(tab, 13.5s)
+  expect verdict(tab) == ["That’s the one! +76 charm", "You let go after 4 hints, 100% sure."]
+  expect tab.texts(css(".score")) == ["76 charm"]
+  expect tab.name_of(css(".progress .right")) == "Your flatmate: right"
+}
+
+test "a wrong name is corrected, and costs more with each listener" {
+  tab = arrive()
+  stall_for(tab, 5.5s)
+  expect verdict(tab) == ["Wrong name. −16 charm", "You let go after 2 hints, 50% sure."]
+  expect tab.texts(css(".bubble")) == [
+    "Quinn Abara!",
+    "It’s Drew Mulberry. You have a key to my house.",
+    "This is going in the group chat.",
+  ]
+  tab.press("space")
+  wait(1s)
+  expect tab.texts(css(".tag")) == ["Aunt Prudence", "You", "? ? ?"]
+  stall_for(tab, 1.5s)
+  expect verdict(tab) == ["Wrong name. −31 charm", "You let go after 1 hint, 23% sure."]
+  expect tab.texts(css(".score")) == ["−47 charm"]
+}
+
+test "a click blurts out the first name, and a double click does no more" {
+  tab = arrive()
+  tab.double_click(css(".hold"))
+  expect tab.texts(css(".score, .bubble, .of-stranger")) == ["0 charm", "Blair Tuppence!", "? ? ?"]
+  wait(1s)
+  expect verdict(tab)
+    == ["Wrong name. −10 charm", "You let go before the first hint. Keep holding next time."]
+}
+
+test "a key that's held past the last breath doesn't skip the verdict" {
+  key = each("space", "enter")
+  tab = arrive()
+  tab.key_down(key)
+  wait(34s)
+  tab.key_repeat(key)
+  tab.key_up(key)
+  expect verdict(tab) == ["That’s the one! 0 charm", "You ran out of breath, 100% sure."]
+}
+
+test "a stray press as the next guests walk in says nothing" {
+  tab = arrive()
+  stall_for(tab, 2s)
+  tab.click("Next guest")
+  stall_for(tab, 300ms)
+  expect tab.is_visible("Manners, dear. Who is your friend?")
+}
