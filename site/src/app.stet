@@ -7,11 +7,12 @@ import ./play/meter { Meter }
 import ./play/scene { Scene }
 import ./play/speech { Speech }
 import ./play/verdict { Verdict }
+import ./report/report { Report }
 
 view Page() {
   <div class="page light" on.keydown={press(event)} on.keyup={game.let_go(:key(event.key))}>
     <Masthead/>
-    <Party/>
+    if game.is_over { <Report/> } else { <Party/> }
   </div>
 }
 

@@ -11,6 +11,7 @@ pub type Grip = pointer(Int) | key(Text)
 pub type Phase = waiting | stalling | interrupted | blurting | right | wrong
 
 pub var evening = Evening(invited_party() else random_party())
+pub var is_over = false
 var grip: Grip? = none
 
 pub live introduction = @evening.current()
@@ -66,6 +67,14 @@ action hush() {
 
 pub fn move_on() {
   @evening.move_on()
+  walk_in()
+}
+
+pub fn go_home() { @is_over = true }
+
+pub fn start_another() {
+  @evening = Evening(random_party())
+  @is_over = false
   walk_in()
 }
 

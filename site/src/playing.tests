@@ -35,3 +35,12 @@ pub fn stall_for(tab: BrowserTab, time: Duration) {
 }
 
 pub fn verdict(tab: BrowserTab) -> List<Text> { tab.texts(css("#verdict > *")) }
+
+// Plays a whole evening, holding for this many seconds and a half each time, and opens the report.
+pub fn play_evening(tab: BrowserTab, seconds: [Int]) {
+  for position, held in seconds {
+    stall_for(tab, 1s * held + 500ms)
+    tab.click(if position < 4 { "Next guest" } else { "Read the report" })
+    wait(1s)
+  }
+}

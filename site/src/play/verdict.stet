@@ -16,11 +16,15 @@ pub view Verdict(outcome: Outcome) {
       </strong>
       <small>{explanation(outcome)}</small>
     </p>
-    if not game.evening.is_last() {
-      <button class="golden" autofocus aria-describedby="verdict" on.click={game.move_on()}>
-        "Next guest" <Icon name={icons.arrow_right}/>
-      </button>
-    }
+    <button
+      class="golden"
+      autofocus
+      aria-describedby="verdict"
+      on.click={if game.evening.is_last() { game.go_home() } else { game.move_on() }}
+    >
+      if game.evening.is_last() { "Read the report" } else { "Next guest" }
+      <Icon name={icons.arrow_right}/>
+    </button>
   </div>
 }
 

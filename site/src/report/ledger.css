@@ -1,0 +1,7 @@
+.ledger { --row-background: var(--paper); font-size: 0.95rem }
+
+.said { position: relative; display: inline-flex; align-items: center; gap: 0.4em; color: var(--green) }
+.said.wrong { color: var(--red) }
+.said span { color: var(--ink) }
+
+i { font: italic 1.05rem var(--serif) }

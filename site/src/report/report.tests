@@ -1,0 +1,29 @@
+import test_tabs { css }
+import ../playing { arrive, play_evening, standings }
+
+with test_tabs
+
+// These holds cost 16, 24, 1, 89 and 6 in awkwardness. The next hints were due at 13, 17, 5 and
+// 9 seconds, where it's 24, 36, 6 and 14.
+test "the report compares each release with one more hint" {
+  tab = arrive()
+  play_evening(tab, [10, 13, 1, 30, 5])
+  expect tab.texts(css("tbody tr")) == [
+    "Your flatmate Blair Tuppence (wrong) −26 Drew Mulberry (right) +76 +102 One hint too soon",
+    "Aunt Prudence Pip Larkspur (right) +76 Pip Larkspur (right) +64 −12 No need to wait",
+    "Your boss Robin Figgis (wrong) −51 Robin Figgis (wrong) −56 −5 Wrong either way",
+    "Your ex Evelyn Crumb (right) +11 No hints were left 0 Heard it all",
+    "The Ambassador Alex Pomfret (wrong) −106 Alex Pomfret (wrong) −114 −8 Wrong either way",
+  ]
+  expect tab.texts(css(".totals dd")) == ["2 of 5", "59", "−96", "−19"]
+  expect tab.texts(css("h2")) == ["Several Guests Renamed Without Consent"]
+}
+
+test "another evening starts from nothing, with new people" {
+  tab = arrive()
+  first_book = standings(tab)
+  play_evening(tab, [0, 0, 0, 0, 0])
+  tab.click("Another evening")
+  expect tab.texts(css(".score, .of-listener")) == ["0 charm", "Your flatmate"]
+  expect standings(tab) != first_book and tab.is_focused(css(".hold"))
+}
