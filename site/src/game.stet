@@ -20,7 +20,9 @@ pub live hints: List<Hint> = @introduction.hints()
 pub live ranked = @introduction.ranked()
 
 // This picks the wording of each line, so that it differs from one stranger to the next.
-pub live variation = @evening.party + @evening.position
+pub fn variation_at(position: Int) -> Int { @evening.party + position }
+
+pub live variation = variation_at(@evening.position)
 
 pub live phase: Phase = match @introduction.spoken {
   some(_) if hush.running => :blurting

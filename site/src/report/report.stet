@@ -5,6 +5,7 @@ import ../rules/hindsight
 import ../words/figures
 import ../words/gossip
 import ./ledger { Ledger }
+import ./replay { Replays }
 
 pub view Report() {
   live right_names = game.outcomes.count(outcome => outcome.release.is_right)
@@ -25,6 +26,7 @@ pub view Report() {
       <div><dt>"With one more hint each"</dt><dd>{figures.plain(game.charm + @gain)}</dd></div>
     </dl>
     <Ledger outcomes={game.outcomes}/>
+    <Replays/>
     <footer>
       <button class="golden" on.click={game.start_another()}>
         <Icon name={icons.party_popper}/> "Another evening"

@@ -1,0 +1,81 @@
+// One introduction, hint by hint: each card's chance above, and the charm for letting go below.
+import ../rules/cards { Card }
+import ../rules/encounter { Encounter, Release }
+import ../rules/hindsight
+import ../rules/introduction { Outcome }
+import ../rules/ranking
+import ../rules/timing { hint_count }
+import ../words/figures
+
+const left = 42
+const column_width = 46
+const right = left + (hint_count + 1) * column_width
+
+fn x_of(hints: Int) -> Int { left + hints * column_width + column_width / 2 }
+
+fn y_of_percent(percent: Int) -> Int { 150 - percent }
+
+fn y_of_charm(charm: Int) -> F64 { 232.0 - F64(charm) / 3.0 }
+
+pub view Chart(outcome: Outcome) {
+  shown = timing.hints_by(outcome.release.held)
+  releases = hindsight.every_release(outcome)
+
+  <svg
+    class="chart"
+    viewBox="0 0 470 356"
+    role="img"
+    aria-label="Charm for letting go after 0 to {hint_count} hints: {releases.map(release => figures.signed(release.charm)).join(", ")}"
+  >
+    <g class="yours"><Band hints={shown} label="You"/></g>
+    if shown < hint_count { <g class="next"><Band hints={shown + 1} label="Next"/></g> }
+    <text class="title" x="0" y="38">"Each card’s chance"</text>
+    for percent in [0, 50, 100] {
+      <path class="rule" d="M{left} {y_of_percent(percent)}H{right}"/>
+      <text x={left / 2 - 2} y={y_of_percent(percent) + 4}>"{percent}%"</text>
+    }
+    <Chances outcome={outcome}/>
+    <text class="title" x="0" y="182">"Charm for letting go"</text>
+    <path class="rule" d="M{left} {y_of_charm(0)}H{right}"/>
+    for hints, release in releases key hints {
+      <Bar x={x_of(hints)} release={release}/>
+      <text x={x_of(hints)} y="330">"{hints}"</text>
+    }
+    <text x={(left + right) / 2} y="352">"Hints heard"</text>
+  </svg>
+}
+
+view Band(hints: Int, label: Str) {
+  <rect x={x_of(hints) - column_width / 2} width={column_width - 1} height="337" rx="6"/>
+  <text x={x_of(hints)} y="17">{label}</text>
+}
+
+view Chances(outcome: Outcome) {
+  met = outcome.encounter
+
+  for card in met.book key card.name { <polyline class="other" points={course(card, met)}/> }
+  if not outcome.release.is_right {
+    <polyline class="mistaken" points={course(outcome.release.said, met)}/>
+  }
+  <polyline class="actual" points={course(met.stranger, met)}/>
+}
+
+fn course(card: Card, met: Encounter) -> Text {
+  points = List.filled_by(hint_count + 1, hints => {
+    "{x_of(hints)},{y_of_percent(ranking.percent(card, met.book, met.script[..hints]))}"
+  })
+
+  points.join(" ")
+}
+
+view Bar(x: Int, release: Release) {
+  (base, tip) = (y_of_charm(0), y_of_charm(release.charm))
+
+  <g class="payoff" class.wrong={not release.is_right}>
+    <title>"{release.said.name}, {release.percent}%"</title>
+    <rect x={x - 14} y={min(base, tip)} width="28" height={(tip - base).abs()} rx="2"/>
+    <text x={x} y={if release.is_right { tip - 4.0 } else { tip + 14.0 }}>
+      {figures.signed(release.charm)}
+    </text>
+  </g>
+}

@@ -1,0 +1,87 @@
+// A closer look at each introduction.
+import widgets/tabs
+import ../game
+import ../rules/encounter { Release }
+import ../rules/hindsight { Wait }
+import ../rules/introduction { Outcome }
+import ../rules/timing
+import ../words/figures
+import ../words/remarks
+import ../words/small_talk
+import ./chart { Chart }
+
+pub view Replays() {
+  var chosen = 0
+
+  <section class="replays">
+    <h3>"Relive it at three in the morning"</h3>
+    <tabs.Tabs
+      id="replay"
+      aria-label="Introductions"
+      items={List.filled_by(game.outcomes.size, position => Int(position))}
+      selected={@chosen}
+      on.select={@chosen = value}
+    >
+      view label(position) {
+        {small_talk.part(game.outcomes[position].encounter.listener).title}
+      }
+    </tabs.Tabs>
+    <tabs.Panel id="replay">
+      <Replay outcome={game.outcomes[@chosen]} variation={game.variation_at(@chosen)}/>
+    </tabs.Panel>
+  </section>
+}
+
+view Replay(outcome: Outcome, variation: Int) {
+  <div class="replay">
+    <figure>
+      <Chart outcome={outcome}/>
+      <figcaption>
+        <span class="actual">"{outcome.encounter.stranger.name}, who it was"</span>
+        if not outcome.release.is_right {
+          <span class="mistaken">"{outcome.release.said.name}, who you said"</span>
+        }
+      </figcaption>
+    </figure>
+    <div class="account">
+      <div class="yours"><h4>"You let go"</h4><p>{summary(outcome.release)}</p></div>
+      <div class="next">
+        <h4>"The next hint"</h4>
+        if hindsight.one_more_hint(outcome) is some(wait) {
+          <NextHint wait={wait} variation={variation}/>
+        } else {
+          <p>"There wasn’t one. They had told you everything."</p>
+        }
+      </div>
+      if hindsight.expected_gain(outcome) is some(gain) {
+        <div><h4>"Luck aside"</h4><p>{judgment(gain)}</p></div>
+      }
+    </div>
+  </div>
+}
+
+view NextHint(wait: Wait, variation: Int) {
+  clue = wait.hint.clue
+
+  <blockquote>{remarks.remark(clue, variation)}</blockquote>
+  <p>
+    if wait.hint.is_clear { "Heard clearly: " } else { "Half heard: probably " }
+    "{clue.first.label} or {clue.second.label}."
+  </p>
+  <p>{summary(wait.release)}</p>
+}
+
+fn summary(release: Release) -> Text {
+  moment = "At {release.held / 1000} s, with awkwardness {timing.awkwardness(release.held)}"
+  result = if release.is_right { "Right" } else { "Wrong" }
+  "{moment}: {release.said.name}, {release.percent}% likely. {result}, for {figures.signed(release.charm)}."
+}
+
+fn judgment(gain: Int) -> Text {
+  if gain == 0 {
+    return "On what you knew, waiting for one more hint was a toss-up."
+  }
+
+  effect = if gain > 0 { "gained" } else { "cost" }
+  "On what you knew, waiting for one more hint would have {effect} {gain.abs()} charm on average."
+}

@@ -1,0 +1,52 @@
+import test_tabs { BrowserTab, css, role }
+import ../playing { arrive, play_evening }
+
+with test_tabs
+
+fn report() -> BrowserTab {
+  tab = arrive()
+  play_evening(tab, [10, 13, 13, 30, 5])
+  tab
+}
+
+// Reads a line's points back as percentages.
+fn chances(tab: BrowserTab, line: Str) -> List<Int> {
+  points = tab.attribute(css("polyline.{line}"), "points") else ""
+  points.split(' ').list().filter_map(point => 150 - try (try point.cut(',').1).to_int())
+}
+
+test "a replay charts each card's chance, and the charm after each hint" {
+  tab = report()
+  expect chances(tab, "actual") == [25, 13, 17, 25, 100, 100, 100, 100, 100]
+  expect chances(tab, "mistaken") == [25, 13, 17, 25, 0, 0, 0, 0, 0]
+  expect tab.texts(css(".payoff text"))
+    == ["−10", "−11", "−16", "−26", "+76", "+64", "+50", "+34", "+16"]
+  expect tab.texts(css("figcaption span"))
+    == ["Drew Mulberry, who it was", "Blair Tuppence, who you said"]
+  for (band, charm) in [(".yours text", "−26"), (".next text", "+76")] {
+    expect tab.attribute(css(band), "x") == tab.attribute(css(".payoff text", text: charm), "x")
+  }
+}
+
+// The four cards are level, so a clear hint doubles the top one's chance, and a half-heard one
+// multiplies it by 1.5. With 45% clear, that's 25% to 43.1%, which is worth 19.9 and costs 8.
+test "a replay gives the next hint, and what waiting was worth on the odds" {
+  expect report().texts(css(".account :is(p, blockquote)")) == [
+    "At 10 s, with awkwardness 16: Blair Tuppence, 25% likely. Wrong, for −26.",
+    "Every weekend there are scales on my kitchen table.",
+    "Heard clearly: Fishing or Baking.",
+    "At 13 s, with awkwardness 24: Drew Mulberry, 100% likely. Right, for +76.",
+    "On what you knew, waiting for one more hint would have gained 12 charm on average.",
+  ]
+}
+
+test "each introduction has its own replay" {
+  tab = report()
+  tab.click(role(:tab, "Your boss"))
+  expect tab.texts(css("blockquote")) == ["Our school owed a great deal to Saint Bernard."]
+  expect tab.has_text(css(".account"), "would have cost 12 charm")
+  expect chances(tab, "actual")[..4] == [17, 33, 43, 100] and tab.count(css(".mistaken")) == 0
+  tab.click(role(:tab, "Your ex"))
+  expect tab.texts(css(".next"))
+    == ["The next hint There wasn’t one. They had told you everything."]
+}
