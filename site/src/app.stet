@@ -1,3 +1,5 @@
+import site
+import widgets/toasts
 import ./game
 import ./masthead { Masthead }
 import ./play/address_book { AddressBook }
@@ -9,10 +11,13 @@ import ./play/speech { Speech }
 import ./play/verdict { Verdict }
 import ./report/report { Report }
 
+const config = site.Config { base: "./" }
+
 view Page() {
   <div class="page light" on.keydown={press(event)} on.keyup={game.let_go(:key(event.key))}>
     <Masthead/>
     if game.is_over { <Report/> } else { <Party/> }
+    <toasts.ToastList/>
   </div>
 }
 

@@ -4,6 +4,7 @@ import ./rules/cards { Card }
 import ./rules/evening { Evening, Party, party_count }
 import ./rules/hints { Hint }
 import ./rules/introduction { Outcome }
+import ./saved
 
 // What is holding the button down. Only the same finger or key can let it go.
 pub type Grip = pointer(Int) | key(Text)
@@ -72,9 +73,14 @@ pub fn move_on() {
   walk_in()
 }
 
-pub fn go_home() { @is_over = true }
+pub fn go_home() {
+  saved.record_evening(@charm)
+  @is_over = true
+}
 
 pub fn start_another() {
+  // The invitation has been used, so a reload shouldn't go back to that party.
+  if invited_party() is not none { router.replace("/") }
   @evening = Evening(random_party())
   @is_over = false
   walk_in()

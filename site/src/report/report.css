@@ -42,7 +42,12 @@ footer {
   background: var(--paper);
 }
 
+footer button { min-height: 2.9rem }
+.best { margin: 0 0 0 auto; font: italic 1.1rem var(--serif) }
+
 @media (width < 40rem) {
+  footer { position: static; display: grid }
+  .best { margin: 0 auto }
   .totals { grid-template-columns: 1fr 1fr }
 }
 

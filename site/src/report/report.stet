@@ -1,7 +1,10 @@
 // The evening's report, set out as a newspaper's society page.
+import browser
 import icons { Icon }
+import widgets/toasts
 import ../game
 import ../rules/hindsight
+import ../saved
 import ../words/figures
 import ../words/gossip
 import ./ledger { Ledger }
@@ -31,6 +34,23 @@ pub view Report() {
       <button class="golden" on.click={game.start_another()}>
         <Icon name={icons.party_popper}/> "Another evening"
       </button>
+      <button on.click={await copy_challenge()}>
+        <Icon name={icons.link}/> "Challenge a friend"
+      </button>
+      if saved.best_charm is some(best) {
+        <p class="best">"Your best evening: " <b>{figures.plain(best)}</b></p>
+      }
     </footer>
   </main>
+}
+
+fn copy_challenge() {
+  link = "{window.location.origin}{window.location.pathname}?party={game.evening.party}"
+  if await Clipboard.write(
+    "I left this party with {figures.plain(game.charm)} charm. Your turn: {link}"
+  ) {
+    toasts.show("Copied a link to this party, with the same five strangers.", kind: :success)
+  } else {
+    toasts.show("This browser wouldn’t copy the link. It’s {link}", kind: :warning, duration: 0s)
+  }
 }

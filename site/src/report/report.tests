@@ -1,4 +1,4 @@
-import test_tabs { css }
+import test_tabs { css, open_tab, wait }
 import ../playing { arrive, play_evening, standings }
 
 with test_tabs
@@ -25,5 +25,27 @@ test "another evening starts from nothing, with new people" {
   play_evening(tab, [0, 0, 0, 0, 0])
   tab.click("Another evening")
   expect tab.texts(css(".score, .of-listener")) == ["0 charm", "Your flatmate"]
+  expect tab.address() == "/"
   expect standings(tab) != first_book and tab.is_focused(css(".hold"))
+}
+
+test "the best evening outlasts a reload and a worse evening" {
+  tab = arrive()
+  for (seconds, best) in [(1, "−265"), (0, "−260"), (2, "−260")] {
+    play_evening(tab, [seconds; 5])
+    expect tab.texts(css(".best b")) == [best]
+    tab.reload()
+  }
+}
+
+test "a challenge takes a friend to the same party" {
+  tab = open_tab("/")
+  first_book = tab.texts(css(".entry"))
+  play_evening(tab, [0, 0, 0, 0, 0])
+  tab.click("Challenge a friend")
+  query = (tab.copied() else "").cut('?').1 else ""
+  friend = open_tab("/?{query}", browser: "friend")
+  expect friend.texts(css(".entry")) == first_book
+  play_evening(friend, [0, 0, 0, 0, 0])
+  expect friend.texts(css(".dateline, tbody tr")) == tab.texts(css(".dateline, tbody tr"))
 }
