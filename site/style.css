@@ -21,6 +21,7 @@
 }
 
 html, body { background: var(--night) }
+dialog { background: var(--paper) }
 
 button.golden {
   flex: none;
@@ -33,6 +34,7 @@ button.golden {
   font-weight: 700;
 }
 
+button.golden:focus-visible { outline-color: var(--coral) }
 button.golden:hover { background: #ffd985 }
 
 @keyframes pop {

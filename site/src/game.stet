@@ -96,15 +96,17 @@ action walk_in() {
 }
 
 // The player didn't choose to let go, so no name is said, and the introduction waits for them.
+pub fn interrupt() { @grip = none }
+
 pub fn lose_hold(by: Grip) {
-  if @grip == by { @grip = none }
+  if @grip == by { interrupt() }
 }
 
 // A key that's let go in another window is never reported.
 task notice_leaving {
   loop {
     await Window.wait_for(["blur", "visibilitychange"])
-    @grip = none
+    interrupt()
   }
 }
 

@@ -24,7 +24,12 @@ li[aria-current] { box-shadow: inset 0 0 0 2px var(--gold); color: var(--gold) }
 .score { margin: 0; color: var(--haze); white-space: nowrap }
 .score b { color: var(--gold); font: 700 1.7em/1 var(--serif) }
 
+.tools { display: flex }
+button { display: grid; place-content: center; width: 2.5rem; height: 2.5rem; border-radius: 50%; color: var(--haze); font-size: 1.2rem }
+button:hover { background: #ffffff14; color: var(--paper) }
+
 @media (width < 54rem) {
+  button { width: 1.9rem }
   .masthead { gap: 0.4rem; height: 2.75rem }
   h1 { font-size: clamp(0.9rem, 3.4vw, 1.4rem) }
   .progress { gap: 2px; font-size: 0.55rem }

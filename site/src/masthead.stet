@@ -1,11 +1,19 @@
 // The bar along the top: the title, how far the evening has got, and the score.
 import icons { Icon }
 import ./game
+import ./help { Help }
 import ./rules/listeners { Listener }
 import ./words/figures
 import ./words/small_talk
 
 pub view Masthead() {
+  var shows_help = false
+
+  fn open_help() {
+    game.interrupt()
+    @shows_help = true
+  }
+
   <header class="masthead">
     <h1>"This Is My Dear Friend" <span aria-hidden="true">"…"</span></h1>
     <ol class="progress" aria-label="The evening so far">
@@ -14,7 +22,13 @@ pub view Masthead() {
       }
     </ol>
     <p class="score"><b>{figures.plain(game.charm)}</b> " charm"</p>
+    <div class="tools">
+      <button class="plain" aria-label="How to play" on.click={open_help()}>
+        <Icon name={icons.circle_help}/>
+      </button>
+    </div>
   </header>
+  if @shows_help { <Help on.close={@shows_help = false}/> }
 }
 
 view Step(position: Int, listener: Listener) {

@@ -1,7 +1,6 @@
 .book {
   display: grid;
   grid-template-rows: auto 1fr;
-  gap: 0.6rem;
   height: 100%;
   padding: 0.8rem 0.8rem 0.5rem;
   border-left: 0.7rem solid #7d2637;
@@ -11,7 +10,7 @@
   color: var(--ink);
 }
 
-header { display: flex; align-items: baseline; justify-content: space-between; padding: 0 0.3rem }
+header { display: flex; align-items: baseline; justify-content: space-between; padding: 0 0.3rem 0.6rem }
 h2 { font: italic 700 1.3rem var(--serif) }
 header p { color: var(--faded-ink); font-size: 0.85rem }
 
@@ -64,9 +63,9 @@ ol {
 
 /* On a phone each card is one line, and its facts are icons. */
 @media (width < 54rem) {
-  .book { display: block; padding: 0.5rem 0.5rem 0.15rem; border-left-width: 0.4rem }
+  .book { grid-template-rows: 1fr; padding: 0.5rem 0.5rem 0.15rem; border-left-width: 0.4rem }
   header { display: none }
-  ol { height: 100%; min-height: calc(var(--cards) * 1.8rem); max-height: calc(var(--cards) * 3.2rem) }
+  ol { min-height: calc(var(--cards) * 1.8rem); max-height: calc(var(--cards) * 3.2rem) }
   .entry { grid-template: "name facts chance" / 1fr auto 3.4rem; padding: 0 0.4rem 0 0.1rem }
   .name, .chance { font-size: 0.95rem }
   .out .chance { font-size: 0.55rem; white-space: nowrap }

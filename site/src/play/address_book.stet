@@ -1,5 +1,6 @@
 // The cards, with the likeliest on top.
 import ../game
+import ../help { NoteToSelf }
 import ../rules/cards { Card, Fact, Topic }
 import ../rules/ranking
 import ./fact_chip { FactChip }
@@ -13,6 +14,7 @@ pub view AddressBook() {
         <Entry card={card} rank={game.ranked.find(card) else panic("every card is ranked")}/>
       }
     </ol>
+    if game.evening.position == 0 { <NoteToSelf/> }
   </section>
 }
 
