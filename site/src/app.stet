@@ -10,11 +10,18 @@ import ./play/scene { Scene }
 import ./play/speech { Speech }
 import ./play/verdict { Verdict }
 import ./report/report { Report }
+import ./sound
 
 const config = site.Config { base: "./" }
 
 view Page() {
-  <div class="page light" on.keydown={press(event)} on.keyup={game.let_go(:key(event.key))}>
+  <div
+    class="page light"
+    on.pointerdown={if not event.touch and not event.pen { sound.wake() }}
+    on.pointerup={sound.wake()}
+    on.keydown={press(event)}
+    on.keyup={game.let_go(:key(event.key))}
+  >
     <Masthead/>
     if game.is_over { <Report/> } else { <Party/> }
     <toasts.ToastList/>
@@ -33,7 +40,9 @@ view Party() {
 }
 
 fn press(event: KeyEvent) {
-  if event.repeat and event.key is " " | "Enter" {
+  if event.key is not " " | "Enter" { return }
+  sound.wake()
+  if event.repeat {
     // A key that's still down when the breath runs out mustn't press the next button.
     event.prevent_default()
   } else if event.key == " " and game.outcome is none {

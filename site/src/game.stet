@@ -5,6 +5,7 @@ import ./rules/evening { Evening, Party, party_count }
 import ./rules/hints { Hint }
 import ./rules/introduction { Outcome }
 import ./saved
+import ./words/compliments
 
 // What is holding the button down. Only the same finger or key can let it go.
 pub type Grip = pointer(Int) | key(Text)
@@ -24,6 +25,7 @@ pub live ranked = @introduction.ranked()
 pub fn variation_at(position: Int) -> Int { @evening.party + position }
 
 pub live variation = variation_at(@evening.position)
+pub live compliment = compliments.compliment(@introduction.held, @variation)
 
 pub live phase: Phase = match @introduction.spoken {
   some(_) if hush.running => :blurting

@@ -3,6 +3,7 @@ import icons { Icon }
 import ./game
 import ./help { Help }
 import ./rules/listeners { Listener }
+import ./sound { SoundButton }
 import ./words/figures
 import ./words/small_talk
 
@@ -23,6 +24,7 @@ pub view Masthead() {
     </ol>
     <p class="score"><b>{figures.plain(game.charm)}</b> " charm"</p>
     <div class="tools">
+      <SoundButton class="plain"/>
       <button class="plain" aria-label="How to play" on.click={open_help()}>
         <Icon name={icons.circle_help}/>
       </button>

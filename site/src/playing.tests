@@ -7,10 +7,13 @@
 //
 // Three hints are half heard: convent or ballet at 1 s, parrot or tortoise at 5 s, and cat or
 // parrot at 9 s. The fourth, at 13 s, is clear: fishing or baking.
-import test_tabs { BrowserTab, css, open_tab, wait }
+import test_tabs { BrowserTab, css, open_blank_tab, wait }
 
-pub fn arrive() -> BrowserTab {
-  tab = open_tab("/?party=2")
+// The sound is off, since the simulated browser has none, and Chromium is much slower.
+pub fn arrive(address: Str = "/?party=2", browser: Str = "tab") -> BrowserTab {
+  tab = open_blank_tab(browser: browser)
+  tab.store(:local, "dear-friend", `{"is_muted":true}`)
+  tab.visit(address)
   tab.set_frame_rate(10)
   tab
 }

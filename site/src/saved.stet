@@ -2,12 +2,15 @@
 import json { Json }
 import storage
 
-data Saved { best_charm: Int? = none }
+data Saved { best_charm: Int? = none, is_muted: Bool = false }
 Saved is Json
 
 live slot = storage.slot("dear-friend", Saved {})
 
 pub live best_charm = @slot.value.best_charm
+pub live is_muted = @slot.value.is_muted
+
+pub fn set_muted(muted: Bool) { @slot.change(it => it.is_muted = muted) }
 
 pub fn record_evening(charm: Int) {
   @slot.change(it => it.best_charm = max(it.best_charm else charm, charm))

@@ -2,7 +2,6 @@
 import ../game
 import ../rules/hints { Hint }
 import ../rules/introduction { Outcome }
-import ../words/compliments
 import ../words/remarks
 import ../words/small_talk
 import ./fact_chip { FactChip }
@@ -28,9 +27,7 @@ pub view Speech() {
 }
 
 view Stalling() {
-  live line = compliments.compliment(game.introduction.held, game.variation)
-
-  <p class="bubble compliment" key={@line}>{@line}</p>
+  <p class="bubble compliment" key={game.compliment}>{game.compliment}</p>
   <div aria-live="polite">
     if game.hints.last() is some(hint) { <Remark hint={hint} key={hint.clue}/> }
   </div>

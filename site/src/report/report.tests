@@ -1,4 +1,4 @@
-import test_tabs { css, open_tab, wait }
+import test_tabs { css }
 import ../playing { arrive, play_evening, standings }
 
 with test_tabs
@@ -39,12 +39,12 @@ test "the best evening outlasts a reload and a worse evening" {
 }
 
 test "a challenge takes a friend to the same party" {
-  tab = open_tab("/")
+  tab = arrive(address: "/")
   first_book = tab.texts(css(".entry"))
   play_evening(tab, [0, 0, 0, 0, 0])
   tab.click("Challenge a friend")
   query = (tab.copied() else "").cut('?').1 else ""
-  friend = open_tab("/?{query}", browser: "friend")
+  friend = arrive(address: "/?{query}", browser: "friend")
   expect friend.texts(css(".entry")) == first_book
   play_evening(friend, [0, 0, 0, 0, 0])
   expect friend.texts(css(".dateline, tbody tr")) == tab.texts(css(".dateline, tbody tr"))
