@@ -1,5 +1,5 @@
 import test_tabs { css, open_tab, wait }
-import ./playing { arrive, button_text, standings }
+import ./playing { arrive, button_text, play_evening, standings }
 
 with test_tabs
 
@@ -28,4 +28,33 @@ test "cards rise and fall with each hint, and letting go says the top one" {
 test "a link to a party that doesn't exist starts some other party" {
   tab = open_tab("/?party={each("", "0", "-3", "soon", "99999999999999999999")}")
   expect tab.count(css(".entry")) == 4
+}
+
+test "the fullest book fits a phone or a laptop, with its cards in the order of their rank" {
+  set_time_limit(120s)
+  (width, height) = each((360, 700), (1280, 640))
+  tab = arrive()
+  tab.resize(width, height)
+  tab.set_reduced_motion(true)
+  play_evening(tab, [0, 0, 0, 0])
+  tab.key_down("space")
+  wait(22s)
+  cards = List.filled_by(8, rank => tab.bounding_box(css(".entry[aria-posinset='{rank + 1}']")))
+  for rank in 1..8 {
+    expect cards[rank].y >= cards[rank - 1].y + cards[rank - 1].height
+  }
+
+  button = tab.bounding_box(css(".hold"))
+  expect button.y + button.height <= F64(height) and not button.overlaps(cards[7])
+  expect tab.bounding_box(css(".remark")).y >= tab.bounding_box(css(".stage")).y
+  expect not tab.overflows_horizontally(css("html"))
+  tab.key_up("space")
+  wait(1s)
+  tab.click("Read the report")
+  expect not tab.overflows_horizontally(css("html"))
+}
+
+test "nothing that's clicked or pressed at random breaks the page" {
+  set_time_limit(120s)
+  arrive().run_random_steps(60)
 }

@@ -3,7 +3,7 @@
   align-items: center;
   gap: 0.3em;
   padding: 0 0.4em;
-  border-radius: 0.4em;
+  border-radius: 0.3rem;
   white-space: nowrap;
   transition: background-color 300ms, color 300ms;
 }

@@ -68,3 +68,16 @@
 .of-listener { --x: 150 }
 .of-player { --x: 385 }
 .of-stranger { --x: 650 }
+
+/* The words can't shrink as far as a small scene does, so they hang from its top and spread out. */
+@container (width < 34rem) or (height < 20rem) {
+  .speech { --ceiling: calc(100cqh - 520 * var(--unit)) }
+  .bubble { top: calc(var(--ceiling) + 0.35rem); bottom: auto; padding: 0.4em }
+  .from-listener { left: 1.5%; width: 31% }
+  .thought, .blurt { top: calc(var(--ceiling) + 1.2rem); left: 34%; width: 29% }
+  .from-stranger { left: 64.5%; width: 34% }
+  .compliment { left: 1.5%; width: 39%; font-size: 1.05em }
+  .remark { left: 42%; width: 56.5% }
+  .blurt { padding-inline: 0; font-size: 1.25em }
+  .compliment::after { clip-path: polygon(0 0, 70% 0, 100% 100%) }
+}
