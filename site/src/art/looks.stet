@@ -64,14 +64,15 @@ table wardrobe(listener: Listener) -> (Skin, Hair, Dye, Outfit, Cloth, Eyewear) 
 }
 
 // A stranger's looks have nothing to do with their card.
-pub fn of_stranger(party: Int, position: Int) -> Looks {
-  var rng = random.stream(party, position + 1)
+pub fn of_stranger(party: Int, listener: Listener) -> Looks {
+  var rng = random.stream(party, Int(listener) + 1)
+  taken = [player.cloth, of_listener(listener).cloth]
   Looks {
     skin: pick(edit rng, Skin.all),
     hair: pick(edit rng, [Hair.quiff, :bob, :curls, :bun]),
     dye: pick(edit rng, Dye.all),
     outfit: pick(edit rng, [Outfit.necktie, :pearls, :stripes, :scarf]),
-    cloth: pick(edit rng, [Cloth.mustard, :tomato, :lilac, :sky, :moss, :rose]),
+    cloth: pick(edit rng, Cloth.all.filter(cloth => not taken.has(cloth))),
     eyewear: pick(edit rng, [Eyewear.bare, :bare, :glasses]),
   }
 }

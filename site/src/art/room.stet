@@ -7,7 +7,7 @@ pub view Room() {
   }
   <rect x="-600" y="400" width="2000" height="200" fill="#00000030"/>
   for x in [-200, 40, 280, 520, 760, 1000] { <ArchedWindow x={x}/> }
-  <path d="M548 178a17 17 0 1 0 14 25a14 14 0 0 1-14-25Z" fill="#fff3da"/>
+  <path d="M547 240a17 17 0 1 0 14 25a14 14 0 0 1-14-25Z" fill="#fff3da"/>
   for i, x in [-170, -90, 0, 62, 262, 310, 498, 548, 742, 808, 900, 970] key i {
     <g transform="translate({x} {352 + i * 17 % 30})">
       <g class="reveler" style.animation-delay="{i * -430}ms">
@@ -23,7 +23,7 @@ view ArchedWindow(x: Int) {
   <g transform="translate({x} 0)">
     <path class="sky" d="M-56 370V190a56 56 0 0 1 112 0V370Z"/>
     <path
-      d="M-30 182h0M20 160h0M36 244h0M-18 236h0M-40 270h0"
+      d="M-30 182h0M20 160h0M-18 236h0M-40 270h0"
       stroke="#fff3da"
       stroke-width="3"
       stroke-linecap="round"

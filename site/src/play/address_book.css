@@ -46,6 +46,9 @@ ol {
 .bar { position: absolute; inset: 0 auto 0 0; z-index: -1; background: #f6c35c55; transition: width 450ms }
 .top .bar { background: #f6c35ccc }
 
+.revealed { box-shadow: 0 0 0 2px var(--green) }
+.revealed .bar { background: var(--mint) }
+
 .name { grid-area: name; padding-left: 0.3rem; font: 700 1.2rem/1.25 var(--serif); white-space: nowrap }
 .chance { grid-area: chance; font: 700 1.3rem/1 var(--serif); text-align: right }
 

@@ -7,7 +7,16 @@ import ./fact_chip { FactChip }
 
 pub view AddressBook() {
   <section class="book" aria-label="Your address book">
-    <header><h2>"Your address book"</h2><p>"It’s one of these {game.book.size}"</p></header>
+    <header>
+      <h2>"Your address book"</h2>
+      <p>
+        if game.outcome is some(outcome) {
+          "It was {outcome.encounter.stranger.name}"
+        } else {
+          "It’s one of these {game.book.size}"
+        }
+      </p>
+    </header>
     // The cards stay in the book's order and are placed by their rank, so that they can slide.
     <ol style.--cards={game.book.size}>
       for card in game.book key card.name {
@@ -24,6 +33,7 @@ view Entry(card: Card, rank: Int) {
   <li
     class="entry"
     class.top={rank == 0}
+    class.revealed={game.outcome?.encounter.stranger == card}
     class.out={@percent == 0}
     style.--rank={rank}
     aria-posinset={rank + 1}

@@ -1,4 +1,5 @@
 // The picture: the listener, the player and the stranger, whose faces show how it's going.
+import ../art/confetti { Confetti }
 import ../art/looks
 import ../art/person { DrinkingArm, Mood, Person, PresentingArms, Sweat }
 import ../art/room { Room }
@@ -8,7 +9,7 @@ import ../rules/timing
 pub view Scene() {
   live listener = game.introduction.listener()
   live awkwardness = timing.awkwardness(game.introduction.held)
-  live stranger = looks.of_stranger(game.evening.party, game.evening.position)
+  live stranger = looks.of_stranger(game.evening.party, @listener)
 
   <svg
     class="scene with-{@listener.name}"
@@ -45,6 +46,7 @@ pub view Scene() {
         <Sweat drops={if game.phase == :right { 0 } else { (@awkwardness + 6) / 12 }}/>
       </Person>
     </g>
+    if game.phase == :right { <Confetti/> }
   </svg>
 }
 

@@ -20,6 +20,7 @@ test "a wrong name is corrected, and costs more with each listener" {
     "It’s Drew Mulberry. You have a key to my house.",
     "This is going in the group chat.",
   ]
+  expect tab.texts(css(".revealed .name")) == ["Drew Mulberry"]
   tab.press("space")
   wait(1s)
   expect tab.texts(css(".tag")) == ["Aunt Prudence", "You", "? ? ?"]
@@ -31,7 +32,8 @@ test "a wrong name is corrected, and costs more with each listener" {
 test "a click blurts out the first name, and a double click does no more" {
   tab = arrive()
   tab.double_click(css(".hold"))
-  expect tab.texts(css(".score, .bubble, .of-stranger")) == ["0 charm", "Blair Tuppence!", "? ? ?"]
+  expect tab.texts(css(".score, .bubble, .of-stranger, .revealed"))
+    == ["0 charm", "Blair Tuppence!", "? ? ?"]
   wait(1s)
   expect verdict(tab)
     == ["Wrong name. −10 charm", "You let go before the first hint. Keep holding next time."]
