@@ -15,7 +15,14 @@
   min-height: min(100dvh - 5.25rem, 52rem);
 }
 
-.stage { grid-area: stage; position: relative; container-type: size; overflow: hidden; border-radius: 1.1rem }
+.stage {
+  grid-area: stage;
+  position: relative;
+  container-type: size;
+  overflow: hidden;
+  border-radius: 1.1rem;
+}
+
 .gauges { grid-area: gauges; display: grid; gap: 0.5rem }
 .controls { grid-area: controls; height: 5.6rem; padding-bottom: 6px }
 .cards { grid-area: cards }
@@ -36,5 +43,7 @@
 
 /* On its side, a phone has room for two columns again. */
 @media (width < 54rem) and (height < 30rem) and (orientation: landscape) {
-  .party { grid-template: "stage cards" minmax(10rem, 1fr) "gauges cards" auto "controls cards" auto / minmax(0, 1fr) 19rem }
+  .party {
+    grid-template: "stage cards" minmax(10rem, 1fr) "gauges cards" auto "controls cards" auto / minmax(0, 1fr) 19rem;
+  }
 }

@@ -25,7 +25,17 @@ li[aria-current] { box-shadow: inset 0 0 0 2px var(--gold); color: var(--gold) }
 .score b { color: var(--gold); font: 700 1.7em/1 var(--serif) }
 
 .tools { display: flex }
-button { display: grid; place-content: center; width: 2.5rem; height: 2.5rem; border-radius: 50%; color: var(--haze); font-size: 1.2rem }
+
+button {
+  display: grid;
+  place-content: center;
+  width: 2.5rem;
+  height: 2.5rem;
+  border-radius: 50%;
+  color: var(--haze);
+  font-size: 1.2rem;
+}
+
 button:hover { background: #ffffff14; color: var(--paper) }
 
 @media (width < 54rem) {

@@ -10,7 +10,13 @@
   color: var(--ink);
 }
 
-header { display: flex; align-items: baseline; justify-content: space-between; padding: 0 0.3rem 0.6rem }
+header {
+  display: flex;
+  align-items: baseline;
+  justify-content: space-between;
+  padding: 0 0.3rem 0.6rem;
+}
+
 h2 { font: italic 700 1.3rem var(--serif) }
 header p { color: var(--faded-ink); font-size: 0.85rem }
 
@@ -43,13 +49,26 @@ ol {
 
 .top { box-shadow: 0 0 0 2px var(--ink), 0 5px 12px #4a2c1050 }
 
-.bar { position: absolute; inset: 0 auto 0 0; z-index: -1; background: #f6c35c55; transition: width 450ms }
+.bar {
+  position: absolute;
+  inset: 0 auto 0 0;
+  z-index: -1;
+  background: #f6c35c55;
+  transition: width 450ms;
+}
+
 .top .bar { background: #f6c35ccc }
 
 .revealed { box-shadow: 0 0 0 2px var(--green) }
 .revealed .bar { background: var(--mint) }
 
-.name { grid-area: name; padding-left: 0.3rem; font: 700 1.2rem/1.25 var(--serif); white-space: nowrap }
+.name {
+  grid-area: name;
+  padding-left: 0.3rem;
+  font: 700 1.2rem/1.25 var(--serif);
+  white-space: nowrap;
+}
+
 .chance { grid-area: chance; font: 700 1.3rem/1 var(--serif); text-align: right }
 
 .facts {
@@ -62,7 +81,13 @@ ol {
 
 .out { background: #e4d6ba; box-shadow: none; color: var(--faded-ink) }
 .out .name { text-decoration: line-through 2px var(--red) }
-.out .chance { color: var(--red); font: 700 0.7rem/1 var(--font-sans); text-transform: uppercase; rotate: -5deg }
+
+.out .chance {
+  color: var(--red);
+  font: 700 0.7rem/1 var(--font-sans);
+  text-transform: uppercase;
+  rotate: -5deg;
+}
 
 /* On a phone each card is one line, and its facts are icons. */
 @media (width < 54rem) {

@@ -8,11 +8,24 @@
   padding: 0;
 }
 
-li { position: relative; display: grid; place-content: center; height: 2.75rem; margin: 0; border-radius: 0.5rem; font-size: 0.75rem; line-height: 1.4 }
+li {
+  position: relative;
+  display: grid;
+  place-content: center;
+  height: 2.75rem;
+  margin: 0;
+  border-radius: 0.5rem;
+  font-size: 0.75rem;
+  line-height: 1.4;
+}
 
 .clear { background: var(--paper); color: var(--ink); animation: pop 200ms }
 .half-heard { border: 1.5px dashed var(--haze); background: #ffffff14; animation: pop 200ms }
-.to-come { background: linear-gradient(90deg, #f6c35c44 var(--filled), #ffffff0d 0); color: var(--haze) }
+
+.to-come {
+  background: linear-gradient(90deg, #f6c35c44 var(--filled), #ffffff0d 0);
+  color: var(--haze);
+}
 
 /* Where there's no room for the words, the icons stand in for them. */
 @container (width < 44rem) {

@@ -1,7 +1,20 @@
-.meter { display: grid; grid-template-columns: 1fr auto; gap: 0.2rem; color: var(--haze); font-size: 0.9rem }
+.meter {
+  display: grid;
+  grid-template-columns: 1fr auto;
+  gap: 0.2rem;
+  color: var(--haze);
+  font-size: 0.9rem;
+}
 
 p { margin: 0; white-space: nowrap }
-b { display: inline-block; min-width: 1.3em; color: var(--paper); font: 700 1.25rem/1.2 var(--serif) }
+
+b {
+  display: inline-block;
+  min-width: 1.3em;
+  color: var(--paper);
+  font: 700 1.25rem/1.2 var(--serif);
+}
+
 i { font: italic 1.05rem var(--serif) }
 
 .reading { overflow: hidden; text-overflow: ellipsis }

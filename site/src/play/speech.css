@@ -37,16 +37,61 @@
 
 .from-listener { --x: 16; --width: 250 }
 .from-stranger { --x: 520; --width: 264 }
-.compliment { --x: 90; --width: 325; --tail: 85%; --fill: #ffe3a3; font-size: 1.15em; font-style: italic }
-.remark { --x: 428; --width: 360; --tail: 60% }
-.blurt { --x: 278; --width: 230; --fill: var(--gold); padding-inline: 0.2em; font-size: 1.45em; font-weight: 700; rotate: -2deg }
 
-.thought { --x: 296; --width: 184; --fill: var(--night); border-radius: 2em; color: var(--paper); font-style: italic }
-.thought::after { top: calc(100% + 0.2em); width: 0.7em; height: 0.6em; border-radius: 50%; clip-path: none }
+.compliment {
+  --x: 90;
+  --width: 325;
+  --tail: 85%;
+  --fill: #ffe3a3;
+  font-size: 1.15em;
+  font-style: italic;
+}
+
+.remark { --x: 428; --width: 360; --tail: 60% }
+
+.blurt {
+  --x: 278;
+  --width: 230;
+  --fill: var(--gold);
+  padding-inline: 0.2em;
+  font-size: 1.45em;
+  font-weight: 700;
+  rotate: -2deg;
+}
+
+.thought {
+  --x: 296;
+  --width: 184;
+  --fill: var(--night);
+  border-radius: 2em;
+  color: var(--paper);
+  font-style: italic;
+}
+
+.thought::after {
+  top: calc(100% + 0.2em);
+  width: 0.7em;
+  height: 0.6em;
+  border-radius: 50%;
+  clip-path: none;
+}
 
 .remark p { margin: 0.15em 0 0.35em }
-.remark small { display: block; color: var(--green); font: 700 max(0.62rem, 0.55em) var(--font-sans); text-transform: uppercase }
-.meaning { display: flex; flex-wrap: wrap; justify-content: center; gap: 0.1em 0.35em; font: max(0.68rem, 0.66em) / 1.55 var(--font-sans) }
+
+.remark small {
+  display: block;
+  color: var(--green);
+  font: 700 max(0.62rem, 0.55em) var(--font-sans);
+  text-transform: uppercase;
+}
+
+.meaning {
+  display: flex;
+  flex-wrap: wrap;
+  justify-content: center;
+  gap: 0.1em 0.35em;
+  font: max(0.68rem, 0.66em) / 1.55 var(--font-sans);
+}
 
 .half-heard { --fill: #e2d9ee }
 .half-heard p { font-style: italic }

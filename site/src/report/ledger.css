@@ -1,6 +1,14 @@
 .ledger { --row-background: var(--paper); font-size: 0.95rem }
 
-.said { position: relative; display: inline-flex; align-items: center; gap: 0.4em; color: var(--green); vertical-align: middle }
+.said {
+  position: relative;
+  display: inline-flex;
+  align-items: center;
+  gap: 0.4em;
+  color: var(--green);
+  vertical-align: middle;
+}
+
 .said.wrong { color: var(--red) }
 .said span { color: var(--ink) }
 

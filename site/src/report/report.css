@@ -23,9 +23,24 @@
   text-transform: uppercase;
 }
 
-h2 { margin: 1.2rem 0 0; outline: none; font: 700 clamp(1.7rem, 5vw, 2.7rem) / 1.08 var(--serif); text-align: center; text-wrap: balance }
+h2 {
+  margin: 1.2rem 0 0;
+  outline: none;
+  font: 700 clamp(1.7rem, 5vw, 2.7rem) / 1.08 var(--serif);
+  text-align: center;
+  text-wrap: balance;
+}
 
-.totals { display: grid; grid-template-columns: repeat(4, 1fr); gap: 0.7rem 0; margin: 0; padding: 0.8rem 0; border-block: 1px solid var(--ink); text-align: center }
+.totals {
+  display: grid;
+  grid-template-columns: repeat(4, 1fr);
+  gap: 0.7rem 0;
+  margin: 0;
+  padding: 0.8rem 0;
+  border-block: 1px solid var(--ink);
+  text-align: center;
+}
+
 dt { color: var(--faded-ink); font-size: 0.85rem }
 dd { margin: 0; font: 700 2rem/1.1 var(--serif) }
 
