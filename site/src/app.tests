@@ -58,3 +58,15 @@ test "nothing that's clicked or pressed at random breaks the page" {
   set_time_limit(120s)
   arrive().run_random_steps(60)
 }
+
+test "the bars are as long as the chances, the awkwardness and the wait for the next hint" {
+  tab = arrive()
+  tab.set_frame_rate(60)
+  tab.key_down("space")
+  wait(6020ms)
+  expect tab.attribute(css(".top .bar"), "style") == "width: 50%;"
+  expect tab.attribute(css("[aria-posinset='2'] .bar"), "style") == "width: 17%;"
+  expect tab.attribute(css(".track"), "style") == "--filled: 8%;"
+  expect tab.attribute(css(".to-come", text: "Hint 3"), "style") == "--filled: 25%;"
+  expect tab.attribute(css(".to-come", text: "Hint 4"), "style") == "--filled: 0%;"
+}

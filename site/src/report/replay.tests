@@ -50,3 +50,11 @@ test "each introduction has its own replay" {
   expect tab.texts(css(".next"))
     == ["The next hint There wasn’t one. They had told you everything."]
 }
+
+test "a gain's bar rises from the line and a loss's hangs from it, to one scale" {
+  set_time_limit(120s)
+  bars = report().bounding_boxes(css(".payoff rect"))
+  (loss_of_26, gain_of_76) = (bars[3], bars[4])
+  expect (gain_of_76.y + gain_of_76.height - loss_of_26.y).abs() < 0.1
+  expect (gain_of_76.height * 26.0 / 76.0 - loss_of_26.height).abs() < 0.1
+}

@@ -49,3 +49,10 @@ test "a challenge takes a friend to the same party" {
   play_evening(friend, [0, 0, 0, 0, 0])
   expect friend.texts(css(".dateline, tbody tr")) == tab.texts(css(".dateline, tbody tr"))
 }
+
+test "the report says when the next hint would have misled" {
+  tab = arrive(address: "/?party=6")
+  play_evening(tab, [1, 0, 0, 0, 0])
+  expect tab.texts(css("tbody tr"))[0]
+    == "Your flatmate Drew Mulberry (right) +99 Toni Bellwether (wrong) −16 −115 Just in time"
+}
