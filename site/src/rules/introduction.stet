@@ -58,10 +58,6 @@ pub fn Introduction.stall(edit self, ms: Size) {
     @held == min(old @held + ms, breath_ms) and (@spoken is none) == (@held < breath_ms)
   }
 
-  claim every card: Card {
-    if (old self).is_ruled_out(card) { @is_ruled_out(card) }
-  }
-
   if @spoken is not none { return }
   @held = min(@held + ms, breath_ms)
   if @held == breath_ms { @release() }
