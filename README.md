@@ -52,7 +52,9 @@ These hold for the code in site/src/rules, for every call that returns.
 
 ## What's only tested
 
-- Which cards a hint rules out or favors, the exact percentages and scores, and the order of ties.
+- Which hints have come by a given moment, and which cards a hint rules out or favors. The claims
+  above take these as given.
+- The exact percentages and scores, and the order of ties.
 - That the percentages are true odds, that the report's "on average" figure is the real average, and
   that being sure enough beats both blurting and waiting to be certain. Each is measured over hundreds
   of parties.
