@@ -34,6 +34,8 @@ pub type Hobby = Fact where it.topic == :hobby
 pub data Card { name: Text, job: Job, pet: Pet, school: School, hobby: Hobby }
 
 pub fn Card.fact(self, topic: Topic) -> Fact {
+  claim result.topic == topic
+
   match topic {
     :job => @job
     :pet => @pet
@@ -42,4 +44,8 @@ pub fn Card.fact(self, topic: Topic) -> Fact {
   }
 }
 
-pub fn Card.has(self, fact: Fact) -> Bool { @fact(fact.topic) == fact }
+pub fn Card.has(self, fact: Fact) -> Bool {
+  claim result == (fact == @job or fact == @pet or fact == @school or fact == @hobby)
+
+  @fact(fact.topic) == fact
+}

@@ -18,7 +18,11 @@ pub data Encounter { listener: Listener, book: List<Card>, stranger: Card, scrip
     and book.has(stranger)
     and not ranking.is_ruled_out(stranger, script)
 
-pub fn Encounter.hints_at(self, held: Held) -> [Hint] { @script[..timing.hints_by(held)] }
+pub fn Encounter.hints_at(self, held: Held) -> [Hint] {
+  claim result.is_prefix_of(@script) and result.size == timing.hints_by(held)
+
+  @script[..timing.hints_by(held)]
+}
 
 // What comes of letting go at some moment. `percent` is the chance that the book gave the name.
 pub data Release { held: Held, said: Card, percent: Int, is_right: Bool, charm: Int }

@@ -43,6 +43,20 @@ pub data Hint { clue: Clue, is_clear: Bool }
 // A half-heard hint is right this many times for each time that it's wrong.
 pub const half_heard_odds = 3
 
-pub fn Hint.rules_out(self, card: Card) -> Bool { @is_clear and not @clue.fits(card) }
+// The page shows a hint as two facts. This says that one of them is written on the card.
+pub spec fn Hint.is_on(self, card: Card) -> Bool {
+  written: [Fact] = [card.job, card.pet, card.school, card.hobby]
+  written.has(@clue.first) or written.has(@clue.second)
+}
 
-pub fn Hint.favors(self, card: Card) -> Bool { not @is_clear and @clue.fits(card) }
+pub fn Hint.rules_out(self, card: Card) -> Bool {
+  claim result == (@is_clear and not @is_on(card))
+
+  @is_clear and not @clue.fits(card)
+}
+
+pub fn Hint.favors(self, card: Card) -> Bool {
+  claim result == (not @is_clear and @is_on(card))
+
+  not @is_clear and @clue.fits(card)
+}

@@ -2,7 +2,11 @@
 import ./cards { Card }
 import ./hints { Hint, half_heard_odds }
 
-pub fn is_ruled_out(card: Card, hints: [Hint]) -> Bool { hints.any(hint => hint.rules_out(card)) }
+pub fn is_ruled_out(card: Card, hints: [Hint]) -> Bool {
+  claim result == any hint in hints { hint.is_clear and not hint.is_on(card) }
+
+  hints.any(hint => hint.rules_out(card))
+}
 
 // This is Bayes' rule in whole numbers. Every card starts at 1, and its chance of being the
 // stranger's is its share of the book's total weight.
@@ -12,6 +16,21 @@ pub fn weight(card: Card, hints: [Hint]) -> Int {
 
   if is_ruled_out(card, hints) { return 0 }
   half_heard_odds.pow(hints.count(hint => hint.favors(card)))
+}
+
+// These settle every weight. Each card starts level, a clear hint rules out the cards that it isn't
+// on, and a half-heard one triples those that it is on.
+pub proof fn each_hint_counts_once(card: Card, hints: [Hint], next: Int) {
+  require 0 <= next < hints.size
+
+  spec factor = match (hints[next].is_clear, hints[next].is_on(card)) {
+    (true, false) => 0
+    (false, true) => 3
+    else => 1
+  }
+
+  claim weight(card, []) == 1
+  claim weight(card, hints[..=next]) == factor * weight(card, hints[..next])
 }
 
 // The likeliest card comes first. Cards that tie stay in the book's order.

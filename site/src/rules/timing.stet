@@ -11,6 +11,9 @@ pub type Held = Int where 0 <= it <= breath_ms
 pub type HintCount = Int where 0 <= it <= hint_count
 
 pub fn hints_by(held: Held) -> HintCount {
+  spec due = [1000, 5000, 9000, 13_000, 17_000, 21_000, 25_000, 29_000]
+  claim every i in 0..due.size { (i < result) == (due[i] <= held) }
+
   if held < first_hint_ms { 0 } else { (held - first_hint_ms) / hint_gap_ms + 1 }
 }
 
