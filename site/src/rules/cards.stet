@@ -49,3 +49,16 @@ pub fn Card.has(self, fact: Fact) -> Bool {
 
   @fact(fact.topic) == fact
 }
+
+// The names are in alphabetical order, and no two are the same.
+pub fn is_alphabetical(book: [Card]) -> Bool {
+  claim result == every later in 0..book.size {
+    every earlier in 0..later { book[earlier].name < book[later].name }
+  }
+
+  for i in 1..book.size {
+    if book[i - 1].name >= book[i].name { return false }
+  }
+
+  true
+}

@@ -1,5 +1,5 @@
 // All that is settled before an introduction begins.
-import ./cards { Card }
+import ./cards { Card, is_alphabetical }
 import ./hints { Hint }
 import ./listeners { Listener }
 import ./ranking
@@ -12,9 +12,10 @@ pub fn charm_for(listener: Listener, held: Held, is_right: Bool) -> Int {
   reward - timing.awkwardness(held)
 }
 
-// The stranger is in the book, and no hint in the script rules them out.
+// The book is alphabetical, the stranger is in it, and no hint in the script rules them out.
 pub data Encounter { listener: Listener, book: List<Card>, stranger: Card, script: List<Hint> }
   where script.size == timing.hint_count
+    and is_alphabetical(book)
     and book.has(stranger)
     and not ranking.is_ruled_out(stranger, script)
 
@@ -32,6 +33,13 @@ pub fn Encounter.release_at(self, held: Held) -> Release {
   claim result.said == ranking.ranked(@book, @hints_at(held))[0]
   claim not ranking.is_ruled_out(result.said, @hints_at(held))
   claim result.is_right == (result.said == @stranger)
+
+  // Nobody says the stranger's name and is told that it's wrong.
+  claim result.is_right == (result.said.name == @stranger.name)
+
+  // Nobody is told that they're 100% sure and then turns out to be wrong.
+  claim result.percent == ranking.percent(result.said, @book, @hints_at(held))
+  claim if result.percent == 100 { result.is_right }
 
   // However long it took, a right name never loses charm, and a wrong one always does.
   claim result.is_right == (result.charm >= 0)

@@ -1,5 +1,5 @@
 // How likely each card is, given some hints. Nothing in this file is told who the stranger is.
-import ./cards { Card }
+import ./cards { Card, is_alphabetical }
 import ./hints { Hint, half_heard_odds }
 
 pub fn is_ruled_out(card: Card, hints: [Hint]) -> Bool {
@@ -33,12 +33,24 @@ pub proof fn each_hint_counts_once(card: Card, hints: [Hint], next: Int) {
   claim weight(card, hints[..=next]) == factor * weight(card, hints[..next])
 }
 
+// One card belongs above another if it's likelier, or just as likely and earlier in the alphabet.
+pub spec fn outranks(card: Card, other: Card, hints: [Hint]) -> Bool {
+  weight(card, hints) > weight(other, hints)
+    or (weight(card, hints) == weight(other, hints) and card.name < other.name)
+}
+
 // The likeliest card comes first. Cards that tie stay in the book's order.
 pub fn ranked(book: [Card], hints: [Hint]) -> List<Card> {
   claim is_permutation(result, book)
   claim every later in 0..result.size {
     every earlier in 0..later {
       weight(result[earlier], hints) >= weight(result[later], hints)
+    }
+  }
+
+  claim if is_alphabetical(book) {
+    every later in 0..result.size {
+      every earlier in 0..later { outranks(result[earlier], result[later], hints) }
     }
   }
 
@@ -49,13 +61,32 @@ pub fn top(book: [Card], hints: [Hint]) -> Card {
   require not book.is_empty()
   claim book.has(result)
   claim every card in book { weight(card, hints) <= weight(result, hints) }
+  claim if is_alphabetical(book) {
+    every card in book { card == result or outranks(result, card, hints) }
+  }
 
   ranked(book, hints)[0]
 }
 
 // A card's chance, to the nearest percent.
 pub fn percent(card: Card, book: [Card], hints: [Hint]) -> Int {
+  require book.has(card)
+  spec part = weight(card, hints)
+  spec whole = book.sum(other => weight(other, hints))
+  spec is_alone = every other in book { is_ruled_out(other, hints) == (other != card) }
+
+  // Only what's certain is shown as 0% or 100%.
+  claim 0 <= result <= 100
   claim (result == 0) == is_ruled_out(card, hints)
+  claim if is_alphabetical(book) { (result == 100) == is_alone }
+
+  // Any other chance is its share of the weight, rounded to a number from 1 to 99.
+  claim if 0 < whole <= 100 * part <= 99 * whole {
+    2 * (result * whole - 100 * part).abs() <= whole
+  }
+
+  claim if 0 < 100 * part < whole { result == 1 }
+  claim if 99 * whole < 100 * part < 100 * whole { result == 99 }
 
   share(weight(card, hints), book.sum(other => weight(other, hints)))
 }

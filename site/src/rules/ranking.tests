@@ -28,3 +28,8 @@ test "the order of the hints makes no difference" (a: Hint, b: Hint, c: Hint) {
 test "only certainty is shown as 0% or 100%" {
   expect [0, 1, 729, 730].map(part => share(part, 730)) == [0, 1, 99, 100]
 }
+
+test "of two cards that tie for the top, the one that's first in the alphabet is said" {
+  expect top(book, [half_heard(:ropes)]) == bo and top(book, [clear(:rows)]) == di
+  expect ranked(book, [clear(:ropes)]) == [bo, cy, ade, di]
+}
