@@ -2,7 +2,7 @@
 // the stranger is any card with equal chance, and what's talked about, and how clearly it's heard,
 // depend on nothing that the player hasn't seen.
 import random { Rng }
-import ./cards { Card, Fact, Topic }
+import ./cards { Card, Fact, Topic, is_alphabetical }
 import ./encounter { Encounter }
 import ./hints { Clue, Hint, half_heard_odds }
 import ./listeners { Listener }
@@ -11,6 +11,9 @@ import ./ranking
 import ./timing
 
 pub fn deal(edit rng: Rng, listener: Listener, guests: [Text]) -> Encounter {
+  proved require not guests.is_empty() and guests.all_distinct(name => name)
+  claim result.listener == listener and result.book.size == guests.size
+
   book = deal_book(edit rng, guests)
   stranger = book[rng.below(book.size)]
   var script = List<Hint>()
@@ -21,6 +24,9 @@ pub fn deal(edit rng: Rng, listener: Listener, guests: [Text]) -> Encounter {
     script.push(deal_hint(edit rng, subject, stranger, is_clear))
   }
 
+  // These are Encounter's conditions, which would otherwise only be checked as each one is dealt.
+  prove script.size == timing.hint_count and is_alphabetical(book) and book.has(stranger)
+  prove not ranking.is_ruled_out(stranger, script)
   Encounter { listener, book, stranger, script }
 }
 
@@ -38,9 +44,14 @@ pub fn next_subjects(book: [Card], hints: [Hint]) -> List<Clue> {
 // Deals one encounter for each listener. No name is in two of their books.
 pub fn deal_party(seed: Int) -> List<Encounter> {
   claim result.size == Listener.all.size
+  claim every i in 0..result.size {
+    result[i].listener == Listener.all[i] and result[i].book.size == Listener.all[i].cards
+  }
 
   var rng = random.new(seed), encounters = List<Encounter>(), used = 0
   guests = rng.sample(names, names.size)
+  prove names.all_distinct(name => name)
+  prove guests.all_distinct(name => name)
   for listener in Listener.all {
     encounters.push(deal(edit rng, listener, guests[used..used + listener.cards]))
     used += listener.cards
@@ -51,10 +62,22 @@ pub fn deal_party(seed: Int) -> List<Encounter> {
 
 // The book is alphabetical, and no two of its cards have all the same facts.
 fn deal_book(edit rng: Rng, guests: [Text]) -> List<Card> {
+  proved require guests.all_distinct(name => name)
+  claim result.size == guests.size and is_alphabetical(result)
+
   var book = List<Card>()
-  for name in guests.sorted() {
+  in_order = guests.sorted()
+  proof permutation_distinct(in_order, guests, name => name)
+  for at, name in in_order {
+    invariant book.size == at and every i in 0..at { book[i].name == in_order[i] }
+
     var card = deal_card(edit rng, name)
-    while book.any(other => Card { ..other, name } == card) { card = deal_card(edit rng, name) }
+    while book.any(other => Card { ..other, name } == card) {
+      invariant card.name == name
+
+      card = deal_card(edit rng, name)
+    }
+
     book.push(card)
   }
 
