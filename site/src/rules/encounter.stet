@@ -8,6 +8,8 @@ import ./timing { Held }
 pub const right_name_charm = 100
 
 pub fn charm_for(listener: Listener, held: Held, is_right: Bool) -> Int {
+  claim result + timing.awkwardness(held) == if is_right { 100 } else { -listener.gaffe }
+
   reward = if is_right { right_name_charm } else { -listener.gaffe }
   reward - timing.awkwardness(held)
 }
@@ -29,6 +31,8 @@ pub fn Encounter.hints_at(self, held: Held) -> [Hint] {
 pub data Release { held: Held, said: Card, percent: Int, is_right: Bool, charm: Int }
 
 pub fn Encounter.release_at(self, held: Held) -> Release {
+  claim never panics
+  claim terminates
   claim result.held == held
   claim result.said == ranking.ranked(@book, @hints_at(held))[0]
   claim not ranking.is_ruled_out(result.said, @hints_at(held))
@@ -41,6 +45,8 @@ pub fn Encounter.release_at(self, held: Held) -> Release {
   claim result.percent == ranking.percent(result.said, @book, @hints_at(held))
   claim if result.percent == 100 { result.is_right }
 
+  claim result.charm == charm_for(@listener, held, result.is_right)
+
   // However long it took, a right name never loses charm, and a wrong one always does.
   claim result.is_right == (result.charm >= 0)
 
@@ -49,4 +55,10 @@ pub fn Encounter.release_at(self, held: Held) -> Release {
   is_right = said == @stranger
   percent = ranking.percent(said, @book, hints)
   Release { held, said, percent, is_right, charm: charm_for(@listener, held, is_right) }
+}
+
+// This is what letting go at its moment brings. The charm is spelled out for the report's proofs.
+pub spec fn Encounter.gives(self, release: Release) -> Bool {
+  release == @release_at(release.held)
+    and release.charm == charm_for(@listener, release.held, release.is_right)
 }

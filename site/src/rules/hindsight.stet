@@ -16,6 +16,7 @@ pub fn one_more_hint(outcome: Outcome) -> Wait? {
     wait.release.held > outcome.release.held
       and wait.release == outcome.encounter.release_at(wait.release.held)
       and outcome.encounter.hints_at(wait.release.held) == heard + [wait.hint]
+      and outcome.encounter.hints_at(wait.release.held - 1) == heard
   }
 
   shown = timing.hints_by(outcome.release.held)
@@ -25,12 +26,35 @@ pub fn one_more_hint(outcome: Outcome) -> Wait? {
 
 // The charm that the wait would have added. With no hint left to wait for, it adds nothing.
 pub fn gain(outcome: Outcome) -> Int {
+  claim match one_more_hint(outcome) {
+    some(wait) => outcome.release.charm + result == wait.release.charm
+    none => result == 0
+  }
+
+  // The report only says that waiting would have paid if it would have put a wrong name right.
+  claim (result > 0)
+    == (not outcome.release.is_right and one_more_hint(outcome)?.release.is_right == true)
+
   wait = one_more_hint(outcome) else return 0
+  prove wait.release.charm
+    == encounter.charm_for(outcome.encounter.listener, wait.release.held, wait.release.is_right)
+  proof timing.awkwardness_grows_every_second(outcome.release.held, wait.release.held)
   wait.release.charm - outcome.release.charm
 }
 
 // A release for each number of hints, from none to all. The player's own is among them.
 pub fn every_release(outcome: Outcome) -> List<Release> {
+  spec heard = timing.hints_by(outcome.release.held)
+  claim result.size == timing.hint_count + 1 and result[heard] == outcome.release
+  claim every hints in 0..result.size {
+    result[hints] == outcome.encounter.release_at(result[hints].held)
+      and timing.hints_by(result[hints].held) == hints
+      and (hints == heard or result[hints].held == timing.time_of(hints))
+  }
+
+  // The chart's bar for the next hint is the wait that the rest of the report describes.
+  claim if one_more_hint(outcome) is some(wait) { result[heard + 1] == wait.release }
+
   shown = timing.hints_by(outcome.release.held)
   List.filled_by(timing.hint_count + 1, hints => {
     if hints == shown {

@@ -1,7 +1,11 @@
+import ./introduction { Introduction }
 import ./samples { bo, half_heard, meeting_bo }
 
 fn letting_go(met: Encounter, held: Held) -> Outcome {
-  Outcome { encounter: met, release: met.release_at(held) }
+  var introduction = Introduction(met)
+  introduction.stall(held)
+  introduction.release()
+  introduction.outcome() else panic("a name has been said")
 }
 
 test "one more hint can turn a wrong name right" {

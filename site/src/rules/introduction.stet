@@ -13,9 +13,12 @@ pub type Introduction {
   pub readonly held: Held,
   pub readonly spoken: Release?,
 }
-  claim if @spoken is some(release) { release == @encounter.release_at(@held) }
+  claim if @spoken is some(release) { release.held == @held and @encounter.gives(release) }
 
-pub data Outcome { encounter: Encounter, release: Release }
+// Only an introduction that has ended can make one, so the report can't be given a release that
+// belongs to some other encounter.
+pub type Outcome { pub readonly encounter: Encounter, pub readonly release: Release }
+  claim @encounter.gives(@release)
 
 pub fn Introduction.new(encounter: Encounter) -> Introduction {
   claim result.encounter == encounter and result.hints().is_empty() and result.spoken is none
@@ -35,7 +38,8 @@ pub fn Introduction.ranked(self) -> List<Card> { ranking.ranked(@book(), @hints(
 pub fn Introduction.is_ruled_out(self, card: Card) -> Bool { ranking.is_ruled_out(card, @hints()) }
 
 pub fn Introduction.outcome(self) -> Outcome? {
-  claim (result is none) == (@spoken is none)
+  claim result?.release == @spoken
+  claim if result is some(outcome) { outcome.encounter == @encounter }
 
   Outcome { encounter: @encounter, release: try @spoken }
 }

@@ -7,3 +7,7 @@ pub table Listener | cards: Int | gaffe: Int | clear_percent: Int {
   ex               | 7          | 70         | 32
   ambassador       | 8          | 100        | 30
 }
+
+claim every listener: Listener {
+  10 <= listener.gaffe <= 100 and 0 <= listener.clear_percent <= 100
+}

@@ -1,6 +1,9 @@
 // How likely each card is, given some hints. Nothing in this file is told who the stranger is.
 import ./cards { Card, is_alphabetical }
 import ./hints { Hint, half_heard_odds }
+import ./timing { hint_count }
+
+const most_weight = half_heard_odds.pow(hint_count)
 
 pub fn is_ruled_out(card: Card, hints: [Hint]) -> Bool {
   claim result == any hint in hints { hint.is_clear and not hint.is_on(card) }
@@ -11,17 +14,21 @@ pub fn is_ruled_out(card: Card, hints: [Hint]) -> Bool {
 // This is Bayes' rule in whole numbers. Every card starts at 1, and its chance of being the
 // stranger's is its share of the book's total weight.
 pub fn weight(card: Card, hints: [Hint]) -> Int {
-  claim result >= 0
+  require hints.size <= hint_count
+  claim never panics
+  claim 0 <= result <= most_weight
   claim (result == 0) == is_ruled_out(card, hints)
 
   if is_ruled_out(card, hints) { return 0 }
-  half_heard_odds.pow(hints.count(hint => hint.favors(card)))
+  in_favor = hints.count(hint => hint.favors(card))
+  proof power_grows_with_exponent(half_heard_odds, in_favor, hint_count)
+  half_heard_odds.pow(in_favor)
 }
 
 // These settle every weight. Each card starts level, a clear hint rules out the cards that it isn't
 // on, and a half-heard one triples those that it is on.
 pub proof fn each_hint_counts_once(card: Card, hints: [Hint], next: Int) {
-  require 0 <= next < hints.size
+  require 0 <= next < hints.size <= hint_count
 
   spec factor = match (hints[next].is_clear, hints[next].is_on(card)) {
     (true, false) => 0
@@ -35,12 +42,15 @@ pub proof fn each_hint_counts_once(card: Card, hints: [Hint], next: Int) {
 
 // One card belongs above another if it's likelier, or just as likely and earlier in the alphabet.
 pub spec fn outranks(card: Card, other: Card, hints: [Hint]) -> Bool {
+  require hints.size <= hint_count
+
   weight(card, hints) > weight(other, hints)
     or (weight(card, hints) == weight(other, hints) and card.name < other.name)
 }
 
 // The likeliest card comes first. Cards that tie stay in the book's order.
 pub fn ranked(book: [Card], hints: [Hint]) -> List<Card> {
+  require hints.size <= hint_count
   claim is_permutation(result, book)
   claim every later in 0..result.size {
     every earlier in 0..later {
@@ -58,7 +68,7 @@ pub fn ranked(book: [Card], hints: [Hint]) -> List<Card> {
 }
 
 pub fn top(book: [Card], hints: [Hint]) -> Card {
-  require not book.is_empty()
+  require not book.is_empty(), hints.size <= hint_count
   claim book.has(result)
   claim every card in book { weight(card, hints) <= weight(result, hints) }
   claim if is_alphabetical(book) {
@@ -70,10 +80,12 @@ pub fn top(book: [Card], hints: [Hint]) -> Card {
 
 // A card's chance, to the nearest percent.
 pub fn percent(card: Card, book: [Card], hints: [Hint]) -> Int {
-  require book.has(card)
+  require book.has(card), hints.size <= hint_count
   spec part = weight(card, hints)
   spec whole = book.sum(other => weight(other, hints))
   spec is_alone = every other in book { is_ruled_out(other, hints) == (other != card) }
+
+  claim never panics
 
   // Only what's certain is shown as 0% or 100%.
   claim 0 <= result <= 100
@@ -88,6 +100,7 @@ pub fn percent(card: Card, book: [Card], hints: [Hint]) -> Int {
   claim if 0 < 100 * part < whole { result == 1 }
   claim if 99 * whole < 100 * part < 100 * whole { result == 99 }
 
+  proof sum_bounds(book, other => weight(other, hints), 0, most_weight)
   share(weight(card, hints), book.sum(other => weight(other, hints)))
 }
 

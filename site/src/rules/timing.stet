@@ -38,3 +38,12 @@ pub proof fn awkwardness_grows_every_second(earlier: Held, later: Held) {
   claim if later >= earlier { awkwardness(later) >= awkwardness(earlier) }
   claim if later >= earlier + 1000 { awkwardness(later) > awkwardness(earlier) }
 }
+
+pub proof fn awkwardness_speeds_up_from_0_to_100(held: Held) {
+  claim awkwardness(0) == 0 and awkwardness(breath_ms) == 100
+
+  // Each four seconds cost more than the four before them.
+  claim if 4000 <= held <= breath_ms - 4000 {
+    awkwardness(held + 4000) - awkwardness(held) > awkwardness(held) - awkwardness(held - 4000)
+  }
+}
