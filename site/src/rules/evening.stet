@@ -12,33 +12,56 @@ pub type Evening {
   pub readonly position: Int,
 }
   claim 0 <= @position < @introductions.size
+  // Every earlier introduction has ended, and no later one has begun.
+  claim every i in 0..@position { @introductions[i].spoken is not none }
+  claim every i in @position + 1..@introductions.size { @introductions[i].is_untouched() }
+  // This covers each method that changes an evening, including any that's added later.
+  claim every method { @follows(old self) }
 
 pub fn Evening.new(party: Party) -> Evening {
+  claim result.party == party and result.is_untouched()
+  claim result.introductions.size == 5
+
   introductions = deal.deal_party(party).map(encounter => Introduction(encounter))
   Evening { party, introductions, position: 0 }
 }
+
+pub spec fn Evening.is_untouched(self) -> Bool { @position == 0 and @current().is_untouched() }
 
 pub fn Evening.current(self) -> read Introduction { @introductions[@position] }
 
 pub fn Evening.is_last(self) -> Bool { @position == @introductions.size - 1 }
 
+// One for each name that has been said, in order, so none gives away a stranger too soon.
 pub fn Evening.outcomes(self) -> List<Outcome> {
-  @introductions.filter_map(introduction => introduction.outcome())
+  claim never panics
+  claim result.size == if @current().spoken is none { @position } else { @position + 1 }
+  claim every i in 0..result.size { @introductions[i].outcome() == result[i] }
+
+  ended = if @current().spoken is none { @position } else { @position + 1 }
+  @introductions[..ended].map(introduction => introduction.outcome() else panic("it has ended"))
 }
 
-spec fn Evening.follows(self, before: Evening) -> Bool {
-  @introductions.size == before.introductions.size
-    and every i in 0..@introductions.size { @introductions[i].follows(before.introductions[i]) }
+// It's the same party, it hasn't gone back or skipped anyone, and at most the introduction that was
+// under way has changed.
+pub spec fn Evening.follows(self, before: Evening) -> Bool {
+  @party == before.party
+    and before.position <= @position <= before.position + 1
+    and @introductions.size == before.introductions.size
+    and (every i in 0..@introductions.size { @introductions[i].follows(before.introductions[i]) })
+    and every i in 0..@introductions.size {
+      i == before.position or @introductions[i] == before.introductions[i]
+    }
 }
 
 pub fn Evening.stall(edit self, ms: Size) {
-  claim @follows(old self)
+  claim @position == old @position and @current().is_stalled((old self).current(), ms)
 
   @introductions[@position].stall(ms)
 }
 
 pub fn Evening.release(edit self) {
-  claim @follows(old self)
+  claim @position == old @position and @current().is_released((old self).current())
   claim @current().spoken?.said == (old self).current().ranked()[0]
 
   @introductions[@position].release()
@@ -46,7 +69,7 @@ pub fn Evening.release(edit self) {
 
 // There's no walking away from an introduction until a name has been said.
 pub fn Evening.move_on(edit self) {
-  claim @follows(old self)
+  claim @introductions == old @introductions
   claim (@position > old @position) == (old @current().spoken is not none and not old @is_last())
 
   if @current().spoken is not none and not @is_last() { @position += 1 }

@@ -14,6 +14,12 @@ pub type Introduction {
   pub readonly spoken: Release?,
 }
   claim if @spoken is some(release) { release.held == @held and @encounter.gives(release) }
+  // However a name came out, by letting go or for lack of breath, it's the one that's on top.
+  claim if @spoken is some(release) {
+    release.said == ranking.ranked(@encounter.book, @encounter.hints_at(@held))[0]
+  }
+  // This covers each method that changes an introduction, including any that's added later.
+  claim every method { @follows(old self) }
 
 // Only an introduction that has ended can make one, so the report can't be given a release that
 // belongs to some other encounter.
@@ -21,17 +27,23 @@ pub type Outcome { pub readonly encounter: Encounter, pub readonly release: Rele
   claim @encounter.gives(@release)
 
 pub fn Introduction.new(encounter: Encounter) -> Introduction {
-  claim result.encounter == encounter and result.hints().is_empty() and result.spoken is none
+  claim result.encounter == encounter and result.hints().is_empty() and result.is_untouched()
 
   Introduction { encounter, held: 0, spoken: none }
 }
+
+pub spec fn Introduction.is_untouched(self) -> Bool { @held == 0 and @spoken is none }
 
 pub fn Introduction.listener(self) -> Listener { @encounter.listener }
 
 pub fn Introduction.book(self) -> [Card] { @encounter.book }
 
 // The hints that have been shown so far.
-pub fn Introduction.hints(self) -> [Hint] { @encounter.hints_at(@held) }
+pub fn Introduction.hints(self) -> [Hint] {
+  claim result.is_prefix_of(@encounter.script) and result.size == timing.hints_by(@held)
+
+  @encounter.hints_at(@held)
+}
 
 pub fn Introduction.ranked(self) -> List<Card> { ranking.ranked(@book(), @hints()) }
 
@@ -44,23 +56,33 @@ pub fn Introduction.outcome(self) -> Outcome? {
   Outcome { encounter: @encounter, release: try @spoken }
 }
 
-// What every step has to keep: the stranger and their hints are the same, a name that was ruled out
-// still is, and a name that was said stays said.
+// What every step has to keep: the stranger and their hints are the same, no time or hint is taken
+// back, a name that was ruled out still is, and a name that was said stays said.
 pub spec fn Introduction.follows(self, before: Introduction) -> Bool {
   @encounter == before.encounter
+    and @held >= before.held
+    and before.hints().is_prefix_of(@hints())
     and (before.spoken is none or @spoken == before.spoken)
     and every card: Card {
       if before.is_ruled_out(card) { @is_ruled_out(card) }
     }
 }
 
+// Time passes until a name is said, and only running out of breath says one.
+pub spec fn Introduction.is_stalled(self, before: Introduction, ms: Int) -> Bool {
+  if before.spoken is not none { return self == before }
+  @held == min(before.held + ms, breath_ms) and (@spoken is none) == (@held < breath_ms)
+}
+
+// No time passes, and the name that was on top has been said.
+pub spec fn Introduction.is_released(self, before: Introduction) -> Bool {
+  if before.spoken is not none { return self == before }
+  @held == before.held and @spoken is some(release) and release.said == before.ranked()[0]
+}
+
 // Keeps talking for this many milliseconds. When the breath runs out, the name comes out by itself.
 pub fn Introduction.stall(edit self, ms: Size) {
-  claim @follows(old self)
-  claim if old @spoken is not none { identical(self, old self) }
-  claim if old @spoken is none {
-    @held == min(old @held + ms, breath_ms) and (@spoken is none) == (@held < breath_ms)
-  }
+  claim @is_stalled(old self, ms)
 
   if @spoken is not none { return }
   @held = min(@held + ms, breath_ms)
@@ -68,8 +90,7 @@ pub fn Introduction.stall(edit self, ms: Size) {
 }
 
 pub fn Introduction.release(edit self) {
-  claim @follows(old self) and @held == old @held
-  claim if old @spoken is not none { self == old self }
+  claim @is_released(old self)
   claim @spoken is some(release) and release.said == (old self).ranked()[0]
 
   @spoken = @encounter.release_at(@held)
