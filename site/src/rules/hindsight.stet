@@ -1,10 +1,9 @@
 // What waiting for another hint would have brought.
-import ./deal
 import ./encounter { Encounter, Release }
-import ./hints { Hint, half_heard_odds }
+import ./foresight { Knowledge }
+import ./hints { Hint }
 import ./introduction { Outcome }
-import ./ranking
-import ./timing { Held }
+import ./timing
 
 // The hint that was coming next, and what letting go at the moment it came would have done.
 pub data Wait { hint: Hint, release: Release }
@@ -68,39 +67,21 @@ pub fn every_release(outcome: Outcome) -> List<Release> {
 // The mean gain over every hint that might have come next, going only by what the player knew.
 // This tells a good decision from a lucky one.
 pub fn expected_gain(outcome: Outcome) -> Int? {
-  wait = try one_more_hint(outcome)
-  met = outcome.encounter
-  heard = met.hints_at(outcome.release.held)
-  now = expected_charm(met, outcome.release.held, top_share(met, heard, []))
-  later = expected_charm(met, wait.release.held, chance_after_another(met, heard))
-  (later - now).round().to_int()
-}
-
-fn expected_charm(met: Encounter, held: Held, chance: F64) -> F64 {
-  if_right = F64(encounter.charm_for(met.listener, held, true))
-  if_wrong = F64(encounter.charm_for(met.listener, held, false))
-  chance * if_right + (1.0 - chance) * if_wrong
-}
-
-// The chance that the top name will be right after one more hint, whatever that turns out to be.
-fn chance_after_another(met: Encounter, heard: [Hint]) -> F64 {
-  subjects = deal.next_subjects(met.book, heard)
-  clear = F64(met.listener.clear_percent) / 100.0
-
-  // A card's weight already has the 3 or the 1 of a half-heard hint, so this divides by their sum.
-  half_heard = (1.0 - clear) / F64(half_heard_odds + 1)
-  var total = 0.0
-  for clue in subjects.flat_map(subject => [subject, subject.opposite]) {
-    total += clear * top_share(met, heard, [Hint { clue, is_clear: true }])
-    total += half_heard * top_share(met, heard, [Hint { clue, is_clear: false }])
+  spec met = outcome.encounter
+  spec held = outcome.release.held
+  claim (result is none) == (one_more_hint(outcome) is none)
+  claim if result is some(mean) {
+    mean
+      == Knowledge {
+        listener: met.listener,
+        book: met.book,
+        heard: met.hints_at(held),
+        held,
+      }.expected_gain()
   }
 
-  total / F64(subjects.size)
-}
-
-// The top card's weight after some more hints, as a share of the book's weight before them.
-fn top_share(met: Encounter, heard: [Hint], more: [Hint]) -> F64 {
-  after = heard + more
-  total = met.book.sum(card => ranking.weight(card, heard))
-  F64(ranking.weight(ranking.top(met.book, after), after)) / F64(total)
+  Encounter { listener, book, .. } = outcome.encounter
+  heard = outcome.encounter.hints_at(outcome.release.held)
+  if heard.size == timing.hint_count { return none }
+  Knowledge { listener, book, heard, held: outcome.release.held }.expected_gain()
 }

@@ -1,5 +1,8 @@
+import ./cards { Card, Fact }
+import ./deal
+import ./timing { Held }
 import ./introduction { Introduction }
-import ./samples { bo, half_heard, meeting_bo }
+import ./samples { bo, clear, half_heard, meeting_bo }
 
 fn letting_go(met: Encounter, held: Held) -> Outcome {
   var introduction = Introduction(met)
@@ -28,6 +31,64 @@ test "after the last hint there's nothing to wait for" {
 test "the player's own release stands among the others" {
   releases = every_release(letting_go(meeting_bo(), 10_000))
   expect releases.map(release => release.charm) == [-50, -51, -56, -66, 76, 64, 50, 34, 16]
+}
+
+// How many times in 400 this is what's heard, once its subject has come up with this stranger.
+fn times_heard(hint: Hint, stranger: Card, clear_percent: Int) -> Int {
+  facts: List<Fact> = [stranger.job, stranger.pet, stranger.school, stranger.hobby]
+  is_true = facts.has(hint.clue.first) or facts.has(hint.clue.second)
+  match (hint.is_clear, is_true) {
+    (true, true) => 4 * clear_percent
+    (true, false) => 0
+    (false, true) => 3 * (100 - clear_percent)
+    (false, false) => 100 - clear_percent
+  }
+}
+
+// Plays out every stranger and next hint that the player couldn't rule out. Returns the real gains,
+// each with its odds.
+fn every_future(met: Encounter, held: Held) -> List<(i128, Int)> {
+  heard = met.hints_at(held)
+  clues = deal.next_subjects(met.book, heard).flat_map(subject => [subject, subject.opposite])
+  var futures = List<(i128, Int)>()
+  for stranger in met.book {
+    for next in clues.flat_map(clue => [clear(clue), half_heard(clue)]) {
+      var script = heard + [next], odds: i128 = 1
+      for hint in script {
+        odds *= times_heard(hint, stranger, met.listener.clear_percent)
+      }
+
+      if odds == 0 { continue }
+      script.grow_by(timing.hint_count - script.size, next)
+      futures.push((odds, gain(letting_go(Encounter { ..met, stranger, script }, held))))
+    }
+  }
+
+  futures
+}
+
+test "the expected gain is the mean over every way that the wait could have gone" (
+  seed: u32,
+  held: Held,
+) {
+  set_time_limit(120s)
+  for met in deal.deal_party(seed) {
+    expected = expected_gain(letting_go(met, held))
+    expect (expected is none) == (held >= 29_000)
+    mean = expected else continue
+    var total_odds: i128 = 0, total_gain: i128 = 0
+    for (odds, gain) in every_future(met, held) {
+      total_odds += odds
+      total_gain += odds * gain
+    }
+
+    // It's off by no more than the half point of rounding.
+    expect -total_odds <= 2 * (total_odds * mean - total_gain) <= total_odds
+
+    // On the odds, a hint never does harm, so waiting costs no more than its awkwardness.
+    later = timing.time_of(timing.hints_by(held) + 1)
+    expect mean >= timing.awkwardness(held) - timing.awkwardness(later)
+  }
 }
 
 test "over many parties, the expected gain is the mean of the real ones" {
