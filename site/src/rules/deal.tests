@@ -26,7 +26,7 @@ test "no subject comes up twice" (seed: u32) {
 test "a card that shows about 30% is the stranger about 30% of the time, and so on" {
   set_time_limit(120s)
   var cards = [0; 5], promised = [0; 5], found = [0; 5]
-  for seed in 0..600 {
+  for seed in 0..10_000 {
     for encounter in deal_party(seed) {
       for card in encounter.book {
         percent = ranking.percent(card, encounter.book, encounter.script[..3])
@@ -39,8 +39,43 @@ test "a card that shows about 30% is the stranger about 30% of the time, and so 
   }
 
   for band in 0..5 {
-    expect cards[band] > 500
-    expect (promised[band] - found[band]).abs() < 4 * cards[band]
+    expect cards[band] > 8000
+    expect (promised[band] - found[band]).abs() < cards[band]
+  }
+}
+
+// Compares how often something happened with how often it should have.
+type Tally { surplus: F64 = 0.0, variance: F64 = 0.0 }
+
+fn Tally.note(edit self, has_happened: Bool, chance: F64) {
+  @surplus += (if has_happened { 1.0 } else { 0.0 }) - chance
+  @variance += chance * (1.0 - chance)
+}
+
+// Chance alone is this far out, by four standard deviations, about once in 16,000 tallies.
+fn Tally.is_fair(self) -> Bool { @surplus.abs() < 4.0 * @variance.sqrt() }
+
+// The percentages and the report's averages both take these odds for granted.
+test "strangers, subjects and mishearings are dealt with the odds that the rules assume" {
+  set_time_limit(120s)
+  parties = List.filled_by(10_000, seed => deal_party(seed))
+  for position, listener in Listener.all {
+    var strangers = List.filled(listener.cards, Tally {}), subjects = List.filled(12, Tally {})
+    var clarity = List.filled(timing.hint_count, Tally {}), truth = Tally {}
+    for party in parties {
+      Encounter { book, stranger, script, .. } = party[position]
+      for i, card in book { strangers[i].note(card == stranger, 1.0 / F64(book.size)) }
+      for heard, hint in script {
+        clarity[heard].note(hint.is_clear, F64(listener.clear_percent) / 100.0)
+        if not hint.is_clear { truth.note(hint.clue.fits(stranger), 0.75) }
+        choices = next_subjects(book, script[..heard])
+        chosen = choices.find_where(clue => clue == hint.clue or clue == hint.clue.opposite)
+        expect chosen is not none
+        for i in 0..choices.size { subjects[i].note(chosen == i, 1.0 / F64(choices.size)) }
+      }
+    }
+
+    expect (strangers + subjects + clarity + [truth]).all(tally => tally.is_fair())
   }
 }
 

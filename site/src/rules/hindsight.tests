@@ -91,15 +91,19 @@ test "the expected gain is the mean over every way that the wait could have gone
   }
 }
 
+// The test above takes the dealer's odds from the rules, and this one from real deals.
 test "over many parties, the expected gain is the mean of the real ones" {
-  set_time_limit(120s)
-  held = timing.time_of(each(0, 2, 5))
-  outcomes = List
-    .filled_by(400, seed => deal.deal_party(seed))
-    .flat_map(party => party.map(met => letting_go(met, held)))
-  expected = outcomes.filter_map(outcome => expected_gain(outcome)).sum()
-  real = outcomes.sum(outcome => gain(outcome))
+  set_time_limit(300s)
+  encounters = List.filled_by(2000, seed => deal.deal_party(seed)).flat_map(party => party)
+  surprises = List.filled_by(timing.hint_count, hints => {
+    encounters.sum(met => surprise(letting_go(met, timing.time_of(hints))))
+  })
 
-  // Chance alone moves a mean of 2,000 gains by about 2.
-  expect (expected - real).abs() < 5 * outcomes.size
+  // Chance alone moves a mean of 10,000 gains by about 0.6, and one of 80,000 by about 0.2.
+  expect surprises.all(total => total.abs() < 2 * encounters.size)
+  expect 2 * surprises.sum().abs() < surprises.size * encounters.size
+}
+
+fn surprise(outcome: Outcome) -> Int {
+  gain(outcome) - (expected_gain(outcome) else panic("a hint was still to come"))
 }
