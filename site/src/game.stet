@@ -1,21 +1,20 @@
 // The evening that's being played, and the gestures that move it along.
 import router
 import ./rules/cards { Card }
-import ./rules/evening { Evening, Party, party_count }
+import ./rules/evening { Party, party_count }
 import ./rules/hints { Hint }
 import ./rules/introduction { Outcome }
+import ./rules/play { Grip, Play }
 import ./saved
 import ./words/compliments
 
-// What is holding the button down. Only the same finger or key can let it go.
-pub type Grip = pointer(Int) | key(Text)
-
 pub type Phase = waiting | stalling | interrupted | blurting | right | wrong
 
-pub var evening = Evening(invited_party() else random_party())
-pub var is_over = false
-var grip: Grip? = none
+// Change this only by its methods, whose claims keep the rules. Don't assign to it.
+var play = Play(invited_party() else random_party())
 
+pub live evening = @play.evening
+pub live is_over = @play.is_over
 pub live introduction = @evening.current()
 pub live book: List<Card> = @introduction.book()
 pub live hints: List<Hint> = @introduction.hints()
@@ -30,7 +29,7 @@ pub live compliment = compliments.compliment(@introduction.held, @variation)
 pub live phase: Phase = match @introduction.spoken {
   some(_) if hush.running => :blurting
   some(release) => if release.is_right { :right } else { :wrong }
-  none if @grip is not none => :stalling
+  none if @play.grip is not none => :stalling
   none => if @introduction.held > 0 { :interrupted } else { :waiting }
 }
 
@@ -48,19 +47,10 @@ fn invited_party() -> Party? { Party.of(try (try router.query("party")).to_int()
 
 fn random_party() -> Party { 1 + Random.below(party_count) }
 
-pub fn take_hold(by: Grip) {
-  if @grip is none { @grip = by }
-}
+pub fn take_hold(by: Grip) { @play.take_hold(by) }
 
 pub fn let_go(by: Grip) {
-  if @grip != by { return }
-  @grip = none
-  if @introduction.spoken is none and not walk_in.running { blurt() }
-}
-
-fn blurt() {
-  @evening.release()
-  hush()
+  if walk_in.running { lose_hold(by) } else if @play.let_go(by) { hush() }
 }
 
 // The name hangs in the air for a moment before anyone reacts.
@@ -71,20 +61,18 @@ action hush() {
 }
 
 pub fn move_on() {
-  @evening.move_on()
-  walk_in()
+  if @play.move_on() { walk_in() }
 }
 
 pub fn go_home() {
-  saved.record_evening(@charm)
-  @is_over = true
+  if @play.go_home() { saved.record_evening(@charm) }
 }
 
 pub fn start_another() {
+  if not @play.start_another(random_party()) { return }
+
   // The invitation has been used, so a reload shouldn't go back to that party.
   if invited_party() is not none { router.replace("/") }
-  @evening = Evening(random_party())
-  @is_over = false
   walk_in()
 }
 
@@ -93,15 +81,13 @@ pub fn start_another() {
 action walk_in() {
   restart if running
 
-  @grip = none
   await sleep(500ms)
 }
 
-// The player didn't choose to let go, so no name is said, and the introduction waits for them.
-pub fn interrupt() { @grip = none }
+pub fn interrupt() { @play.interrupt() }
 
 pub fn lose_hold(by: Grip) {
-  if @grip == by { interrupt() }
+  if @play.grip == by { interrupt() }
 }
 
 // A key that's let go in another window is never reported.
@@ -120,7 +106,7 @@ task keep_talking {
     now = await Window.next_frame()
 
     // A browser that freezes for a moment mustn't skip a hint.
-    @evening.stall((now.round() - last_frame.round()).to_int_clamped(0, 500))
+    @play.stall((now.round() - last_frame.round()).to_int_clamped(0, 500))
     last_frame = now
     if @introduction.spoken is not none { hush() }
   }

@@ -32,6 +32,12 @@ pub fn Evening.current(self) -> read Introduction { @introductions[@position] }
 
 pub fn Evening.is_last(self) -> Bool { @position == @introductions.size - 1 }
 
+pub fn Evening.is_finished(self) -> Bool {
+  claim result == every introduction in @introductions { introduction.spoken is not none }
+
+  @is_last() and @current().spoken is not none
+}
+
 // One for each name that has been said, in order, so none gives away a stranger too soon.
 pub fn Evening.outcomes(self) -> List<Outcome> {
   claim never panics

@@ -1,0 +1,108 @@
+// The evening and the hold on the button. These methods are all that the page can do to them.
+import ./evening { Evening, Party }
+
+// What is holding the button down. Only the same finger or key can let it go.
+pub type Grip = pointer(Int) | key(Text)
+
+pub type Play {
+  pub readonly evening: Evening,
+  pub readonly grip: Grip?,
+  pub readonly is_over: Bool,
+}
+  // The report only comes once every name has been said.
+  claim if @is_over { @evening.is_finished() }
+  // These cover any method that's added later, too. Nothing else deals new strangers or leaves the
+  // report, and nothing else says a name, passes time or shows a hint.
+  claim every method except [start_another] {
+    @evening.follows(old @evening) and (@is_over or not old @is_over)
+  }
+  claim every method except [start_another, let_go, stall] {
+    @evening.introductions == old @evening.introductions
+  }
+
+pub fn Play.new(party: Party) -> Play {
+  claim result.is_fresh(party)
+
+  Play { evening: Evening(party), grip: none, is_over: false }
+}
+
+spec fn Play.is_fresh(self, party: Party) -> Bool {
+  @evening.party == party and @evening.is_untouched() and @grip is none and not @is_over
+}
+
+pub fn Play.take_hold(edit self, by: Grip) {
+  claim self == Play { ..old self, grip: old @grip else by }
+
+  if @grip is none { @grip = by }
+}
+
+// Returns true if this says a name.
+pub fn Play.let_go(edit self, by: Grip) -> Bool {
+  spec before = (old @evening).current()
+  claim result == (old @grip == by and before.spoken is none)
+  claim if result { @evening.current().is_released(before) } else { @evening == old @evening }
+  claim @evening.position == old @evening.position and @is_over == old @is_over
+  claim @grip == if old @grip == by { none } else { old @grip }
+
+  if @grip != by { return false }
+  @grip = none
+  if @evening.current().spoken is not none { return false }
+  @evening.release()
+  true
+}
+
+// The player didn't choose to let go, so no name is said, and the introduction waits for them.
+pub fn Play.interrupt(edit self) {
+  claim self == Play { ..old self, grip: none }
+
+  @grip = none
+}
+
+// Time only passes while the button is held.
+pub fn Play.stall(edit self, ms: Size) {
+  claim if old @grip is none {
+    self == old self
+  } else {
+    @evening.current().is_stalled((old @evening).current(), ms)
+  }
+
+  claim @evening.position == old @evening.position
+    and @is_over == old @is_over
+    and @grip == old @grip
+
+  if @grip is not none { @evening.stall(ms) }
+}
+
+// Returns false if the name is still to be said, or there's nobody left to introduce.
+pub fn Play.move_on(edit self) -> Bool {
+  claim result == ((old @evening).current().spoken is not none and not (old @evening).is_last())
+  claim if result {
+    @evening.position == old @evening.position + 1 and @grip is none and not @is_over
+  } else {
+    self == old self
+  }
+
+  if @evening.current().spoken is none or @evening.is_last() { return false }
+  @evening.move_on()
+  @grip = none
+  true
+}
+
+// Returns false if there's still a name to be said.
+pub fn Play.go_home(edit self) -> Bool {
+  claim result == (old @evening).is_finished()
+  claim self == Play { ..old self, is_over: result }
+
+  @is_over = @evening.is_finished()
+  @is_over
+}
+
+// Returns false unless the last evening's report has been reached.
+pub fn Play.start_another(edit self, party: Party) -> Bool {
+  claim result == old @is_over
+  claim if result { @is_fresh(party) } else { self == old self }
+
+  if not @is_over { return false }
+  self = Play(party)
+  true
+}
