@@ -10,9 +10,19 @@ import ./play/scene { Scene }
 import ./play/speech { Speech }
 import ./play/verdict { Verdict }
 import ./report/report { Report }
+import ./rules/play { Play }
 import ./sound
 
 const config = site.Config { base: "./" }
+
+// These cover every handler, action and task on the page, including any that's added later.
+
+// An evening is only dealt as the page loads, or once the last one is over.
+claim never uses Play.new except [game.play, Play.start_another]
+
+// Only a key or a pointer coming up lets go, and only the frames of a hold pass time.
+claim never uses Play.let_go except [lift_key, hold_button.lift_pointer]
+claim never uses Play.stall except [game.keep_talking]
 
 view Page() {
   <div
@@ -20,7 +30,7 @@ view Page() {
     on.pointerdown={if not event.touch and not event.pen { sound.wake() }}
     on.pointerup={sound.wake()}
     on.keydown={press(event)}
-    on.keyup={game.let_go(:key(event.key))}
+    on.keyup={lift_key(event)}
   >
     <Masthead/>
     if game.is_over { <Report/> } else { <Party/> }
@@ -50,3 +60,5 @@ fn press(event: KeyEvent) {
     hold_button.press_key(event)
   }
 }
+
+fn lift_key(event: KeyEvent) { game.let_go(:key(event.key)) }

@@ -101,11 +101,12 @@ task notice_leaving {
 task keep_talking {
   run while @phase == :stalling and not walk_in.running
 
+  // A browser that freezes for a moment mustn't skip a hint.
+  claim before Play.stall(_, ms) { ms <= 500 }
+
   var last_frame = await Window.next_frame()
   loop {
     now = await Window.next_frame()
-
-    // A browser that freezes for a moment mustn't skip a hint.
     @play.stall((now.round() - last_frame.round()).to_int_clamped(0, 500))
     last_frame = now
     if @introduction.spoken is not none { hush() }

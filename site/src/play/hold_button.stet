@@ -9,7 +9,7 @@ pub view HoldButton() {
     on.pointerdown={if event.button == 0 { game.take_hold(:pointer(event.id)) }}
     // Listening for moves makes the button follow a pointer that slides off it.
     on.pointermove={}
-    on.pointerup={game.let_go(:pointer(event.id))}
+    on.pointerup={lift_pointer(event)}
     on.pointercancel={game.lose_hold(:pointer(event.id))}
     on.contextmenu={event.prevent_default()}
     on.keydown.enter={press_key(event)}
@@ -39,3 +39,5 @@ pub fn press_key(event: KeyEvent) {
   event.prevent_default()
   if not event.repeat { game.take_hold(:key(event.key)) }
 }
+
+fn lift_pointer(event: PointerEvent) { game.let_go(:pointer(event.id)) }

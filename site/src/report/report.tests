@@ -1,4 +1,4 @@
-import test_tabs { css }
+import test_tabs { css, wait }
 import ../playing { arrive, play_evening, standings }
 
 with test_tabs
@@ -55,4 +55,25 @@ test "the report says when the next hint would have misled" {
   play_evening(tab, [1, 0, 0, 0, 0])
   expect tab.texts(css("tbody tr"))[0]
     == "Your flatmate Drew Mulberry (right) +99 Toni Bellwether (wrong) −16 −115 Just in time"
+}
+
+test "two tabs that play at once keep the better of their evenings" {
+  (better, worse) = (arrive(), arrive())
+  for position in 0..5 {
+    better.key_down("space")
+    worse.key_down("space")
+    wait(500ms)
+    better.key_up("space")
+    wait(1s)
+    worse.key_up("space")
+    wait(1s)
+    for tab in [better, worse] {
+      tab.click(if position < 4 { "Next guest" } else { "Read the report" })
+    }
+
+    wait(1s)
+  }
+
+  expect better.texts(css(".score, .best b")) == ["−260 charm", "−260"]
+  expect worse.texts(css(".score, .best b")) == ["−265 charm", "−260"]
 }
