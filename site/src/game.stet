@@ -1,6 +1,5 @@
 // The evening that's being played, and the gestures that move it along.
 import router
-import ./rules/cards { Card }
 import ./rules/evening { Party, party_count }
 import ./rules/hints { Hint }
 import ./rules/introduction { Outcome }
@@ -16,9 +15,9 @@ var play = Play(invited_party() else random_party())
 pub live evening = @play.evening
 pub live is_over = @play.is_over
 pub live introduction = @evening.current()
-pub live book: List<Card> = @introduction.book()
 pub live hints: List<Hint> = @introduction.hints()
-pub live ranked = @introduction.ranked()
+pub live standings = @introduction.standings()
+pub live top = @introduction.top()
 
 // This picks the wording of each line, so that it differs from one stranger to the next.
 pub fn variation_at(position: Int) -> Int { @evening.party + position }

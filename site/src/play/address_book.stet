@@ -1,8 +1,8 @@
 // The cards, with the likeliest on top.
 import ../game
 import ../help { NoteToSelf }
-import ../rules/cards { Card, Fact, Topic }
-import ../rules/ranking
+import ../rules/cards { Fact, Topic }
+import ../rules/introduction { Standing }
 import ./fact_chip { FactChip }
 
 pub view AddressBook() {
@@ -13,44 +13,42 @@ pub view AddressBook() {
         if game.outcome is some(outcome) {
           "It was {outcome.encounter.stranger.name}"
         } else {
-          "It’s one of these {game.book.size}"
+          "It’s one of these {game.standings.size}"
         }
       </p>
     </header>
     // The cards stay in the book's order and are placed by their rank, so that they can slide.
-    <ol style.--cards={game.book.size}>
-      for card in game.book key card.name {
-        <Entry card={card} rank={game.ranked.find(card) else panic("every card is ranked")}/>
-      }
+    <ol style.--cards={game.standings.size}>
+      for standing in game.standings key standing.card.name { <Entry standing={standing}/> }
     </ol>
     if game.evening.position == 0 { <NoteToSelf/> }
   </section>
 }
 
-view Entry(card: Card, rank: Int) {
-  live percent = ranking.percent(card, game.book, game.hints)
+view Entry(standing: Standing) {
+  Standing { card, rank, percent } = standing
 
   <li
     class="entry"
     class.top={rank == 0}
     class.revealed={game.outcome?.encounter.stranger == card}
-    class.out={@percent == 0}
+    class.out={percent == 0}
     style.--rank={rank}
     aria-posinset={rank + 1}
-    aria-setsize={game.book.size}
+    aria-setsize={game.standings.size}
   >
-    <span class="bar" style.width="{@percent}%"></span>
+    <span class="bar" style.width="{percent}%"></span>
     <strong class="name">{card.name}</strong>
     <span class="facts">
       for topic in Topic.all {
         <FactChip
           fact={card.fact(topic)}
-          is_lit={@percent > 0 and was_just_hinted(card.fact(topic))}
+          is_lit={percent > 0 and was_just_hinted(card.fact(topic))}
         />
       }
     </span>
     <span class="chance">
-      if @percent == 0 { "Ruled out" } else { "{@percent}%" }
+      if percent == 0 { "Ruled out" } else { "{percent}%" }
     </span>
   </li>
 }

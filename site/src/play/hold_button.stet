@@ -21,7 +21,7 @@ pub view HoldButton() {
       }
       :stalling => {
         <small>"Let go to say"</small>
-        <strong>"“{game.ranked[0].name}!”"</strong>
+        <strong>"“{game.top.name}!”"</strong>
       }
       :interrupted => {
         <small>"You were interrupted. Hold to go on"</small>

@@ -47,6 +47,38 @@ pub fn Introduction.hints(self) -> [Hint] {
 
 pub fn Introduction.ranked(self) -> List<Card> { ranking.ranked(@book(), @hints()) }
 
+// The name that letting go would say.
+pub fn Introduction.top(self) -> Card {
+  claim result == @ranked()[0] and not @is_ruled_out(result)
+  claim every card in @book() { card == result or ranking.outranks(result, card, @hints()) }
+
+  ranking.top(@book(), @hints())
+}
+
+// Where the address book draws a card, with 0 at the top, and the chance that it shows there.
+pub data Standing { card: Card, rank: Int, percent: Int }
+
+// There's one for each card, in the book's own order.
+pub fn Introduction.standings(self) -> List<Standing> {
+  claim result.size == @book().size
+  claim every i in 0..result.size {
+    Standing { card, rank, percent } = result[i]
+    card == @book()[i]
+      and @ranked().get(rank) == card
+      and (rank == 0) == (card == @top())
+      and percent == ranking.percent(card, @book(), @hints())
+  }
+
+  ranked = @ranked()
+  var standings = List<Standing>()
+  for card in @book() {
+    rank = ranked.find(card) else panic("every card is ranked")
+    standings.push(Standing { card, rank, percent: ranking.percent(card, @book(), @hints()) })
+  }
+
+  standings
+}
+
 pub fn Introduction.is_ruled_out(self, card: Card) -> Bool { ranking.is_ruled_out(card, @hints()) }
 
 pub fn Introduction.outcome(self) -> Outcome? {
@@ -77,7 +109,7 @@ pub spec fn Introduction.is_stalled(self, before: Introduction, ms: Int) -> Bool
 // No time passes, and the name that was on top has been said.
 pub spec fn Introduction.is_released(self, before: Introduction) -> Bool {
   if before.spoken is not none { return self == before }
-  @held == before.held and @spoken is some(release) and release.said == before.ranked()[0]
+  @held == before.held and @spoken is some(release) and release.said == before.top()
 }
 
 // Keeps talking for this many milliseconds. When the breath runs out, the name comes out by itself.
