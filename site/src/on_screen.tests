@@ -1,0 +1,180 @@
+// Plays parties at random, and holds the page to the brief's rules. The right answers are worked
+// out from the words on the screen, with none of the game's own code. An evening takes some
+// seconds, so the seeds are listed, and not generated by the hundred.
+import random
+import test_tabs { BrowserTab, css, wait }
+import ./playing { arrive, button_text, play_evening, verdict }
+import ./rules/evening { party_count }
+
+with test_tabs
+
+// Few frames keep whole evenings quick to test.
+fn attend(party: Int, browser: Str = "tab") -> BrowserTab {
+  tab = arrive(address: "/?party={party}", browser: browser)
+  tab.set_frame_rate(5)
+  tab
+}
+
+data ShownCard { name: Text, facts: List<Text>, chance: Text }
+
+// The address book from top to bottom.
+fn shown_cards(tab: BrowserTab) -> List<ShownCard> {
+  List.filled_by(tab.count(css(".entry")), rank => {
+    entry = ".entry[aria-posinset='{rank + 1}']"
+    expect tab.attribute(css(entry), "style") == "--rank: {rank};"
+    [name, job, pet, school, hobby, chance] = tab.texts(css("{entry} :is(.name, .fact, .chance)"))
+      else panic("a card has a name, four facts and a chance")
+    ShownCard { name, facts: [job, pet, school, hobby], chance }
+  })
+}
+
+// Each is like "Probably Cat or Parrot".
+fn shown_hints(tab: BrowserTab) -> List<Text> { tab.texts(css(".hints li:not(.to-come)")) }
+
+fn odds(card: ShownCard, hints: [Text]) -> Int {
+  var product = 1
+  for hint in hints {
+    fits = card.facts.any(fact => hint.contains(fact))
+    if hint.starts_with("Probably") and fits { product *= 3 }
+    if hint.starts_with("Certainly") and not fits { product = 0 }
+  }
+
+  product
+}
+
+fn chance(part: Int, whole: Int) -> Text {
+  if part == 0 { return "Ruled out" }
+  if part == whole { return "100%" }
+  "{(100.0 * F64(part) / F64(whole)).round().to_int_clamped(1, 99)}%"
+}
+
+// Checks the book against the hints on show, and returns the name on top.
+fn check_book(tab: BrowserTab) -> Text {
+  (cards, hints) = (shown_cards(tab), shown_hints(tab))
+  whole = cards.sum(card => odds(card, hints))
+  expect cards == cards.sorted_by(card => (-odds(card, hints), card.name[..]))
+  expect cards.map(card => card.chance) == cards.map(card => chance(odds(card, hints), whole))
+  expect tab.texts(css(".top .name")) == [cards[0].name]
+  expect tab.count(css(".out")) == cards.count(card => odds(card, hints) == 0)
+  cards[0].name
+}
+
+// Goes on holding, and checks that hints are only ever added and that nothing is given away.
+fn keep_holding(tab: BrowserTab, ms: Int) {
+  for done in 0..ms by 4000 {
+    earlier = shown_hints(tab)
+    wait(1ms * min(ms - done, 4000))
+    expect shown_hints(tab)[..earlier.size] == earlier
+    expect button_text(tab) == "Let go to say “{check_book(tab)}!”"
+    expect tab.texts(css(".of-stranger, .revealed, .blurt")) == ["? ? ?"]
+  }
+}
+
+type Distraction = other_key | click | leaving | help
+
+// Nothing here is letting go, so it changes nothing. The space bar is down before and after.
+fn distract(tab: BrowserTab, distraction: Distraction) {
+  before = tab.texts(css(".entry, .hints li, .reading, .hold"))
+  match distraction {
+    :other_key => tab.press("enter")
+    :click => tab.click(css(".hold"))
+    :leaving => {
+      tab.hide()
+      wait(5s)
+      tab.show()
+    }
+    :help => tab.click("How to play")
+  }
+
+  if distraction is :leaving | :help {
+    tab.key_up("space")
+    wait(5s)
+    if distraction == :help { tab.click("Back to the party") }
+    tab.key_down("space")
+  }
+
+  expect tab.texts(css(".entry, .hints li, .reading, .hold")) == before
+}
+
+// Checks the verdict on this name, and returns who the stranger was.
+fn check_verdict(tab: BrowserTab, said: Str) -> Text {
+  stranger = tab.texts(css(".of-stranger"))[0]
+  expect tab.texts(css(".blurt")) == ["{said}!"] and check_book(tab) == said
+  expect tab.texts(css(".revealed:not(.out) .name")) == [stranger]
+  expect verdict(tab)[0]
+    .starts_with(if said == stranger { "That’s the one!" } else { "Wrong name." })
+  stranger
+}
+
+test "the hints on show rank the book, and its top name is the one that's said" {
+  set_time_limit(120s)
+  var rng = random.new(each(0..4))
+  party = 1 + rng.below(party_count)
+  tab = attend(party)
+  hasty = attend(party, browser: "hasty")
+  for position in 0..5 {
+    tab.key_down("space")
+    keep_holding(tab, rng.below(15_000))
+    distract(tab, Distraction.all[rng.below(4)])
+    keep_holding(tab, rng.below(16_000))
+    on_top = check_book(tab)
+    tab.key_up("space")
+    expect button_text(tab) == "You said “{on_top}!”"
+
+    // Someone who waits for no hint at all meets the same stranger.
+    first = check_book(hasty)
+    hasty.press("space")
+    wait(1s)
+    expect check_verdict(tab, on_top) == check_verdict(hasty, first)
+    if position == 4 { break }
+    tab.click("Next guest")
+    hasty.click("Next guest")
+    wait(1s)
+  }
+}
+
+// Party 2's first hint puts Quinn above Blair.
+test "letting go in the frames around a hint says the name that was drawn" {
+  set_time_limit(120s)
+  var said = List<Text>()
+  for ms in 980..1060 by 16 {
+    tab = arrive()
+    tab.set_frame_rate(60)
+    tab.key_down("space")
+    wait(1ms * ms)
+    on_top = check_book(tab)
+    tab.key_up("space")
+    wait(1s)
+    _ = check_verdict(tab, on_top)
+    said.push(on_top)
+    tab.close()
+  }
+
+  expect said.first() == "Blair Tuppence" and said.last() == "Quinn Abara"
+}
+
+test "running out of breath says the name on top" {
+  set_time_limit(120s)
+  tab = attend(each(1, party_count))
+  tab.key_down("space")
+  keep_holding(tab, 31_500)
+  on_top = check_book(tab)
+  wait(2s)
+  _ = check_verdict(tab, on_top)
+}
+
+test "the report's wait is what really comes of holding on for the next hint" {
+  set_time_limit(120s)
+  var rng = random.new(each(0..4))
+  party = 1 + rng.below(party_count)
+  held = List.filled_by(5, _ => rng.below(29))
+  longer =
+    held.map(seconds => [1, 5, 9, 13, 17, 21, 25, 29].first_where(due => due > seconds) else never)
+  tab = attend(party)
+  play_evening(tab, held)
+  patient = attend(party, browser: "patient")
+  play_evening(patient, longer)
+  expect tab.texts(css("tbody td:nth-child(3)")) == patient.texts(css("tbody td:nth-child(2)"))
+  expect tab.count(css("tbody td:nth-child(3) .said")) == 5
+  expect tab.texts(css(".totals dd"))[3] == patient.texts(css(".score b"))[0]
+}
