@@ -25,8 +25,10 @@ pub fn deal(edit rng: Rng, listener: Listener, guests: [Text]) -> Encounter {
   }
 
   // These are Encounter's conditions, which would otherwise only be checked as each one is dealt.
-  prove script.size == timing.hint_count and is_alphabetical(book) and book.has(stranger)
-  prove not ranking.is_ruled_out(stranger, script)
+  prove script.size == timing.hint_count
+    and is_alphabetical(book)
+    and book.has(stranger)
+    and not ranking.is_ruled_out(stranger, script)
   Encounter { listener, book, stranger, script }
 }
 
@@ -72,11 +74,7 @@ fn deal_book(edit rng: Rng, guests: [Text]) -> List<Card> {
     invariant book.size == at and every i in 0..at { book[i].name == in_order[i] }
 
     var card = deal_card(edit rng, name)
-    while book.any(other => Card { ..other, name } == card) {
-      invariant card.name == name
-
-      card = deal_card(edit rng, name)
-    }
+    while book.any(other => Card { ..other, name } == card) { card = deal_card(edit rng, name) }
 
     book.push(card)
   }

@@ -36,16 +36,15 @@ pub fn Encounter.release_at(self, held: Held) -> Release {
   claim result.held == held
   claim result.said == ranking.ranked(@book, @hints_at(held))[0]
   claim not ranking.is_ruled_out(result.said, @hints_at(held))
+  claim result.percent == ranking.percent(result.said, @book, @hints_at(held))
   claim result.is_right == (result.said == @stranger)
+  claim result.charm == charm_for(@listener, held, result.is_right)
 
   // Nobody says the stranger's name and is told that it's wrong.
   claim result.is_right == (result.said.name == @stranger.name)
 
   // Nobody is told that they're 100% sure and then turns out to be wrong.
-  claim result.percent == ranking.percent(result.said, @book, @hints_at(held))
   claim if result.percent == 100 { result.is_right }
-
-  claim result.charm == charm_for(@listener, held, result.is_right)
 
   // However long it took, a right name never loses charm, and a wrong one always does.
   claim result.is_right == (result.charm >= 0)

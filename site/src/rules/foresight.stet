@@ -91,6 +91,8 @@ fn rounded(total: Int, count: Int) -> Int {
   (2 * total + if total < 0 { -count } else { count }) / (2 * count)
 }
 
+// The rest is for the claims. It restates the dealer's odds in plain numbers, apart from the code.
+
 // The odds that this is the stranger, and that this hint comes next.
 spec fn Knowledge.odds(self, stranger: Card, hint: Hint) -> Int {
   clear = @listener.clear_percent

@@ -37,7 +37,6 @@ pub fn gain(outcome: Outcome) -> Int {
   wait = one_more_hint(outcome) else return 0
   prove wait.release.charm
     == encounter.charm_for(outcome.encounter.listener, wait.release.held, wait.release.is_right)
-  proof timing.awkwardness_grows_every_second(outcome.release.held, wait.release.held)
   wait.release.charm - outcome.release.charm
 }
 

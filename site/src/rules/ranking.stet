@@ -3,6 +3,7 @@ import ./cards { Card, is_alphabetical }
 import ./hints { Hint, half_heard_odds }
 import ./timing { hint_count }
 
+// With no more hints than an introduction has, no weight is above this, so none overflows.
 const most_weight = half_heard_odds.pow(hint_count)
 
 pub fn is_ruled_out(card: Card, hints: [Hint]) -> Bool {
@@ -100,7 +101,6 @@ pub fn percent(card: Card, book: [Card], hints: [Hint]) -> Int {
   claim if 0 < 100 * part < whole { result == 1 }
   claim if 99 * whole < 100 * part < 100 * whole { result == 99 }
 
-  proof sum_bounds(book, other => weight(other, hints), 0, most_weight)
   share(weight(card, hints), book.sum(other => weight(other, hints)))
 }
 
