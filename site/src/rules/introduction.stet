@@ -45,7 +45,14 @@ pub fn Introduction.hints(self) -> [Hint] {
   @encounter.hints_at(@held)
 }
 
-pub fn Introduction.ranked(self) -> List<Card> { ranking.ranked(@book(), @hints()) }
+pub fn Introduction.ranked(self) -> List<Card> {
+  claim is_permutation(result, @encounter.book)
+  claim every later in 0..result.size {
+    every earlier in 0..later { ranking.outranks(result[earlier], result[later], @hints()) }
+  }
+
+  ranking.ranked(@book(), @hints())
+}
 
 // The name that letting go would say.
 pub fn Introduction.top(self) -> Card {
@@ -79,7 +86,11 @@ pub fn Introduction.standings(self) -> List<Standing> {
   standings
 }
 
-pub fn Introduction.is_ruled_out(self, card: Card) -> Bool { ranking.is_ruled_out(card, @hints()) }
+pub fn Introduction.is_ruled_out(self, card: Card) -> Bool {
+  claim result == any hint in @hints() { hint.is_clear and not hint.is_on(card) }
+
+  ranking.is_ruled_out(card, @hints())
+}
 
 pub fn Introduction.outcome(self) -> Outcome? {
   claim result?.release == @spoken
