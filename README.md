@@ -22,6 +22,8 @@ The brief in SPEC.md is loose, so these were decided here.
 - A hint that's heard clearly is true, and rules out the cards that it doesn't fit. One that's half
   heard is right three times in four, and triples the odds of the cards that it fits.
 - Cards that tie stay in alphabetical order. A chance is only shown as 0% or 100% if it's certain.
+- A card is on top from the moment that its hint comes, when it's outlined and named on the button,
+  though it takes up to half a second to slide there.
 - The right name earns 100 charm. A wrong one costs from 10 to 100, depending on who's listening.
   Awkwardness grows ever faster from 0 to 100, and comes off either way.
 - There are eight hints, which don't always settle it. After 32 seconds your breath runs out, and
@@ -36,36 +38,74 @@ The brief in SPEC.md is loose, so these were decided here.
 
 These hold for the code in site/src/rules, for every call that returns.
 
-- **Names are ranked only by the hints shown so far.** Two introductions with the same book and the
-  same hints so far have the same ranking, whoever the strangers are. It has each card once, and no
-  card is above one that the hints give more weight.
-- **A ruled-out name never returns.** It stays ruled out through every step of the evening, has a
-  chance of 0%, and is never the name that's said.
-- **The name spoken is the one on top at release,** and can't be changed afterward.
-- **The stranger's identity is fixed before the first hint.** An introduction begins with its
-  stranger chosen and no hint shown, and no step changes the stranger, the book or the hints to come.
-- No hint is dealt that would rule out the stranger.
-- Awkwardness never falls, and is higher after each further second of holding.
-- A right name never loses charm, and a wrong one always does.
-- The wait in the report is a later release in the same encounter, with exactly one more hint. There
-  is one unless all eight hints were heard.
+- **Names are ranked only by the hints shown so far.** The first hint comes after one second of
+  holding, and another every four. Every card starts level. A clear hint rules out the cards that
+  have neither of its two facts, and a half-heard one triples those that have one. The book is in
+  that order, with each card once and ties alphabetical, whoever the stranger is.
+- **A ruled-out name never returns.** No step takes back a hint, so it stays ruled out, has a chance
+  of 0%, and is never the name that's said.
+- **The name spoken is the one on top at release,** and can't be changed afterward. The card that's
+  given first place, the name that's given to the button and the name that's said are the same.
+- **The stranger's identity is fixed before the first hint.** An evening begins with its five
+  strangers chosen and no hint shown, and no step changes a stranger, a book or the hints to come.
+- A step changes only the introduction that's under way, and time passes only while the button is
+  held. A name is said just when the finger or key that holds it lets go, or the breath runs out.
+- The next guest comes only after a name, the report only after all five, and another evening only
+  after the report.
+- Every book that's dealt is alphabetical, has no name twice and has the stranger, whom no hint
+  rules out. So saying the stranger's name is never called wrong.
+- A chance is 0% just when that card is ruled out, and 100% just when all the others are. A name
+  that's said at 100% is right. Any other chance is the nearest percent from 1 to 99.
+- A release earns 100 charm or loses that listener's 10 to 100, less the awkwardness. A right name
+  never loses charm, and a wrong one always does.
+- Awkwardness goes from 0 to 100, rises with each second, and rises more in each four seconds than
+  in the four before.
+- The report's wait is the release that would have come at the very moment of the next hint. There is
+  one unless all eight were heard. Its gain is the difference in charm, and is positive just when it
+  would have put a wrong name right. The chart is given the real release for each number of hints.
+- The report's "on average" figure depends only on what the player knew. It's the mean gain over
+  each stranger and each possible next hint, to the nearest point, and never favors waiting once only
+  one card is left. Listing the possible hints, and that they're dealt with those odds, are only
+  tested.
+
+On the page, claims cover every handler, action and task, including any that's added later.
+
+- A new evening is only dealt as the page loads, or after the report.
+- Only two handlers, `lift_key` and `lift_pointer`, can let go.
+- Only the task that runs during a hold passes time, and by at most half a second in a frame.
+
+### Where the proofs stop
+
+- No claim can say what a view draws, or which event runs a handler. Both are only tested.
+- The page's state is one private var in game.stet. Code in that file could still overwrite it with
+  a copy that it had kept, and no claim would notice. Nothing does.
+- Working out a release is proved never to panic, but dealing and the report's figures aren't.
+- The claims on the page assume Stet's model of pages, which is experimental.
 
 ## What's only tested
 
-- Which hints have come by a given moment, and which cards a hint rules out or favors. The claims
-  above take these as given.
-- The exact percentages and scores, and the order of ties.
-- That the percentages are true odds, that the report's "on average" figure is the real average, and
-  that being sure enough beats both blurting and waiting to be certain. Each is measured over hundreds
-  of parties.
-- All that the page draws and handles: the book, the meter, the report and its chart, holds by mouse,
-  key and finger, interruptions, saving, and the layout at a phone's and a laptop's size.
-- The sound is only tested to play without an error. Nobody has listened to it.
+- That the page draws what the rules give it. Parties are played at random, with stray keys and
+  interruptions, and the order, the chances, the button and the name that's said are compared with a
+  ranking that's worked out from the screen alone. The report's wait is compared with really waiting.
+- That the percentages are true odds, to within a point over 10,000 parties, and that strangers,
+  subjects and mishearings are dealt with the odds that the rules assume.
+- That the "on average" figure is the real average. It's compared with every way that a wait could
+  have gone, to within its rounding. Over 80,000 real waits the means agree to half a point, and to
+  two points for any one number of hints.
+- That being sure enough beats both blurting and waiting to be certain, over 300 parties.
+- The exact awkwardness at each second, the evening's totals, that a book's cards have different
+  facts, and that no subject comes up twice.
+- The rest of the page, by examples: the meter, the report and its chart, holds by mouse, key and
+  finger, the half second when guests walk in, saving from one tab or two, and the layout at a
+  phone's and a laptop's size.
+- The sound is only tested to play without an error. Nobody has listened to it, and nothing checks
+  that a stranger's remark suits its two facts.
 
 ## The code
 
 In site/src, rules/ has no vars or views, game.stet has the state, words/ has the script, art/ draws the
-people and the room, and play/ and report/ are the two screens.
+people and the room, and play/ and report/ are the two screens. The state is one `Play`, from
+rules/play.stet, and the page's own claims are at the top of app.stet.
 
 It uses Stet's look, icons, dialog, tabs, toasts and data table. It leaves out widgets/shortcuts, which
 hears a key's press but not its release, and widgets/tooltips, since the only two bare icons are the
