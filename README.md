@@ -84,9 +84,10 @@ On the page, claims cover every handler, action and task, including any that's a
 
 ## What's only tested
 
-- That the page draws what the rules give it. Parties are played at random, with stray keys and
-  interruptions, and the order, the chances, the button and the name that's said are compared with a
-  ranking that's worked out from the screen alone. The report's wait is compared with really waiting.
+- That the page draws what the rules give it. Four evenings are played at random, with stray keys
+  and interruptions, and the order, the chances, the button and the name that's said are compared with
+  a ranking that's worked out from the screen alone. In four more, the report's wait is compared with
+  really waiting.
 - That the percentages are true odds, to within a point over 10,000 parties, and that strangers,
   subjects and mishearings are dealt with the odds that the rules assume.
 - That the "on average" figure is the real average. It's compared with every way that a wait could
