@@ -29,6 +29,13 @@ test "another evening starts from nothing, with new people" {
   expect standings(tab) != first_book and tab.is_focused(css(".hold"))
 }
 
+test "another evening drops the invitation from the address, and keeps the page's own path" {
+  tab = arrive(address: "/index.html?party=2")
+  play_evening(tab, [0, 0, 0, 0, 0])
+  tab.click("Another evening")
+  expect tab.address() == "/index.html"
+}
+
 test "the best evening outlasts a reload and a worse evening" {
   tab = arrive()
   for (seconds, best) in [(1, "−265"), (0, "−260"), (2, "−260")] {
