@@ -1,3 +1,4 @@
+import sim { always }
 import test_tabs { css, open_tab, wait }
 import ./playing { arrive, button_text, play_evening, standings }
 
@@ -28,6 +29,26 @@ test "cards rise and fall with each hint, and letting go says the top one" {
 test "a link to a party that doesn't exist starts some other party" {
   tab = open_tab("/?party={each("", "0", "-3", "soon", "99999999999999999999")}")
   expect tab.count(css(".entry")) == 4
+}
+
+// The site may be in any folder, where the rest of the host isn't the game.
+test "wherever the page is served, it stays there and its challenges lead there" {
+  set_time_limit(120s)
+  (path, query) = each(("/", ""), ("/index.html", "?party=2"), ("/friend", "?via=post&party=2#top"))
+  tab = arrive(address: path + query)
+  always(
+    () => tab.address().cut('?').0 == path,
+    () => {
+      for _ in 0..2 {
+        play_evening(tab, [0, 0, 0, 0, 0])
+        tab.click("Challenge a friend")
+        link = (tab.copied() else "").cut_text("://").1 else ""
+        expect link.cut('?').0 == "{link.cut('/').0}{path}"
+        tab.click("Another evening")
+        wait(1s)
+      }
+    },
+  )
 }
 
 test "the fullest book fits a phone or a laptop, with its cards in the order of their rank" {
