@@ -71,7 +71,8 @@ pub fn start_another() {
   if not @play.start_another(random_party()) { return }
 
   // The invitation has been used, so a reload shouldn't go back to that party.
-  if invited_party() is not none { router.replace("/") }
+  // Only the query goes, since the site may be in a folder.
+  if invited_party() is not none { router.replace("?") }
   walk_in()
 }
 
