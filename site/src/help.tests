@@ -17,6 +17,12 @@ test "opening the help pauses an introduction, and the space bar takes it up aga
   expect verdict(tab) == ["Wrong name. −16 charm", "You let go after 2 hints, 50% sure."]
 }
 
+test "the space bar opens the help when its button has the focus" {
+  tab = arrive()
+  tab.press_in("How to play", "space")
+  expect tab.is_visible(role(:dialog))
+}
+
 test "the note to self is only in the first book" {
   tab = arrive()
   expect tab.is_visible("Note to self")
