@@ -1,5 +1,5 @@
 import test_tabs { css, wait }
-import ../playing { arrive, button_text, standings }
+import ../playing { arrive, button_text, play_evening, standings }
 
 with test_tabs
 
@@ -23,6 +23,38 @@ test "a key that repeats is one long hold" {
   wait(1s)
   tab.key_up(key)
   expect button_text(tab) == "You said “Quinn Abara!”"
+}
+
+test "a key that's pressed on any other control passes no time, and says no name" {
+  set_time_limit(120s)
+  key = each("space", "enter")
+  tab = arrive()
+
+  // A toast's button outlasts the report, so every control is there.
+  play_evening(tab, [0, 0, 0, 0, 0])
+  tab.click("Challenge a friend")
+  tab.click("Another evening")
+  wait(600ms)
+  var tried = List<Text>()
+  for _ in 0..6 {
+    tab.press("tab")
+    if tab.count(css(":focus:not(.hold)")) == 0 { continue }
+    tried.push(tab.name_of(css(":focus")))
+    tab.key_down(key)
+    wait(300ms)
+    tab.key_up(key)
+    tab.press("escape")
+    expect tab.texts(css(".hold strong")) == ["“This is my dear friend…”"]
+  }
+
+  expect ["Sound", "How to play", "Dismiss"].all(name => tried.has(name))
+}
+
+test "the space bar still holds after a click elsewhere" {
+  tab = arrive()
+  tab.click(each(css("h1"), css(".top"), "Sound"))
+  tab.key_down("space")
+  expect button_text(tab) == "Let go to say “Blair Tuppence!”"
 }
 
 test "only the key that took hold can let go" {
