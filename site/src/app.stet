@@ -55,8 +55,8 @@ fn press(event: KeyEvent) {
   if event.repeat {
     // A key that's still down when the breath runs out mustn't press the next button.
     event.prevent_default()
-  } else if event.key == " " and game.outcome is none {
-    // The space bar holds the button wherever the focus is.
+  } else if event.key == " " and event.target_is_self and game.outcome is none {
+    // The space bar also holds the button when no control has the focus.
     hold_button.press_key(event)
   }
 }

@@ -23,7 +23,8 @@ pub view Masthead() {
       }
     </ol>
     <p class="score"><b>{figures.plain(game.charm)}</b> " charm"</p>
-    <div class="tools">
+    // A click here leaves the focus where it was, so that the space bar goes on playing the game.
+    <div class="tools" on.mousedown.prevent={}>
       <SoundButton class="plain"/>
       <button class="plain" aria-label="How to play" on.click={open_help()}>
         <Icon name={icons.circle_help}/>

@@ -12,7 +12,7 @@ pub view HoldButton() {
     on.pointerup={lift_pointer(event)}
     on.pointercancel={game.lose_hold(:pointer(event.id))}
     on.contextmenu={event.prevent_default()}
-    on.keydown.enter={press_key(event)}
+    on.keydown={if event.key is " " | "Enter" { press_key(event) }}
   >
     match game.phase {
       :waiting => {
