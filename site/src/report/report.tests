@@ -1,5 +1,5 @@
 import test_tabs { css, wait }
-import ../playing { arrive, play_evening, standings }
+import ../playing { arrive, play_evening, stall_for, standings }
 
 with test_tabs
 
@@ -43,6 +43,15 @@ test "the best evening outlasts a reload and a worse evening" {
     expect tab.texts(css(".best b")) == [best]
     tab.reload()
   }
+}
+
+test "a best evening is kept even if its report is never opened" {
+  tab = arrive()
+  play_evening(tab, [0, 0, 0, 0])
+  stall_for(tab, 500ms)
+  tab.reload()
+  play_evening(tab, [1, 1, 1, 1, 1])
+  expect tab.texts(css(".score b, .best b")) == ["−265", "−260"]
 }
 
 test "a challenge takes a friend to the same party" {
