@@ -63,9 +63,14 @@ pub fn move_on() {
   if @play.move_on() { walk_in() }
 }
 
-pub fn go_home() {
-  if @play.go_home() { saved.record_evening(@charm) }
+// The player may never open the report, so this doesn't wait for it.
+task keep_best_score {
+  run while @evening.is_finished()
+
+  saved.record_evening(@evening)
 }
+
+pub fn go_home() { _ = @play.go_home() }
 
 pub fn start_another() {
   if not @play.start_another(random_party()) { return }

@@ -1,6 +1,7 @@
 // What the browser keeps from one visit to the next.
 import json { Json }
 import storage
+import ./rules/evening { Evening }
 
 data Saved { best_charm: Int? = none, is_muted: Bool = false }
 Saved is Json
@@ -12,6 +13,8 @@ pub live is_muted = @slot.value.is_muted
 
 pub fn set_muted(muted: Bool) { @slot.change(it => it.is_muted = muted) }
 
-pub fn record_evening(charm: Int) {
+// Only an evening that's finished counts.
+pub fn record_evening(evening: Evening) {
+  charm = evening.final_charm() else return
   @slot.change(it => it.best_charm = max(it.best_charm else charm, charm))
 }

@@ -45,6 +45,16 @@ test "the best evening outlasts a reload and a worse evening" {
   }
 }
 
+test "a second evening can be the best one" {
+  tab = arrive()
+  play_evening(tab, [5, 1, 1, 1, 1])
+  expect tab.texts(css(".best b")) == ["−270"]
+  tab.click("Another evening")
+  wait(1s)
+  play_evening(tab, [0, 0, 0, 0, 0])
+  expect tab.texts(css(".best b")) == tab.texts(css(".score b"))
+}
+
 test "a best evening is kept even if its report is never opened" {
   tab = arrive()
   play_evening(tab, [0, 0, 0, 0])

@@ -48,6 +48,15 @@ pub fn Evening.outcomes(self) -> List<Outcome> {
   @introductions[..ended].map(introduction => introduction.outcome() else panic("it has ended"))
 }
 
+pub fn Evening.final_charm(self) -> Int? {
+  // An evening that was left partway has no score, so it can't become anyone's best.
+  claim (result is none) == any introduction in @introductions { introduction.spoken is none }
+  claim if result is some(charm) { charm == @outcomes().sum(outcome => outcome.release.charm) }
+
+  if not @is_finished() { return none }
+  @outcomes().sum(outcome => outcome.release.charm)
+}
+
 // It's the same party, it hasn't gone back or skipped anyone, and at most the introduction that was
 // under way has changed.
 pub spec fn Evening.follows(self, before: Evening) -> Bool {
