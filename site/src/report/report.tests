@@ -36,6 +36,23 @@ test "another evening drops the invitation from the address, and keeps the page'
   expect tab.address() == "/index.html"
 }
 
+// At this size, "Another evening" comes up where "Read the report" was.
+test "a double click on a phone that's on its side doesn't throw the report away" {
+  set_time_limit(120s)
+  tab = arrive()
+  tab.resize(640, 360)
+  play_evening(tab, [0, 0, 0, 0])
+  stall_for(tab, 500ms)
+  tab.point_at("Read the report", 30, 35)
+  for _ in 0..2 {
+    tab.pointer_down()
+    tab.pointer_up()
+    wait(250ms)
+  }
+
+  expect tab.is_visible("Party no. 2")
+}
+
 test "the best evening outlasts a reload and a worse evening" {
   tab = arrive()
   for (seconds, best) in [(1, "−265"), (0, "−260"), (2, "−260")] {
