@@ -1,6 +1,6 @@
 import sim { always }
 import test_tabs { css, open_tab, wait }
-import ./playing { arrive, button_text, play_evening, standings }
+import ./playing { arrive, button_text, play_evening, stall_for, standings }
 
 with test_tabs
 
@@ -49,6 +49,24 @@ test "wherever the page is served, it stays there and its challenges lead there"
       }
     },
   )
+}
+
+// Which button lies under the second half of a double click depends on the window, so try them all.
+test "just after any change of screen, no button says a name or changes it again" {
+  set_time_limit(120s)
+  tab = arrive()
+  for _ in 0..6 {
+    if tab.count(css(".hold")) == 1 { stall_for(tab, 500ms) }
+    tab.click(css(".golden"))
+    arrived_at = tab.texts(css(".score, .tag, .hold, .dateline"))
+    wait(400ms)
+    for number in 1..=tab.count(css(".hold, main footer button")) {
+      tab.click(css(":is(.hold, main footer button):nth-of-type({number})"))
+      expect tab.texts(css(".score, .tag, .hold, .dateline")) == arrived_at
+    }
+
+    wait(1s)
+  }
 }
 
 test "the fullest book fits a phone or a laptop, with its cards in the order of their rank" {
