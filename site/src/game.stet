@@ -49,7 +49,7 @@ fn random_party() -> Party { 1 + Random.below(party_count) }
 pub fn take_hold(by: Grip) { @play.take_hold(by) }
 
 pub fn let_go(by: Grip) {
-  if walk_in.running { lose_hold(by) } else if @play.let_go(by) { hush() }
+  if change_scene.running { lose_hold(by) } else if @play.let_go(by) { hush() }
 }
 
 // The name hangs in the air for a moment before anyone reacts.
@@ -60,7 +60,7 @@ action hush() {
 }
 
 pub fn move_on() {
-  if @play.move_on() { walk_in() }
+  if @play.move_on() { change_scene() }
 }
 
 // The player may never open the report, so this doesn't wait for it.
@@ -70,20 +70,22 @@ task keep_best_score {
   saved.record_evening(@evening)
 }
 
-pub fn go_home() { _ = @play.go_home() }
+pub fn go_home() {
+  if @play.go_home() { change_scene() }
+}
 
 pub fn start_another() {
-  if not @play.start_another(random_party()) { return }
+  if change_scene.running or not @play.start_another(random_party()) { return }
 
   // The invitation has been used, so a reload shouldn't go back to that party.
   // Only the query goes, since the site may be in a folder.
   if invited_party() is not none { router.replace("?") }
-  walk_in()
+  change_scene()
 }
 
-// Nothing is said while the guests walk in, or a double click on "Next guest" would blurt
-// out a name.
-action walk_in() {
+// While the guests walk in or the report arrives, the second half of a double click mustn't blurt
+// out a name or throw the report away.
+action change_scene() {
   restart if running
 
   await sleep(500ms)
@@ -104,7 +106,7 @@ task notice_leaving {
 }
 
 task keep_talking {
-  run while @phase == :stalling and not walk_in.running
+  run while @phase == :stalling and not change_scene.running
 
   // A browser that freezes for a moment mustn't skip a hint.
   claim before Play.stall(_, ms) { ms <= 500 }
