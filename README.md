@@ -22,8 +22,7 @@ The brief in SPEC.md is loose, so these were decided here.
 - A hint that's heard clearly is true, and rules out the cards that it doesn't fit. One that's half
   heard is right three times in four, and triples the odds of the cards that it fits.
 - Cards that tie stay in alphabetical order. A chance is only shown as 0% or 100% if it's certain.
-- A card is on top from the moment that its hint comes, when it's outlined and named on the button,
-  though it takes up to half a second to slide there.
+- The new favorite jumps to the top the moment that its hint comes, and the other cards slide.
 - The right name earns 100 charm. A wrong one costs from 10 to 100, depending on who's listening.
   Awkwardness grows ever faster from 0 to 100, and comes off either way.
 - There are eight hints, which don't always settle it. After 32 seconds your breath runs out, and

@@ -47,7 +47,8 @@ ol {
   transition: translate 450ms cubic-bezier(0.2, 1.15, 0.4, 1), background-color 450ms;
 }
 
-.top { box-shadow: 0 0 0 2px var(--ink), 0 5px 12px #4a2c1050 }
+/* Letting go says this card from the moment that its hint comes, so it can't take time to slide. */
+.top { box-shadow: 0 0 0 2px var(--ink), 0 5px 12px #4a2c1050; transition: none }
 
 .bar {
   position: absolute;
