@@ -58,3 +58,14 @@ test "a gain's bar rises from the line and a loss's hangs from it, to one scale"
   expect (gain_of_76.y + gain_of_76.height - loss_of_26.y).abs() < 0.1
   expect (gain_of_76.height * 26.0 / 76.0 - loss_of_26.height).abs() < 0.1
 }
+
+// Opens whatever unfolds, with the keyboard alone.
+fn unfold(tab: BrowserTab) {
+  if tab.count(css("details:not([open])")) > 0 { tab.press_in(css("summary"), "enter") }
+}
+
+test "the keyboard can find out which name each bar stands for" {
+  tab = report()
+  unfold(tab)
+  expect tab.has_text(css(".replay"), "Quinn Abara, 50%")
+}
