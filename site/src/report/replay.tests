@@ -69,3 +69,19 @@ test "the keyboard can find out which name each bar stands for" {
   unfold(tab)
   expect tab.has_text(css(".replay"), "Quinn Abara, 50%")
 }
+
+test "nothing in the report is only in a tooltip" {
+  set_time_limit(120s)
+  tab = report()
+  for listener in tab.texts(role(:tab)) {
+    tab.press_in(role(:tab, listener), "enter")
+    unfold(tab)
+    owners = List.filled_by(tab.count(css("svg.chart > *")), i => {
+      css("svg.chart > :nth-child({i + 1}):has(> title)")
+    })
+
+    tips = owners.filter(owner => tab.count(owner) == 1).map(owner => tab.name_of(owner))
+    expect tips.size == tab.count(css("body title, [title]"))
+    for tip in tips { expect tab.has_text(css("main"), tip) }
+  }
+}
