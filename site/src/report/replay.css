@@ -36,6 +36,11 @@ figcaption span::before {
 .yours { background: var(--yours) }
 .next { background: var(--next) }
 
+details { grid-column: 1 / -1; font-size: 0.95rem }
+
+/* Tabbing here mustn't leave it under the report's footer. */
+summary { scroll-margin-bottom: 5rem }
+
 h4 {
   margin: 0 0 0.2rem;
   font: 700 0.75rem var(--font-sans);

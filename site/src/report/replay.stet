@@ -57,6 +57,14 @@ view Replay(outcome: Outcome, variation: Int) {
         <div><h4>"Luck aside"</h4><p>{judgment(gain)}</p></div>
       }
     </div>
+    <details>
+      <summary>"The name behind each bar"</summary>
+      <ol start="0">
+        for hints, release in hindsight.every_release(outcome) key hints {
+          <li>{summary(release)}</li>
+        }
+      </ol>
+    </details>
   </div>
 }
 

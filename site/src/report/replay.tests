@@ -68,6 +68,11 @@ test "the keyboard can find out which name each bar stands for" {
   tab = report()
   unfold(tab)
   expect tab.has_text(css(".replay"), "Quinn Abara, 50%")
+  expect tab.texts(css("details li"))[2..5] == [
+    "At 5 s, with awkwardness 6: Quinn Abara, 50% likely. Wrong, for −16.",
+    "At 10 s, with awkwardness 16: Blair Tuppence, 25% likely. Wrong, for −26.",
+    "At 13 s, with awkwardness 24: Drew Mulberry, 100% likely. Right, for +76.",
+  ]
 }
 
 test "nothing in the report is only in a tooltip" {
