@@ -10,6 +10,8 @@ import ./play/scene { Scene }
 import ./play/speech { Speech }
 import ./play/verdict { Verdict }
 import ./report/report { Report }
+import ./rules/deal
+import ./rules/introduction { Introduction }
 import ./rules/play { Play }
 import ./sound
 
@@ -23,6 +25,11 @@ claim never uses Play.new except [game.play, Play.start_another]
 // Only a key or a pointer coming up lets go, and only the frames of a hold pass time.
 claim never uses Play.let_go except [lift_key, hold_button.lift_pointer]
 claim never uses Play.stall except [game.keep_talking]
+
+// Nothing finds out a stranger or a hint early, by dealing the party again or playing on in a copy.
+claim never uses deal.deal except [Play.new]
+claim never uses Introduction.stall except [Play.stall]
+claim never uses Introduction.release except [Play.let_go, Play.stall]
 
 view Page() {
   <div
