@@ -15,6 +15,21 @@ Chromium. It needs Node 22.15 or later.
     stet test           # runs the tests, some of them in Chromium
     stet release        # writes the site to site/dist
 
+## Open questions
+
+The brief doesn't settle these.
+
+- **Should an evening outlast a reload?** Now it's abandoned, along with its report, which loses up to
+  three minutes of play. It could be kept for the tab.
+- **Should a replayed party count as a best score?** Now it does, though its report has shown the best
+  moment to let go. Only a party's first playing could count instead.
+- **Should a damaged challenge say so?** Now a link like `?party=2.` quietly deals some other party, so
+  two friends may compare different evenings. A notice could tell them.
+- **Should a tap count while guests walk in?** For that half second the button reads "Let go to say",
+  but letting go says nothing, to forgive a double click. It could ignore the press instead.
+- **Should there be a way to play without holding?** A tool that only sends clicks, such as voice
+  control, can't work the button. One click could start the hold and another end it.
+
 ## The rules
 
 The brief in SPEC.md is loose, so these were decided here.
@@ -29,9 +44,13 @@ The brief in SPEC.md is loose, so these were decided here.
   that counts as letting go.
 - A tap is a release too, except in the half second when new guests walk in. A canceled touch,
   leaving the window or opening the help only pauses the introduction.
+- The space bar holds the button unless another control has the focus. Clicking the sound or the
+  help doesn't take the focus.
+- "Another evening" does nothing in the report's first half second, to forgive a double click.
+- "Seconds stalled" adds up each introduction's whole seconds.
 - "One more hint" means letting go at the moment when the next hint would have come.
 - `?party=2` always deals the same evening, which is how "Challenge a friend" works. The browser keeps
-  your best score and your choice of sound. A reload abandons the evening.
+  your choice of sound, and your best score from the moment that the fifth name is said.
 
 ## What's proved
 
@@ -50,7 +69,7 @@ These hold for the code in site/src/rules, for every call that returns.
 - A step changes only the introduction that's under way, and time passes only while the button is
   held. A name is said just when the finger or key that holds it lets go, or the breath runs out.
 - The next guest comes only after a name, the report only after all five, and another evening only
-  after the report.
+  after the report. An evening has a final score, the sum of its releases, only after all five.
 - Every book that's dealt is alphabetical, has no name twice and has the stranger, whom no hint
   rules out. So saying the stranger's name is never called wrong.
 - A chance is 0% just when that card is ruled out, and 100% just when all the others are. A name
@@ -70,12 +89,15 @@ These hold for the code in site/src/rules, for every call that returns.
 On the page, claims cover every handler, action and task, including any that's added later.
 
 - A new evening is only dealt as the page loads, or after the report.
-- Only two handlers, `lift_key` and `lift_pointer`, can let go.
-- Only the task that runs during a hold passes time, and by at most half a second in a frame.
+- Letting go always goes through one of two functions, `lift_key` and `lift_pointer`.
+- Only the task that runs during a hold passes time, and by at most half a second in a step.
+- Nothing else deals a party, or stalls or releases an introduction, even in a copy. So a view can't
+  find out a stranger or a hint early in those ways.
 
 ### Where the proofs stop
 
-- No claim can say what a view draws, or which event runs a handler. Both are only tested.
+- No claim can say what a view draws, or which event runs a handler. Both are only tested. So is the
+  clock's speed, and that nothing else calls `lift_key` or `lift_pointer`.
 - The page's state is one private var in game.stet. Code in that file could still overwrite it with
   a copy that it had kept, and no claim would notice. Nothing does.
 - Working out a release is proved never to panic, but dealing and the report's figures aren't.
@@ -96,8 +118,9 @@ On the page, claims cover every handler, action and task, including any that's a
 - The exact awkwardness at each second, the evening's totals, that a book's cards have different
   facts, and that no subject comes up twice.
 - The rest of the page, by examples: the meter, the report and its chart, holds by mouse, key and
-  finger, the half second when guests walk in, saving from one tab or two, and the layout at a
-  phone's and a laptop's size.
+  finger, keys on other controls, the half second after a change of screen, saving from one tab or
+  two, keeping the page's path, and the layout and the top card's place at a phone's and a laptop's
+  size.
 - The sound is only tested to play without an error. Nobody has listened to it, and nothing checks
   that a stranger's remark suits its two facts.
 
@@ -110,4 +133,5 @@ rules/play.stet, and the page's own claims are at the top of app.stet.
 It uses Stet's look, icons, dialog, tabs, toasts and data table. It leaves out widgets/shortcuts, which
 hears a key's press but not its release, and widgets/tooltips, since the only two bare icons are the
 usual ones for sound and help. The address book is a list and not a data table, because its cards have
-to slide past each other, and only the hints may sort it.
+to slide past each other, and only the hints may sort it. The names behind the chart's bars are a list
+too, since each is one sentence.

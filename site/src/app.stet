@@ -22,7 +22,8 @@ const config = site.Config { base: "./" }
 // An evening is only dealt as the page loads, or once the last one is over.
 claim never uses Play.new except [game.play, Play.start_another]
 
-// Only a key or a pointer coming up lets go, and only the frames of a hold pass time.
+// Letting go goes through the functions for a key or a pointer coming up, and only the task that
+// runs during a hold passes time.
 claim never uses Play.let_go except [lift_key, hold_button.lift_pointer]
 claim never uses Play.stall except [game.keep_talking]
 
