@@ -15,21 +15,6 @@ Chromium. It needs Node 22.15 or later.
     stet test           # runs the tests, some of them in Chromium
     stet release        # writes the site to site/dist
 
-## Open questions
-
-The brief doesn't settle these.
-
-- **Should an evening outlast a reload?** Now it's abandoned, along with its report, which loses up to
-  three minutes of play. It could be kept for the tab.
-- **Should a replayed party count as a best score?** Now it does, though its report has shown the best
-  moment to let go. Only a party's first playing could count instead.
-- **Should a damaged challenge say so?** Now a link like `?party=2.` quietly deals some other party, so
-  two friends may compare different evenings. A notice could tell them.
-- **Should a tap count while guests walk in?** For that half second the button reads "Let go to say",
-  but letting go says nothing, to forgive a double click. It could ignore the press instead.
-- **Should there be a way to play without holding?** A tool that only sends clicks, such as voice
-  control, can't work the button. One click could start the hold and another end it.
-
 ## The rules
 
 The brief in SPEC.md is loose, so these were decided here.
@@ -44,13 +29,21 @@ The brief in SPEC.md is loose, so these were decided here.
   that counts as letting go.
 - A tap is a release too, except in the half second when new guests walk in. A canceled touch,
   leaving the window or opening the help only pauses the introduction.
+- A click with no press before it, which is what voice control sends, starts a hold, and the next such
+  click lets go. Meanwhile the button reads "Click again to say". It's a hold like any other, and only
+  what took hold can let go. While guests walk in, such a click does nothing. The click that follows
+  a press of a mouse, finger or key never starts or ends a hold.
 - The space bar holds the button unless another control has the focus. Clicking the sound or the
   help doesn't take the focus.
 - "Another evening" does nothing in the report's first half second, to forgive a double click.
 - "Seconds stalled" adds up each introduction's whole seconds.
 - "One more hint" means letting go at the moment when the next hint would have come.
 - `?party=2` always deals the same evening, which is how "Challenge a friend" works. The browser keeps
-  your choice of sound, and your best score from the moment that the fifth name is said.
+  your choice of sound, and your best score from the moment that the fifth name is said. A
+  replayed party counts as a best score too.
+- If the address has a `party` that's empty, or isn't a number from 1 to 999999, a fresh party is
+  dealt, and a notice says that the invitation is smudged.
+- A reload abandons the evening.
 
 ## What's proved
 
