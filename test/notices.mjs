@@ -1,0 +1,59 @@
+#!/usr/bin/env node
+// The notices can be read, whether or not the browser lets the page copy.
+import assert from "node:assert/strict"
+import { in_chromium } from "./support/chromium.mjs"
+
+// This runs in the page. It gives WCAG's contrast ratio for each piece of text in a notice.
+function contrasts() {
+  const pen = new OffscreenCanvas(1, 1).getContext("2d", { willReadFrequently: true })
+  function luminance(color) {
+    pen.reset()
+    pen.fillStyle = color
+    pen.fillRect(0, 0, 1, 1)
+    const [r, g, b, opacity] = [...pen.getImageData(0, 0, 1, 1).data].map(byte => byte / 255)
+    if (opacity < 1) throw new Error(`the page shows through ${color}`)
+    const linear = c => (c <= 0.04045 ? c / 12.92 : ((c + 0.055) / 1.055) ** 2.4)
+    return 0.2126 * linear(r) + 0.7152 * linear(g) + 0.0722 * linear(b)
+  }
+
+  return [...document.querySelectorAll(".toast *")].map(part => {
+    const ink = luminance(getComputedStyle(part).color)
+    const paper = luminance(getComputedStyle(part.closest(".toast")).backgroundColor)
+    return [part.textContent, (Math.max(ink, paper) + 0.05) / (Math.min(ink, paper) + 0.05)]
+  })
+}
+
+async function check_contrast(tab) {
+  const parts = await tab.run(contrasts)
+  assert.ok(parts.length > 0, "there's no notice")
+  for (const [text, ratio] of parts) assert.ok(ratio >= 4.5, `"${text}" is ${ratio.toFixed(2)} to 1`)
+}
+
+async function play_evening(tab) {
+  for (let guest = 0; guest < 5; guest++) {
+    await tab.click(".hold")
+    await tab.wait(1000)
+    await tab.click(".golden")
+    await tab.wait(600)
+  }
+}
+
+// Returns the new notice's words.
+async function challenge(tab, may_copy) {
+  const earlier = (await tab.texts(".toast")).length
+  await tab.allow_copying(may_copy)
+  await tab.click("footer button:not(.golden)")
+  await tab.wait_for(`.toast:nth-child(${earlier + 1})`)
+  return (await tab.texts(".toast span"))[0]
+}
+
+await in_chromium(async tab => {
+  for (const width of [1280, 390]) {
+    for (const may_copy of [true, false]) {
+      await tab.visit("/?party=2", { width })
+      await play_evening(tab)
+      assert.match(await challenge(tab, may_copy), may_copy ? /^Copied a link/ : /It’s http.*\?party=2$/)
+      await check_contrast(tab)
+    }
+  }
+})
