@@ -56,4 +56,22 @@ await in_chromium(async tab => {
       await check_contrast(tab)
     }
   }
+
+  // A notice takes its colors from its kind, the device and what it's drawn in, so try them all.
+  for (const scheme of ["light", "dark"]) {
+    await tab.visit("/?party=2", { scheme })
+    await play_evening(tab)
+    await challenge(tab, false)
+    for (const next_step of [".golden", "[aria-label='How to play']", null]) {
+      for (const kind of ["info", "success", "warning", "error"]) {
+        await tab.run(kind => { document.querySelector(".toast").dataset.kind = kind }, kind)
+        await check_contrast(tab)
+      }
+
+      if (next_step) await tab.click(next_step)
+      await tab.wait(600)
+    }
+
+    assert.equal((await tab.texts("dialog h2, .hold")).length, 2, "the help is open over a party")
+  }
 })
