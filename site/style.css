@@ -23,6 +23,9 @@
 html, body { background: var(--night) }
 dialog { background: var(--paper) }
 
+/* A notice would otherwise inherit the page's cream. */
+.toast { color: var(--ink) }
+
 button.golden {
   flex: none;
   min-height: 2.9rem;
