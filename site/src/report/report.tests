@@ -120,3 +120,14 @@ test "two tabs that play at once keep the better of their evenings" {
   expect better.texts(css(".score, .best b")) == ["−260 charm", "−260"]
   expect worse.texts(css(".score, .best b")) == ["−265 charm", "−260"]
 }
+
+test "a notice that outlasts the report covers neither the hold button nor a card" {
+  set_time_limit(120s)
+  tab = arrive()
+  tab.resize(390, 800)
+  play_evening(tab, [0, 0, 0, 0, 0])
+  tab.click("Challenge a friend")
+  tab.click("Another evening")
+  notice = tab.bounding_box(css(".toast"))
+  expect not tab.bounding_boxes(css(".hold, .entry")).any(box => box.overlaps(notice))
+}
