@@ -1,5 +1,5 @@
 #!/usr/bin/env node
-// The notices can be read, whether or not the browser lets the page copy.
+// The notices can be read and are out of the way, whether or not the browser lets the page copy.
 import assert from "node:assert/strict"
 import { in_chromium } from "./support/chromium.mjs"
 
@@ -29,6 +29,29 @@ async function check_contrast(tab) {
   for (const [text, ratio] of parts) assert.ok(ratio >= 4.5, `"${text}" is ${ratio.toFixed(2)} to 1`)
 }
 
+// This runs in the page. At either end of its scroll, a notice should be whole and cover nothing.
+async function faults_of_place() {
+  const faults = []
+  for (const top of [document.body.scrollHeight, 0]) {
+    scrollTo({ top, behavior: "instant" })
+    await new Promise(drawn => new IntersectionObserver(drawn).observe(document.body))
+    const notice = document.querySelector(".toast"), own = notice.getBoundingClientRect()
+    if (own.width === 0 || own.left < 0 || own.right > innerWidth) faults.push("it's out of sight")
+    if (top === 0 && (own.top < 0 || own.bottom > innerHeight)) faults.push("it's cut off")
+    if (notice.scrollWidth > notice.clientWidth) faults.push("its words spill")
+    for (const toast of document.querySelectorAll(".toast")) {
+      for (const control of document.querySelectorAll(".hold, .verdict button, .entry")) {
+        const [a, b] = [toast, control].map(it => it.getBoundingClientRect())
+        if (a.left < b.right && b.left < a.right && a.top < b.bottom && b.top < a.bottom) {
+          faults.push(`it covers ${control.className}`)
+        }
+      }
+    }
+  }
+
+  return [...new Set(faults)]
+}
+
 async function play_evening(tab) {
   for (let guest = 0; guest < 5; guest++) {
     await tab.click(".hold")
@@ -38,11 +61,14 @@ async function play_evening(tab) {
   }
 }
 
+// This works a button that a notice may be covering.
+const activate = (tab, selector) => tab.run(selector => document.querySelector(selector).click(), selector)
+
 // Returns the new notice's words.
 async function challenge(tab, may_copy) {
   const earlier = (await tab.texts(".toast")).length
   await tab.allow_copying(may_copy)
-  await tab.click("footer button:not(.golden)")
+  await activate(tab, "footer button:not(.golden)")
   await tab.wait_for(`.toast:nth-child(${earlier + 1})`)
   return (await tab.texts(".toast span"))[0]
 }
@@ -73,5 +99,22 @@ await in_chromium(async tab => {
     }
 
     assert.equal((await tab.texts("dialog h2, .hold")).length, 2, "the help is open over a party")
+  }
+
+  // A refusal stays until it's dismissed, so any number can last through every size of book.
+  const sizes = [[320, 568], [390, 800], [568, 320], [640, 360], [844, 390], [768, 1024], [880, 420], [1280, 800]]
+  for (const [width, height] of sizes) {
+    await tab.visit("/?party=2", { width, height })
+    await play_evening(tab)
+    for (let refusals = 0; refusals < 4; refusals++) await challenge(tab, false)
+    await activate(tab, ".golden")
+    for (let step = 0; step < 10; step++) {
+      await tab.wait(1000)
+      const faults = await tab.run(faults_of_place)
+      assert.deepEqual(faults, [], `at ${width} by ${height}, ${faults.join(" and ")}`)
+      await tab.click(".hold, .golden")
+    }
+
+    assert.equal((await tab.texts(".report")).length, 1, "the evening was played to its end")
   }
 })
