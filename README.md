@@ -44,6 +44,8 @@ The brief in SPEC.md is loose, so these were decided here.
 - If the address has a `party` that's empty, or isn't a number from 1 to 999999, a fresh party is
   dealt, and a notice says that the invitation is smudged.
 - A reload abandons the evening.
+- A notice has a contrast of at least 4.5 to 1. At the party it lies over the picture, and never over
+  a button or a card. Only the newest shows there, and an older one waits behind it.
 
 ## What's proved
 

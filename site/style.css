@@ -23,8 +23,27 @@
 html, body { background: var(--night) }
 dialog { background: var(--paper) }
 
-/* A notice would otherwise inherit the page's cream. */
-.toast { color: var(--ink) }
+/* A notice would otherwise inherit the page's cream, and blend into the report's paper. */
+.toast { border: 1px solid var(--ink); color: var(--ink); overflow-wrap: anywhere }
+
+/* On a phone, the report's buttons are in the corner where notices would go. */
+@media (width < 54rem) {
+  .toasts { --toasts-inset: 3rem 1rem auto auto }
+}
+
+/* At the party, the picture is all that a notice may cover, and that has room for the newest one. */
+.at-party .toast:not(:first-child) { display: none }
+.toasts.at-party { --toasts-inset: 4rem auto auto 1rem }
+
+@supports (anchor-name: --stage) {
+  .stage { anchor-name: --stage }
+
+  .toasts.at-party {
+    --toasts-inset: auto auto calc(anchor(bottom) + 0.4rem) calc(anchor(left) + 0.4rem);
+    position-anchor: --stage;
+    max-width: calc(anchor-size(width) - 0.8rem);
+  }
+}
 
 button.golden {
   flex: none;

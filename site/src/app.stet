@@ -42,7 +42,7 @@ view Page() {
   >
     <Masthead/>
     if game.is_over { <Report/> } else { <Party/> }
-    <toasts.ToastList/>
+    <toasts.ToastList class.at-party={not game.is_over}/>
   </div>
 }
 
