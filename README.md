@@ -29,6 +29,7 @@ The brief in SPEC.md is loose, so these were decided here.
   that counts as letting go.
 - A tap is a release too, except in the half second when new guests walk in. A canceled touch,
   leaving the window or opening the help only pauses the introduction.
+- Only a mouse's main button holds and lets go, whatever its others are doing.
 - A click with no press before it, which is what voice control sends, starts a hold, and the next such
   click lets go. Meanwhile the button reads "Click again to say". It's a hold like any other, and only
   what took hold can let go. While guests walk in, such a click does nothing. The click that follows

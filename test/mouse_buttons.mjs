@@ -36,11 +36,21 @@ await in_chromium(async tab => {
         for (const [move, button] of steps) {
           await tab[move](button)
           if (button === "left") expected = words[move]
-          if (button === "left" && slides_off) await tab.point_at("h1")
+          if (button === "left" && slides_off) await tab.point_at(move === "press" ? "h1" : ".hold")
           await tab.wait(100)
           assert.deepEqual(await tab.texts(".hold small"), [expected], `${move} ${button}, in ${steps.join(" ")}`)
         }
       }
     }
   }
+
+  // The hold button never saw this pointer go down, and still has to follow it.
+  await tab.visit("/?party=2")
+  for (const [place, move, button] of [["h1", "press", "middle"], [".hold", "press", "left"], ["h1", "lift", "left"]]) {
+    await tab.point_at(place)
+    await tab[move](button)
+    await tab.wait(100)
+  }
+
+  assert.deepEqual(await tab.texts(".hold small"), ["You said"])
 })

@@ -1,4 +1,5 @@
 // The game's one control.
+import browser
 import ../game
 
 pub view HoldButton() {
@@ -7,10 +8,12 @@ pub view HoldButton() {
     class.held={game.phase == :stalling}
     autofocus
     on.pointerdown={if event.button == 0 { game.take_hold(:pointer(event.id)) }}
-    // Listening for moves makes the button follow a pointer that slides off it.
-    on.pointermove={}
-    on.pointerup={lift_pointer(event)}
+    // Listening for moves also makes the button follow a pointer that slides off it.
+    on.pointermove={if event.button == 0 { change_main_button(event) }}
+    on.pointerup={if event.button == 0 { lift_pointer(event) }}
     on.pointercancel={game.lose_hold(:pointer(event.id))}
+    // The other buttons mustn't cut a hold short by leaving the page or opening a menu.
+    on.mouseup={event.prevent_default()}
     on.contextmenu={event.prevent_default()}
     on.keydown={if event.key is " " | "Enter" { press_key(event) }}
   >
@@ -38,6 +41,16 @@ pub view HoldButton() {
 pub fn press_key(event: KeyEvent) {
   event.prevent_default()
   if not event.repeat { game.take_hold(:key(event.key)) }
+}
+
+// While another of a mouse's buttons is down, the main one's press or release comes as a move.
+fn change_main_button(event: PointerEvent) {
+  mouse = browser.event_of(event.handle)?.as<MouseEvent>() else return
+  if (mouse.buttons & 1) == 0 { return lift_pointer(event) }
+
+  // The other button may have gone down elsewhere, so the pointer isn't being followed yet.
+  if document.query_selector(".hold") is some(button) { button.set_pointer_capture(event.id) }
+  game.take_hold(:pointer(event.id))
 }
 
 fn lift_pointer(event: PointerEvent) { game.let_go(:pointer(event.id)) }
