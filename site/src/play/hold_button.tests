@@ -1,5 +1,5 @@
-import test_tabs { css, wait }
-import ../playing { arrive, button_text, play_evening, standings }
+import test_tabs { BrowserTab, css, wait }
+import ../playing { arrive, button_text, play_evening, stall_for, standings }
 
 with test_tabs
 
@@ -107,4 +107,31 @@ test "leaving the tab with a key down pauses the introduction" {
   tab.key_up("space")
   expect tab.texts(css(".hold strong")) == ["“As I was saying…”"]
   expect standings(tab)[0] == "Quinn 38%"
+}
+
+// Presses the space bar 0.2 s after the first "Next guest".
+fn press_as_guests_walk_in() -> BrowserTab {
+  tab = arrive()
+  stall_for(tab, 500ms)
+  tab.click("Next guest")
+  wait(200ms)
+  tab.key_down("space")
+  tab
+}
+
+test "a tap while guests walk in offers no name, and says none" {
+  tab = press_as_guests_walk_in()
+  expect tab.texts(css(".hold:not(.held) strong")) == ["“This is my dear friend…”"]
+  wait(100ms)
+  tab.key_up("space")
+  wait(2s)
+  expect tab.texts(css(".hold:not(.held) strong")) == ["“This is my dear friend…”"]
+}
+
+test "a press that outlasts the guests' walk becomes a hold" {
+  tab = press_as_guests_walk_in()
+  wait(310ms)
+  expect button_text(tab) == "Let go to say “Ade Okafor!”"
+  tab.key_up("space")
+  expect button_text(tab) == "You said “Ade Okafor!”"
 }
