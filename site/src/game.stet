@@ -28,7 +28,7 @@ pub live compliment = compliments.compliment(@introduction.held, @variation)
 pub live phase: Phase = match @introduction.spoken {
   some(_) if hush.running => :blurting
   some(release) => if release.is_right { :right } else { :wrong }
-  none if @play.grip is not none => :stalling
+  none if @play.offers_name() => :stalling
   none => if @introduction.held > 0 { :interrupted } else { :waiting }
 }
 
@@ -49,7 +49,7 @@ fn random_party() -> Party { 1 + Random.below(party_count) }
 pub fn take_hold(by: Grip) { @play.take_hold(by) }
 
 pub fn let_go(by: Grip) {
-  if change_scene.running { lose_hold(by) } else if @play.let_go(by) { hush() }
+  if @play.let_go(by) { hush() }
 }
 
 // The name hangs in the air for a moment before anyone reacts.
@@ -75,7 +75,7 @@ pub fn go_home() {
 }
 
 pub fn start_another() {
-  if change_scene.running or not @play.start_another(random_party()) { return }
+  if @play.is_changing_scene or not @play.start_another(random_party()) { return }
 
   // The invitation has been used, so a reload shouldn't go back to that party.
   // Only the query goes, since the site may be in a folder.
@@ -88,7 +88,9 @@ pub fn start_another() {
 action change_scene() {
   restart if running
 
+  @play.set_changing_scene(true)
   await sleep(500ms)
+  @play.set_changing_scene(false)
 }
 
 pub fn interrupt() { @play.interrupt() }
@@ -106,7 +108,7 @@ task notice_leaving {
 }
 
 task keep_talking {
-  run while @phase == :stalling and not change_scene.running
+  run while @phase == :stalling and not @play.is_changing_scene
 
   // A browser that freezes for a moment mustn't skip a hint.
   claim before Play.stall(_, ms) { ms <= 500 }

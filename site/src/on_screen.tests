@@ -3,7 +3,7 @@
 // seconds, so the seeds are listed, and not generated by the hundred.
 import random
 import test_tabs { BrowserTab, css, wait }
-import ./playing { arrive, button_text, play_evening, verdict }
+import ./playing { arrive, button_text, play_evening, stall_for, verdict }
 import ./rules/evening { party_count }
 
 with test_tabs
@@ -177,4 +177,31 @@ test "the report's wait is what really comes of holding on for the next hint" {
   expect tab.texts(css("tbody td:nth-child(3)")) == patient.texts(css("tbody td:nth-child(2)"))
   expect tab.count(css("tbody td:nth-child(3) .said")) == 5
   expect tab.texts(css(".totals dd"))[3] == patient.texts(css(".score b"))[0]
+}
+
+// Nobody is told which presses count. The button's words have to be right either way.
+test "letting go says a name just when the button offers one, and it's that name" {
+  set_time_limit(120s)
+  earlier_names = each(0, 1, 5)
+  (pressed_at, lifted_at) = each((0, 0), (200, 499), (499, 500), (200, 501), (500, 500), (0, 1700))
+  tab = attend(2)
+  for _ in 0..earlier_names {
+    wait(1s)
+    stall_for(tab, 0s)
+    tab.click(css(".golden"))
+  }
+
+  if earlier_names == 5 {
+    wait(1s)
+    tab.click("Another evening")
+  }
+
+  waiting = button_text(tab)
+  wait(1ms * pressed_at)
+  tab.key_down("space")
+  wait(1ms * (lifted_at - pressed_at))
+  offered = button_text(tab).strip_prefix("Let go to say ")
+  expect (tab.count(css(".held")) == 1) == (offered is not none)
+  tab.key_up("space")
+  expect button_text(tab) == if offered is some(name) { "You said {name}" } else { waiting }
 }

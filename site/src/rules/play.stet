@@ -8,6 +8,8 @@ pub type Play {
   pub readonly evening: Evening,
   pub readonly grip: Grip?,
   pub readonly is_over: Bool,
+  // Guests are walking in, or the report is arriving.
+  pub readonly is_changing_scene: Bool,
 }
   // The report only comes once every name has been said.
   claim if @is_over { @evening.is_finished() }
@@ -23,12 +25,21 @@ pub type Play {
 pub fn Play.new(party: Party) -> Play {
   claim result.is_fresh(party)
 
-  Play { evening: Evening(party), grip: none, is_over: false }
+  Play { evening: Evening(party), grip: none, is_over: false, is_changing_scene: false }
 }
 
 spec fn Play.is_fresh(self, party: Party) -> Bool {
   @evening.party == party and @evening.is_untouched() and @grip is none and not @is_over
 }
+
+pub fn Play.set_changing_scene(edit self, is_changing_scene: Bool) {
+  claim self == Play { ..old self, is_changing_scene }
+
+  @is_changing_scene = is_changing_scene
+}
+
+// Whether the button shows the top name, and promises to say it.
+pub fn Play.offers_name(self) -> Bool { @grip is not none and @evening.current().spoken is none }
 
 pub fn Play.take_hold(edit self, by: Grip) {
   claim self == Play { ..old self, grip: old @grip else by }
@@ -39,14 +50,17 @@ pub fn Play.take_hold(edit self, by: Grip) {
 // Returns true if this says a name.
 pub fn Play.let_go(edit self, by: Grip) -> Bool {
   spec before = (old @evening).current()
-  claim result == (old @grip == by and before.spoken is none)
+  claim result == (old @grip == by and before.spoken is none and not old @is_changing_scene)
+
+  // The button never promises a name and then says none, and never says one without a promise.
+  claim if old @grip == by { result == (old self).offers_name() }
   claim if result { @evening.current().is_released(before) } else { @evening == old @evening }
   claim @evening.position == old @evening.position and @is_over == old @is_over
   claim @grip == if old @grip == by { none } else { old @grip }
 
   if @grip != by { return false }
   @grip = none
-  if @evening.current().spoken is not none { return false }
+  if @is_changing_scene or @evening.current().spoken is not none { return false }
   @evening.release()
   true
 }
