@@ -27,8 +27,10 @@ The brief in SPEC.md is loose, so these were decided here.
   Awkwardness grows ever faster from 0 to 100, and comes off either way.
 - There are eight hints, which don't always settle it. After 32 seconds your breath runs out, and
   that counts as letting go.
-- A tap is a release too, except in the half second when new guests walk in. A canceled touch,
-  leaving the window or opening the help only pauses the introduction.
+- Whenever the button offers a name, letting go says that name, at that moment.
+- A tap is a release too, except in the half second when new guests walk in. The button keeps its
+  waiting words and look until then, and a press that outlasts it becomes a hold.
+- A canceled touch, leaving the window or opening the help only pauses the introduction.
 - Only a mouse's main button holds and lets go, whatever its others are doing.
 - A click with no press before it, which is what voice control sends, starts a hold, and the next such
   click lets go. Meanwhile the button reads "Click again to say". It's a hold like any other, and only

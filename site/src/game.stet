@@ -108,7 +108,7 @@ task notice_leaving {
 }
 
 task keep_talking {
-  run while @phase == :stalling and not @play.is_changing_scene
+  run while @phase == :stalling
 
   // A browser that freezes for a moment mustn't skip a hint.
   claim before Play.stall(_, ms) { ms <= 500 }

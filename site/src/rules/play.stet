@@ -39,7 +39,9 @@ pub fn Play.set_changing_scene(edit self, is_changing_scene: Bool) {
 }
 
 // Whether the button shows the top name, and promises to say it.
-pub fn Play.offers_name(self) -> Bool { @grip is not none and @evening.current().spoken is none }
+pub fn Play.offers_name(self) -> Bool {
+  @grip is not none and @evening.current().spoken is none and not @is_changing_scene
+}
 
 pub fn Play.take_hold(edit self, by: Grip) {
   claim self == Play { ..old self, grip: old @grip else by }
