@@ -1,4 +1,4 @@
-import test_tabs { css, wait }
+import test_tabs { BoundingBox, css, wait }
 import ../playing { arrive, stall_for, verdict }
 
 with test_tabs
@@ -55,4 +55,23 @@ test "a stray press as the next guests walk in says nothing" {
   tab.click("Next guest")
   stall_for(tab, 300ms)
   expect tab.is_visible("Manners, dear. Who is your friend?")
+}
+
+fn is_inside(part: BoundingBox, whole: BoundingBox) -> Bool {
+  whole.x <= part.x
+    and whole.y <= part.y
+    and part.x + part.width <= whole.x + whole.width
+    and part.y + part.height <= whole.y + whole.height
+}
+
+test "on a small phone the verdict fits its box, and hides neither the awkwardness nor the hints" {
+  set_time_limit(120s)
+  (width, height) = each((320, 568), (568, 320))
+  tab = arrive()
+  tab.resize(width, height)
+  stall_for(tab, 0s)
+  expect verdict(tab)[0] == "Wrong name. −10 charm"
+  box = tab.bounding_box(css(".verdict"))
+  expect tab.bounding_boxes(css("#verdict > *")).all(words => is_inside(words, box))
+  expect not tab.bounding_boxes(css(".hints, .meter")).any(gauge => gauge.overlaps(box))
 }
