@@ -1,4 +1,4 @@
-import test_tabs { BoundingBox, css, wait }
+import test_tabs { BoundingBox, BrowserTab, css, wait }
 import ../playing { arrive, stall_for, verdict }
 
 with test_tabs
@@ -74,4 +74,36 @@ test "on a small phone the verdict fits its box, and hides neither the awkwardne
   box = tab.bounding_box(css(".verdict"))
   expect tab.bounding_boxes(css("#verdict > *")).all(words => is_inside(words, box))
   expect not tab.bounding_boxes(css(".hints, .meter")).any(gauge => gauge.overlaps(box))
+}
+
+fn check_fit(tab: BrowserTab, window: BoundingBox) {
+  box = tab.bounding_box(css(".hold, .verdict"))
+  expect is_inside(box, window) and not tab.overflows_horizontally(css("html, .controls *"))
+  expect tab.bounding_boxes(css(".hold > *, #verdict > *, .verdict button"))
+    .all(part => is_inside(part, box))
+  expect tab.bounding_boxes(css(".hints, .meter"))
+    .all(gauge => is_inside(gauge, window) and not gauge.overlaps(box))
+  expect not tab.overflows_horizontally(css(".reading, .hints li"))
+}
+
+// These holds bring each kind of verdict, and the last has the longest figure and button.
+test "at any size, the button and the verdict hold their words, and the gauges can be read" {
+  set_time_limit(120s)
+  (width, height) = each((320, 568), (360, 640), (568, 320), (640, 360), (667, 375), (864, 480))
+  window = BoundingBox { x: 0.0, y: 0.0, width: F64(width), height: F64(height) }
+  tab = arrive()
+  tab.resize(width, height)
+  tab.set_reduced_motion(true)
+  tab.set_frame_rate(2)
+  for held in [0s, 33s, 0s, 2s, 0s] {
+    check_fit(tab, window)
+    tab.key_down("space")
+    check_fit(tab, window)
+    wait(held)
+    tab.key_up("space")
+    wait(1s)
+    check_fit(tab, window)
+    tab.press("enter")
+    wait(1s)
+  }
 }
