@@ -24,8 +24,16 @@
 }
 
 .gauges { grid-area: gauges; display: grid; gap: 0.5rem }
-.controls { grid-area: controls; height: 5.6rem; padding-bottom: 6px }
 .cards { grid-area: cards }
+
+/* This grows if its words need the room. */
+.controls {
+  grid-area: controls;
+  container-type: inline-size;
+  display: grid;
+  min-height: 5.6rem;
+  padding-bottom: 6px;
+}
 
 /* On a phone it's one column, with the button under the thumb. */
 @media (width < 54rem) {
@@ -38,12 +46,25 @@
   }
 
   .gauges { gap: 0.2rem }
-  .controls { position: sticky; bottom: 0.4rem; z-index: 10; height: 4.6rem }
+  .controls { position: sticky; bottom: 0.4rem; z-index: 10; min-height: 4.6rem }
 }
 
-/* On its side, a phone has room for two columns again. */
+/* On its side, a phone has room for two columns again. The picture takes the height that's left. */
 @media (width < 54rem) and (height < 30rem) and (orientation: landscape) {
   .party {
-    grid-template: "stage cards" minmax(10rem, 1fr) "gauges cards" auto "controls cards" auto / minmax(0, 1fr) 19rem;
+    grid-template: "stage cards" minmax(0, 1fr) "gauges cards" auto "controls cards" auto / minmax(0, 1fr) 19rem;
+    height: max(100dvh - 3.25rem, 16.75rem);
   }
+
+  .controls { position: static }
+  .cards { min-height: 0 }
+}
+
+/* On a small one, the gauges need more than the picture's width. */
+@media (width < 42rem) and (height < 30rem) and (orientation: landscape) {
+  .party {
+    grid-template: "gauges gauges" auto "stage cards" minmax(0, 1fr) "controls cards" auto / minmax(0, 1fr) 19rem;
+  }
+
+  .gauges { grid-template-columns: minmax(0, 1fr) 17.5rem; column-gap: 0.4rem; align-items: center }
 }

@@ -102,3 +102,9 @@ ol {
   .facts :global(.fact) { padding: 2px 4px; font-size: 0 }
   .facts :global(svg) { font-size: 0.95rem }
 }
+
+/* On its side, the book is no taller than the window. */
+@media (width < 54rem) and (height < 30rem) and (orientation: landscape) {
+  .book { overflow-y: auto }
+  ol { min-height: calc(var(--cards) * 1.55rem) }
+}

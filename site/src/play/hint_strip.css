@@ -29,7 +29,7 @@ li {
 
 /* Where there's no room for the words, the icons stand in for them. */
 @container (width < 44rem) {
-  li { grid-auto-flow: column; gap: 2px; height: 1.75rem; font-size: 0.68rem }
+  li { grid-auto-flow: column; gap: 2px; height: 1.75rem; font-size: min(0.68rem, 3.7cqw) }
   li :global(.fact) { font-size: 0 }
-  li :global(svg) { font-size: 0.9rem }
+  li :global(svg) { font-size: min(0.9rem, 4cqw) }
 }

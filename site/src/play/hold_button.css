@@ -3,7 +3,6 @@
   place-content: center;
   gap: 0;
   width: 100%;
-  height: 100%;
   border-radius: 1.1rem;
   background: linear-gradient(#ffd985, var(--gold));
   box-shadow: 0 6px 0 #a8702a;
@@ -30,4 +29,9 @@ strong { font: italic 700 1.9rem/1.2 var(--serif) }
 
 @media (width < 54rem) {
   strong { font-size: 1.5rem }
+}
+
+@container (width < 18.5rem) {
+  small { font-size: 0.7rem }
+  strong { font-size: 1.2rem }
 }

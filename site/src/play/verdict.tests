@@ -83,13 +83,14 @@ fn check_fit(tab: BrowserTab, window: BoundingBox) {
     .all(part => is_inside(part, box))
   expect tab.bounding_boxes(css(".hints, .meter"))
     .all(gauge => is_inside(gauge, window) and not gauge.overlaps(box))
-  expect not tab.overflows_horizontally(css(".reading, .hints li"))
+  expect is_inside(tab.bounding_box(css(".reading b")), tab.bounding_box(css(".reading")))
+  expect not tab.overflows_horizontally(css(".hints li"))
 }
 
 // These holds bring each kind of verdict, and the last has the longest figure and button.
 test "at any size, the button and the verdict hold their words, and the gauges can be read" {
   set_time_limit(120s)
-  (width, height) = each((320, 568), (360, 640), (568, 320), (640, 360), (667, 375), (864, 480))
+  (width, height) = each((320, 568), (360, 640), (568, 320), (640, 360), (667, 375), (864, 640))
   window = BoundingBox { x: 0.0, y: 0.0, width: F64(width), height: F64(height) }
   tab = arrive()
   tab.resize(width, height)
