@@ -90,3 +90,12 @@ test "nothing in the report is only in a tooltip" {
     for tip in tips { expect tab.has_text(css("main"), tip) }
   }
 }
+
+test "after a release with no hints, the bands are clear of the chart's first caption" {
+  set_time_limit(120s)
+  tab = arrive()
+  play_evening(tab, [0, 0, 0, 0, 0])
+  caption = tab.bounding_box(css(".chart text", text: "Each card’s chance"))
+  expect not tab.bounding_boxes(css(".chart :is(.yours, .next) rect"))
+    .any(band => band.overlaps(caption))
+}
