@@ -99,3 +99,19 @@ test "after a release with no hints, the bands are clear of the chart's first ca
   expect not tab.bounding_boxes(css(".chart :is(.yours, .next) rect"))
     .any(band => band.overlaps(caption))
 }
+
+// Between them, these put a band in every column.
+test "wherever the bands are, nothing in the chart touches a caption" {
+  set_time_limit(120s)
+  tab = arrive(address: "/?party=6")
+  tab.set_frame_rate(4)
+  tab.set_reduced_motion(true)
+  play_evening(tab, [0, 5, 13, 21, 29])
+  for listener in tab.texts(role(:tab)) {
+    tab.click(role(:tab, listener))
+    marks = tab.bounding_boxes(css(".chart :is(rect, polyline, text:not(.title))"))
+    for caption in tab.bounding_boxes(css(".chart .title")) {
+      expect not marks.any(mark => mark.overlaps(caption))
+    }
+  }
+}
