@@ -29,13 +29,13 @@ pub view Chart(outcome: Outcome) {
   >
     <g class="yours"><Band hints={shown} label="You"/></g>
     if shown < hint_count { <g class="next"><Band hints={shown + 1} label="Next"/></g> }
-    <text class="title" x="0" y="38">"Each card’s chance"</text>
+    <text class="title" x="0" y="14">"Each card’s chance"</text>
     for percent in [0, 50, 100] {
       <path class="rule" d="M{left} {y_of_percent(percent)}H{right}"/>
       <text x={left / 2 - 2} y={y_of_percent(percent) + 4}>"{percent}%"</text>
     }
     <Chances outcome={outcome}/>
-    <text class="title" x="0" y="182">"Charm for letting go"</text>
+    <text class="title" x="0" y="175">"Charm for letting go"</text>
     <path class="rule" d="M{left} {y_of_charm(0)}H{right}"/>
     for hints, release in releases key hints {
       <Bar x={x_of(hints)} release={release}/>
@@ -45,9 +45,13 @@ pub view Chart(outcome: Outcome) {
   </svg>
 }
 
+// It's in two parts, so that it runs behind neither caption.
 view Band(hints: Int, label: Str) {
-  <rect x={x_of(hints) - column_width / 2} width={column_width - 1} height="337" rx="6"/>
-  <text x={x_of(hints)} y="17">{label}</text>
+  x = x_of(hints) - column_width / 2
+
+  <rect x={x} y="22" width={column_width - 1} height="135" rx="6"/>
+  <rect x={x} y="182" width={column_width - 1} height="155" rx="6"/>
+  <text x={x_of(hints)} y="38">{label}</text>
 }
 
 view Chances(outcome: Outcome) {
