@@ -131,3 +131,16 @@ test "a notice that outlasts the report covers neither the hold button nor a car
   notice = tab.bounding_box(css(".toast"))
   expect not tab.bounding_boxes(css(".hold, .entry")).any(box => box.overlaps(notice))
 }
+
+test "the holds are added up before their seconds are rounded down" {
+  (held, seconds) = each((900ms, "4"), (500ms, "2"))
+  tab = arrive()
+  tab.set_frame_rate(60)
+  for _ in 0..5 {
+    stall_for(tab, held)
+    tab.click(css(".golden"))
+    wait(1s)
+  }
+
+  expect tab.texts(css(".totals > :nth-child(2) > *")) == ["Seconds stalled", seconds]
+}
