@@ -12,7 +12,7 @@ import ./replay { Replays }
 
 pub view Report() {
   live right_names = game.outcomes.count(outcome => outcome.release.is_right)
-  live seconds = game.outcomes.sum(outcome => outcome.release.held / 1000)
+  live seconds = game.evening.seconds_stalled()
   live gain = game.outcomes.sum(outcome => hindsight.gain(outcome))
 
   <main class="report">
