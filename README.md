@@ -39,7 +39,7 @@ The brief in SPEC.md is loose, so these were decided here.
 - The space bar holds the button unless another control has the focus. Clicking the sound or the
   help doesn't take the focus.
 - "Another evening" does nothing in the report's first half second, to forgive a double click.
-- "Seconds stalled" adds up each introduction's whole seconds.
+- "Seconds stalled" adds up the holds, and then rounds down once.
 - "One more hint" means letting go at the moment when the next hint would have come.
 - `?party=2` always deals the same evening, which is how "Challenge a friend" works. The browser keeps
   your choice of sound, and your best score from the moment that the fifth name is said. A

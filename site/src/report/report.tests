@@ -15,7 +15,7 @@ test "the report compares each release with one more hint" {
     "Your ex Evelyn Crumb (right) +11 No hints were left 0 Heard it all",
     "The Ambassador Alex Pomfret (wrong) −106 Alex Pomfret (wrong) −114 −8 Wrong either way",
   ]
-  expect tab.texts(css(".totals dd")) == ["2 of 5", "59", "−96", "−19"]
+  expect tab.texts(css(".totals dd")) == ["2 of 5", "61", "−96", "−19"]
   expect tab.texts(css("h2")) == ["Several Guests Renamed Without Consent"]
 }
 

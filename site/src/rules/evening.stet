@@ -61,7 +61,7 @@ pub fn Evening.seconds_stalled(self) -> Int {
   // It's never too much, and never as much as a second short.
   claim 0 <= @introductions.sum(introduction => introduction.held) - result * 1000 < 1000
 
-  @introductions.sum(introduction => introduction.held / 1000)
+  @introductions.sum(introduction => introduction.held) / 1000
 }
 
 // It's the same party, it hasn't gone back or skipped anyone, and at most the introduction that was
