@@ -83,6 +83,10 @@ await in_chromium(async tab => {
     }
   }
 
+  await tab.visit("/?party=2.")
+  await tab.wait_for(".toast")
+  await check_contrast(tab)
+
   // A notice takes its colors from its kind, the device and what it's drawn in, so try them all.
   for (const scheme of ["light", "dark"]) {
     await tab.visit("/?party=2", { scheme })
@@ -104,6 +108,9 @@ await in_chromium(async tab => {
   // A refusal stays until it's dismissed, so any number can last through every size of book.
   const sizes = [[320, 568], [390, 800], [568, 320], [640, 360], [844, 390], [768, 1024], [880, 420], [1280, 800]]
   for (const [width, height] of sizes) {
+    await tab.visit("/?party=2.", { width, height })
+    await tab.wait_for(".toast")
+    assert.deepEqual(await tab.run(faults_of_place), [])
     await tab.visit("/?party=2", { width, height })
     await play_evening(tab)
     for (let refusals = 0; refusals < 4; refusals++) await challenge(tab, false)

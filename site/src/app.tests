@@ -1,6 +1,6 @@
 import sim { always }
-import test_tabs { css, open_tab, wait }
-import ./playing { arrive, button_text, play_evening, stall_for, standings }
+import test_tabs { css, wait }
+import ./playing { arrive, button_text, play_evening, stall_for, standings, verdict }
 
 with test_tabs
 
@@ -26,9 +26,34 @@ test "cards rise and fall with each hint, and letting go says the top one" {
   expect button_text(tab) == "You said “Drew Mulberry!”"
 }
 
-test "a link to a party that doesn't exist starts some other party" {
-  tab = open_tab("/?party={each("", "0", "-3", "soon", "99999999999999999999")}")
+test "a link to a party that doesn't exist starts some other party, and says so" {
+  damage =
+    each("", "=", "=0", "=-3", "=2.", "=1000000", "=soon", "=99999999999999999999", "=%ff", "=%")
+  tab = arrive(address: "/?from=chat&party{damage}")
   expect tab.count(css(".entry")) == 4
+  expect tab.texts(css(".toast span"))
+    == ["That invitation is smudged, so this is a different party."]
+  stall_for(tab, 1.5s)
+  expect verdict(tab)[1].starts_with("You let go after 1 hint")
+}
+
+test "a good party's number, or none at all, brings no notice" {
+  query =
+    each("", "?", "?party=1", "?party=999999", "?party=2&from=chat", "?afterparty=x", "#party=x")
+  tab = arrive(address: "/{query}")
+  wait(100ms)
+  expect tab.count(css(".toast")) == 0 and tab.count(css(".entry")) == 4
+}
+
+test "the rest of a good address doesn't change the party" {
+  expect standings(arrive(address: "/?party=2&from=chat")) == standings(arrive())
+}
+
+test "another evening leaves a smudged invitation behind" {
+  tab = arrive(address: "/?party=2.")
+  play_evening(tab, [0, 0, 0, 0, 0])
+  tab.click("Another evening")
+  expect tab.address() == "/" and tab.count(css(".toast")) == 0
 }
 
 // The site may be in any folder, where the rest of the host isn't the game.

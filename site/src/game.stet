@@ -1,5 +1,6 @@
 // The evening that's being played, and the gestures that move it along.
 import router
+import widgets/toasts
 import ./rules/evening { Party, party_count }
 import ./rules/hints { Hint }
 import ./rules/introduction { Outcome }
@@ -44,6 +45,12 @@ pub live charm = @outcomes.sum(past => past.release.charm)
 
 fn invited_party() -> Party? { Party.of(try (try router.query("party")).to_int()) }
 
+task explain_smudged_invitation {
+  if router.query("party") is not none and invited_party() is none {
+    toasts.show("That invitation is smudged, so this is a different party.", kind: :warning)
+  }
+}
+
 fn random_party() -> Party { 1 + Random.below(party_count) }
 
 pub fn take_hold(by: Grip) { @play.take_hold(by) }
@@ -79,7 +86,7 @@ pub fn start_another() {
 
   // The invitation has been used, so a reload shouldn't go back to that party.
   // Only the query goes, since the site may be in a folder.
-  if invited_party() is not none { router.replace("?") }
+  if router.query("party") is not none { router.replace("?") }
   change_scene()
 }
 
