@@ -44,6 +44,19 @@ await in_chromium(async tab => {
     }
   }
 
+  // A tool's click may count itself as a first click, just as the mouse's does.
+  for (const detail of [0, 1]) {
+    await tab.visit("/?party=2")
+    for (const expected of ["Click again to say", "You said"]) {
+      await tab.run(detail => {
+        document.querySelector(".hold").dispatchEvent(new MouseEvent("click", { bubbles: true, detail }))
+      }, detail)
+      await tab.click(".hold")
+      await tab.wait(100)
+      assert.deepEqual(await tab.texts(".hold small"), [expected])
+    }
+  }
+
   // The hold button never saw this pointer go down, and still has to follow it.
   await tab.visit("/?party=2")
   for (const [place, move, button] of [["h1", "press", "middle"], [".hold", "press", "left"], ["h1", "lift", "left"]]) {

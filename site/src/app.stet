@@ -22,9 +22,9 @@ const config = site.Config { base: "./" }
 // An evening is only dealt as the page loads, or once the last one is over.
 claim never uses Play.new except [game.play, Play.start_another]
 
-// Letting go goes through the functions for a key or a pointer coming up, and only the task that
-// runs during a hold passes time.
-claim never uses Play.let_go except [lift_key, hold_button.lift_pointer]
+// Letting go goes through the functions for a key or a pointer coming up or a bare click, and only
+// the task that runs during a hold passes time.
+claim never uses Play.let_go except [lift_key, hold_button.lift_pointer, hold_button.toggle_hold]
 claim never uses Play.stall except [game.keep_talking]
 
 // Nothing finds out a stranger or a hint early, by dealing the party again or playing on in a copy.

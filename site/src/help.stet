@@ -28,6 +28,9 @@ pub view Help(on.close) {
         "Awkwardness grows every second, and comes off your charm either way. "
         "After {timing.breath_ms / 1000} seconds your breath runs out, and the name comes out with it."
       </p>
+      <p>
+        "With voice control, or another tool that only clicks, click the button once to stall and again to say the name."
+      </p>
       <button class="golden" on.click={on.close()}>"Back to the party"</button>
     </div>
   </dialog.Dialog>

@@ -1,5 +1,5 @@
 import test_tabs { css, role, wait }
-import ./playing { arrive, stall_for, verdict }
+import ./playing { arrive, bare_click, button_text, stall_for, standings, verdict }
 
 with test_tabs
 
@@ -15,6 +15,23 @@ test "opening the help pauses an introduction, and the space bar takes it up aga
   stall_for(tab, 3.7s)
   expect not tab.is_visible(role(:dialog))
   expect verdict(tab) == ["Wrong name. −16 charm", "You let go after 2 hints, 50% sure."]
+}
+
+test "opening the help pauses a click's hold, and another click takes it up again" {
+  tab = arrive()
+  bare_click(tab)
+  wait(3s)
+  tab.fire_event("How to play", "click")
+  wait(40s)
+  expect tab.has_text(role(:dialog), "click the button once to stall and again to say the name.")
+  tab.click("Back to the party")
+  expect tab.texts(css(".hold strong")) == ["“As I was saying…”"]
+  bare_click(tab)
+  wait(1.8s)
+  expect button_text(tab) == "Click again to say “Quinn Abara!”"
+  expect standings(tab)[0] == "Quinn 38%"
+  wait(600ms)
+  expect standings(tab)[0] == "Quinn 50%"
 }
 
 test "the space bar opens the help when its button has the focus" {

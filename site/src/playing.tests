@@ -29,6 +29,9 @@ pub fn standings(tab: BrowserTab) -> List<Text> {
 
 pub fn button_text(tab: BrowserTab) -> Text { tab.texts(css(".hold > *")).join(" ") }
 
+// A click with no press before it, as voice control sends.
+pub fn bare_click(tab: BrowserTab) { tab.fire_event(css(".hold"), "click") }
+
 // Holds the button for this long, lets go, and waits for the room to react.
 pub fn stall_for(tab: BrowserTab, time: Duration) {
   tab.key_down("space")

@@ -1,8 +1,12 @@
 // The game's one control.
 import browser
 import ../game
+import ../sound
 
 pub view HoldButton() {
+  // A mouse or a finger sends a mouseup just before its click, and a tool that only clicks doesn't.
+  var expects_click = false
+
   <button
     class="plain hold"
     class.held={game.phase == :stalling}
@@ -13,9 +17,18 @@ pub view HoldButton() {
     on.pointerup={if event.button == 0 { lift_pointer(event) }}
     on.pointercancel={game.lose_hold(:pointer(event.id))}
     // The other buttons mustn't cut a hold short by leaving the page or opening a menu.
-    on.mouseup={event.prevent_default()}
+    on.mouseup={
+      event.prevent_default()
+      @expects_click = event.button == 0
+    }
     on.contextmenu={event.prevent_default()}
     on.keydown={if event.key is " " | "Enter" { press_key(event) }}
+    // Some browsers click as the space bar comes up, even if its press was prevented.
+    on.keyup={if event.key == " " { event.prevent_default() }}
+    on.click={
+      if event.click_count == 0 or not @expects_click { toggle_hold() }
+      @expects_click = false
+    }
   >
     match game.phase {
       :waiting => {
@@ -23,7 +36,9 @@ pub view HoldButton() {
         <strong>"“This is my dear friend…”"</strong>
       }
       :stalling => {
-        <small>"Let go to say"</small>
+        <small>
+          if game.is_held_by_click { "Click again to say" } else { "Let go to say" }
+        </small>
         <strong>"“{game.top.name}!”"</strong>
       }
       :interrupted => {
@@ -54,3 +69,8 @@ fn change_main_button(event: PointerEvent) {
 }
 
 fn lift_pointer(event: PointerEvent) { game.let_go(:pointer(event.id)) }
+
+fn toggle_hold() {
+  sound.wake()
+  if game.is_held_by_click { game.let_go(:click) } else { game.take_hold(:click) }
+}

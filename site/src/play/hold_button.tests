@@ -1,5 +1,5 @@
 import test_tabs { BrowserTab, css, wait }
-import ../playing { arrive, button_text, play_evening, stall_for, standings }
+import ../playing { arrive, bare_click, button_text, play_evening, stall_for, standings, verdict }
 
 with test_tabs
 
@@ -134,4 +134,121 @@ test "a press that outlasts the guests' walk becomes a hold" {
   expect button_text(tab) == "Let go to say “Ade Okafor!”"
   tab.key_up("space")
   expect button_text(tab) == "You said “Ade Okafor!”"
+}
+
+test "one bare click holds, and the next lets go" {
+  tab = arrive()
+  bare_click(tab)
+  wait(5.5s)
+  expect button_text(tab) == "Click again to say “Quinn Abara!”"
+  tab.press("space")
+  expect button_text(tab) == "Click again to say “Quinn Abara!”"
+  wait(8s)
+  bare_click(tab)
+  expect button_text(tab) == "You said “Drew Mulberry!”"
+  wait(1s)
+  expect verdict(tab)[0] == "That’s the one! +76 charm"
+}
+
+test "no ordinary press, nor the click after it, ends a click's hold or takes one up" {
+  set_time_limit(120s)
+  way = each("mouse", "finger", "space", "enter")
+  tab = arrive()
+  stall_for(tab, 0s)
+  tab.click("Next guest")
+  for expected in ["“This is my dear friend…”", "“Ade Okafor!”"] {
+    match way {
+      "mouse" => tab.click(css(".hold"))
+      "finger" => tab.tap(css(".hold"))
+      else => tab.press(way)
+    }
+
+    wait(600ms)
+    expect tab.texts(css(".hold strong, .blurt")) == [expected]
+    bare_click(tab)
+  }
+
+  expect button_text(tab) == "You said “Ade Okafor!”"
+}
+
+test "a press that was interrupted doesn't go on as a click's hold" {
+  set_time_limit(120s)
+  tab = arrive()
+  tab.hover(css(".hold"))
+  tab.pointer_down()
+  wait(2s)
+  tab.hide()
+  tab.show()
+  tab.pointer_up()
+  expect tab.texts(css(".hold strong")) == ["“As I was saying…”"]
+}
+
+test "a bare click doesn't end a key's hold" {
+  tab = arrive()
+  tab.key_down("space")
+  for _ in 0..2 {
+    bare_click(tab)
+    expect button_text(tab) == "Let go to say “Blair Tuppence!”"
+  }
+}
+
+test "a bare click does nothing while guests walk in" {
+  tab = arrive()
+  stall_for(tab, 0s)
+  tab.click("Next guest")
+  wait(400ms)
+  bare_click(tab)
+  wait(2s)
+  expect tab.texts(css(".hold strong")) == ["“This is my dear friend…”"]
+}
+
+test "a click's hold ends with the last breath, and doesn't carry over to the next guest" {
+  tab = arrive()
+  bare_click(tab)
+  wait(34s)
+  expect verdict(tab) == ["That’s the one! 0 charm", "You ran out of breath, 100% sure."]
+  tab.fire_event("Next guest", "click")
+  wait(2s)
+  bare_click(tab)
+  expect button_text(tab) == "Click again to say “Ade Okafor!”"
+}
+
+// Each hold ends close to a hint or a second's tick, where a frame's difference would show.
+test "the same holds bring the same names and charm by mouse, finger, key or click" {
+  set_time_limit(120s)
+  way = each("mouse", "finger", "key", "click")
+  tab = arrive()
+  var results = List<Text>()
+  for held in [13.15s, 950ms] {
+    match way {
+      "mouse" => {
+        tab.hover(css(".hold"))
+        tab.pointer_down()
+        wait(held)
+        tab.pointer_up()
+      }
+      "finger" => {
+        tab.finger_down(css(".hold"), 40, 30)
+        wait(held)
+        tab.finger_up()
+      }
+      "key" => {
+        tab.key_down("space")
+        wait(held)
+        tab.key_up("space")
+      }
+      else => {
+        bare_click(tab)
+        wait(held)
+        bare_click(tab)
+      }
+    }
+
+    wait(1s)
+    results.append(tab.texts(css(".blurt, .score")))
+    tab.click("Next guest")
+    wait(1s)
+  }
+
+  expect results == ["76 charm", "Drew Mulberry!", "46 charm", "Ade Okafor!"]
 }

@@ -1,8 +1,9 @@
 // The evening and the hold on the button. These methods are all that the page can do to them.
 import ./evening { Evening, Party }
 
-// What is holding the button down. Only the same finger or key can let it go.
-pub type Grip = pointer(Int) | key(Text)
+// What is holding the button down. Only the same finger or key can let it go. A tool that only
+// clicks holds it from one click to the next.
+pub type Grip = pointer(Int) | key(Text) | click
 
 pub type Play {
   pub readonly evening: Evening,
@@ -44,8 +45,14 @@ pub fn Play.offers_name(self) -> Bool {
 }
 
 pub fn Play.take_hold(edit self, by: Grip) {
-  claim self == Play { ..old self, grip: old @grip else by }
+  // A press can outlast the guests' walk, but a click is over at once.
+  claim if by == :click and old @is_changing_scene {
+    self == old self
+  } else {
+    self == Play { ..old self, grip: old @grip else by }
+  }
 
+  if by == :click and @is_changing_scene { return }
   if @grip is none { @grip = by }
 }
 
