@@ -13,6 +13,7 @@ Chromium. It needs Node 22.15 or later.
     stet run --watch    # serves it, and prints its address
     stet prove          # proves the claims
     stet test           # runs the tests, some of them in Chromium
+    stet test --scripts # also runs test/, which drives the built site in Chromium
     stet release        # writes the site to site/dist
 
 ## The rules
@@ -31,6 +32,8 @@ The brief in SPEC.md is loose, so these were decided here.
 - A tap is a release too, except in the half second when new guests walk in. The button keeps its
   waiting words and look until then, and a press that outlasts it becomes a hold.
 - A canceled touch, leaving the window or opening the help only pauses the introduction.
+- The same party, held for the same times, gives the same names and charm by mouse, finger, key or
+  click.
 - Only a mouse's main button holds and lets go, whatever its others are doing.
 - A click with no press before it, which is what voice control sends, starts a hold, and the next such
   click lets go. Meanwhile the button reads "Click again to say". It's a hold like any other, and only
@@ -45,10 +48,12 @@ The brief in SPEC.md is loose, so these were decided here.
   your choice of sound, and your best score from the moment that the fifth name is said. A
   replayed party counts as a best score too.
 - If the address has a `party` that's empty, or isn't a number from 1 to 999999, a fresh party is
-  dealt, and a notice says that the invitation is smudged.
+  dealt, and a notice says that the invitation is smudged. "Another evening" drops an invitation
+  from the address, good or smudged.
 - A reload abandons the evening.
 - A notice has a contrast of at least 4.5 to 1. At the party it lies over the picture, and never over
-  a button or a card. Only the newest shows there, and an older one waits behind it.
+  a button or a card. Only the newest shows there, and an older one waits behind it. A browser without
+  CSS anchors puts it at the picture's top left, where a narrow one may let it reach a card.
 
 ## What's proved
 
@@ -65,7 +70,11 @@ These hold for the code in site/src/rules, for every call that returns.
 - **The stranger's identity is fixed before the first hint.** An evening begins with its five
   strangers chosen and no hint shown, and no step changes a stranger, a book or the hints to come.
 - A step changes only the introduction that's under way, and time passes only while the button is
-  held. A name is said just when the finger or key that holds it lets go, or the breath runs out.
+  held. A name is said just when whatever holds it lets go, unless guests are walking in, or when
+  the breath runs out.
+- Whenever the rules offer a name, letting go says it with no more time passing. When they offer none,
+  it says nothing. A click can't take hold while guests walk in. That the button shows the offer, and
+  that the walk lasts half a second, are only tested.
 - The next guest comes only after a name, the report only after all five, and another evening only
   after the report. An evening has a final score, the sum of its releases, only after all five.
 - Every book that's dealt is alphabetical, has no name twice and has the stranger, whom no hint
@@ -76,6 +85,7 @@ These hold for the code in site/src/rules, for every call that returns.
   never loses charm, and a wrong one always does.
 - Awkwardness goes from 0 to 100, rises with each second, and rises more in each four seconds than
   in the four before.
+- "Seconds stalled" is the total of the holds, rounded down.
 - The report's wait is the release that would have come at the very moment of the next hint. There is
   one unless all eight were heard. Its gain is the difference in charm, and is positive just when it
   would have put a wrong name right. The chart is given the real release for each number of hints.
@@ -87,7 +97,7 @@ These hold for the code in site/src/rules, for every call that returns.
 On the page, claims cover every handler, action and task, including any that's added later.
 
 - A new evening is only dealt as the page loads, or after the report.
-- Letting go always goes through one of two functions, `lift_key` and `lift_pointer`.
+- Letting go always goes through one of three functions, `lift_key`, `lift_pointer` and `toggle_hold`.
 - Only the task that runs during a hold passes time, and by at most half a second in a step.
 - Nothing else deals a party, or stalls or releases an introduction, even in a copy. So a view can't
   find out a stranger or a hint early in those ways.
@@ -95,7 +105,7 @@ On the page, claims cover every handler, action and task, including any that's a
 ### Where the proofs stop
 
 - No claim can say what a view draws, or which event runs a handler. Both are only tested. So is the
-  clock's speed, and that nothing else calls `lift_key` or `lift_pointer`.
+  clock's speed, and that nothing else calls those three functions.
 - The page's state is one private var in game.stet. Code in that file could still overwrite it with
   a copy that it had kept, and no claim would notice. Nothing does.
 - Working out a release is proved never to panic, but dealing and the report's figures aren't.
@@ -113,12 +123,14 @@ On the page, claims cover every handler, action and task, including any that's a
   have gone, to within its rounding. Over 80,000 real waits the means agree to half a point, and to
   two points for any one number of hints.
 - That being sure enough beats both blurting and waiting to be certain, over 300 parties.
-- The exact awkwardness at each second, the evening's totals, that a book's cards have different
+- The exact awkwardness at each second, the evening's other totals, that a book's cards have different
   facts, and that no subject comes up twice.
-- The rest of the page, by examples: the meter, the report and its chart, holds by mouse, key and
-  finger, keys on other controls, the half second after a change of screen, saving from one tab or
-  two, keeping the page's path, and the layout and the top card's place at a phone's and a laptop's
-  size.
+- The rest of the page, by examples: the meter, the report and its chart, holds by mouse, key,
+  finger and click, keys on other controls, the half second after a change of screen, saving from one
+  tab or two, smudged invitations, keeping the page's path, and the layout and the top card's place
+  on phones from 320 pixels and on a laptop.
+- The notices' contrast and place, and every order of two mouse buttons, by the scripts in test/.
+  Bare clicks are made by the tests, and no real voice control has been tried.
 - The sound is only tested to play without an error. Nobody has listened to it, and nothing checks
   that a stranger's remark suits its two facts.
 
@@ -126,7 +138,8 @@ On the page, claims cover every handler, action and task, including any that's a
 
 In site/src, rules/ has no vars or views, game.stet has the state, words/ has the script, art/ draws the
 people and the room, and play/ and report/ are the two screens. The state is one `Play`, from
-rules/play.stet, and the page's own claims are at the top of app.stet.
+rules/play.stet, and the page's own claims are at the top of app.stet. The scripts in test/ are
+JavaScript, since a page test can't read a color, refuse the clipboard or press two mouse buttons.
 
 It uses Stet's look, icons, dialog, tabs, toasts and data table. It leaves out widgets/shortcuts, which
 hears a key's press but not its release, and widgets/tooltips, since the only two bare icons are the
