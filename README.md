@@ -52,8 +52,7 @@ The brief in SPEC.md is loose, so these were decided here.
   from the address, good or smudged.
 - A reload abandons the evening.
 - A notice has a contrast of at least 4.5 to 1. At the party it lies over the picture, and never over
-  a button or a card. Only the newest shows there, and an older one waits behind it. A browser without
-  CSS anchors puts it at the picture's top left, where a narrow one may let it reach a card.
+  a button or a card. Only the newest shows there, and an older one waits behind it.
 
 ## What's proved
 

@@ -33,7 +33,7 @@ dialog { background: var(--paper) }
 
 /* At the party, the picture is all that a notice may cover, and that has room for the newest one. */
 .at-party .toast:not(:first-child) { display: none }
-.toasts.at-party { --toasts-inset: 4rem auto auto 1rem }
+.toasts.at-party { --toasts-inset: 3rem auto auto 1rem; max-width: 14rem }
 
 @supports (anchor-name: --stage) {
   .stage { anchor-name: --stage }
