@@ -1,11 +1,12 @@
 # This Is My Dear Friend
 
-A one-button party game. You have five dear friends to introduce, and you've forgotten who they are.
+A party game. You have five dear friends to introduce, and you've forgotten who they are.
 
 **Hold** the button, or the space bar, to stall with ever more desperate compliments. Every four
 seconds the stranger drops a hint about a job, a pet, a school or a hobby, and the cards in your
-address book rise and fall. **Let go** to blurt out the top name. At the end, the evening's report
-sets each release beside what one more hint would have brought, both as it turned out and on the odds.
+address book rise and fall. Three times in an evening you can **ask** a leading question, to steer the
+next hint. **Let go** to blurt out the top name. At the end, the evening's report sets each release
+beside what one more hint would have brought, both as it turned out and on the odds.
 
 It's HTML and SVG, written in Stet. Stet's pages are experimental, and this one has only been tried in
 Chromium. It needs Node 22.15 or later.
@@ -53,6 +54,39 @@ The brief in SPEC.md is loose, so these were decided here.
 - A reload abandons the evening.
 - A notice has a contrast of at least 4.5 to 1. At the party it lies over the picture, and never over
   a button or a card. Only the newest shows there, and an older one waits behind it.
+
+### Leading questions
+
+- An evening has three questions, and an introduction can have one. They cost no charm, and unused
+  ones earn none. A question is only spent when it's answered.
+- Choose Job, Pet, School or Hobby before the hold, during it or in a pause. It's marked as waiting.
+  Until the answer comes, another topic changes the question, and the same one takes it back. None of
+  that moves a card or changes the stranger, and the next guest begins with none waiting.
+- During the hold you ask it in place of a compliment. Once it's answered, it stays in your bubble
+  until the next compliment is due.
+- A topic can't be chosen if all the cards that aren't ruled out agree on it. None can while guests
+  walk in, once the name is said, after this introduction's answer, after the eighth hint, or with no
+  questions left.
+- The answer comes as the next hint, at that hint's usual time, and nothing of it shows before. It's
+  always true and heard clearly, gives the stranger's one fact on that topic, and rules out every
+  card without that fact.
+- The hints that were still to come follow in the same order, each one place later, even if they now
+  tell nothing new. There are still eight in all, so the last is never heard. With no question
+  answered, a party goes just as it did before there were questions.
+- Choose by a click, a tap, a second finger, a bare click, or the keys 1 to 4. The keys do nothing
+  while the help is open, and one that's held down chooses once.
+- The mouse or finger that's holding can slide onto a topic, and rest there for 0.4 s. That chooses it
+  once, until it slides off. Drifting more than 16 pixels starts the 0.4 s again, so even a slow pass
+  chooses nothing. Lifting there lets go as it does anywhere.
+- Choosing never starts, ends or pauses a hold, and a click or a tap on a topic doesn't take the focus.
+- From 320 by 568 and 568 by 320 up, the topics, the count of questions, the hold button and the top
+  card are in view together. Where cards show bare icons, each column is headed by its topic.
+- "One more hint", the chart and "Luck aside" go by what would really have come next. If a question
+  was waiting at the release, that's its answer, and the chart marks its place as it does any answer's.
+- Where a question was answered, the introduction's row names its topic, and the closer look has "Your
+  question". That gives the name and charm that letting go at the same moment would have brought
+  without it. For each topic, it also gives the chance that asking it then would have put the right
+  name on top, going only by the hints before the answer, and rounded as a card's chance is.
 
 ## What's proved
 
