@@ -26,3 +26,31 @@ test "a party's strangers are the same however it's played" (party: Party, ms: u
 fn strangers(evening: Evening) -> List<Text> {
   evening.outcomes().map(outcome => outcome.encounter.stranger.name)
 }
+
+// Boils down every hint, name and charm of these parties, when no topic is ever chosen.
+fn fingerprint(parties: Int) -> u64 {
+  var hash: u64 = 0
+  for party in 1..=parties {
+    for met in Evening(party).introductions {
+      for hints in 1..=8 {
+        var introduction = copy met
+        introduction.stall(hints * 4000 - 2500)
+        introduction.release()
+        hint = introduction.hints()[hints - 1]
+        release = introduction.spoken else panic("a name has been said")
+        facts = "{hint.clue.first.label} {hint.clue.second.label}"
+        for byte in "{facts} {hint.is_clear} {release.said.name} {release.charm}".bytes {
+          hash = hash *% 31 +% u64(byte)
+        }
+      }
+    }
+  }
+
+  hash
+}
+
+// The figure was recorded before there were questions. Friends may still hold links to any party.
+test "a party goes as it always has" {
+  set_time_limit(120s)
+  expect fingerprint(500) == 6_344_875_679_601_242_546
+}
