@@ -29,7 +29,10 @@ task voice_stranger {
   restart on game.hints.size
 
   hint = game.hints.last() else return
-  play(babble(hint.clue.name.repeat(2), 9), if hint.is_clear { 0.1 } else { 0.04 })
+  play(
+    babble((hint.clue()?.name else hint.facts()[0].name).repeat(2), 9),
+    if hint.is_clear() { 0.1 } else { 0.04 },
+  )
 }
 
 task mark_verdict {

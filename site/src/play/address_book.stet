@@ -54,5 +54,5 @@ view Entry(standing: Standing) {
 }
 
 fn was_just_hinted(fact: Fact) -> Bool {
-  game.hints.last() is some(hint) and (fact == hint.clue.first or fact == hint.clue.second)
+  game.hints.last() is some(hint) and hint.facts().has(fact)
 }

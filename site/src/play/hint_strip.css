@@ -21,6 +21,7 @@ li {
 
 .clear { background: var(--paper); color: var(--ink); animation: pop 200ms }
 .half-heard { border: 1.5px dashed var(--haze); background: #ffffff14; animation: pop 200ms }
+.answer { background: var(--gold); box-shadow: inset 0 0 0 2px var(--paper); font-weight: 700 }
 
 .to-come {
   background: linear-gradient(90deg, #f6c35c44 var(--filled), #ffffff0d 0);

@@ -6,13 +6,21 @@ import ./fact_chip { FactChip }
 pub view HintStrip() {
   <ol class="hints" aria-label="Hints so far">
     for i, hint in game.hints key i {
-      <li class={if hint.is_clear { "clear" } else { "half-heard" }}>
+      <li
+        class={if hint.is_clear() { "clear" } else { "half-heard" }}
+        class.answer={hint.is_answer()}
+      >
         <span class="sr-only">
-          if hint.is_clear { "Certainly " } else { "Probably " }
+          match hint {
+            :clear(_) => "Certainly "
+            :half_heard(_) => "Probably "
+            :answer(_) => "Answer: "
+          }
         </span>
-        <FactChip fact={hint.clue.first}/>
-        <span class="sr-only">" or "</span>
-        <FactChip fact={hint.clue.second}/>
+        for place, fact in hint.facts() key place {
+          if place > 0 { <span class="sr-only">" or "</span> }
+          <FactChip fact={fact}/>
+        }
       </li>
     }
     for number in game.hints.size + 1..=timing.hint_count {

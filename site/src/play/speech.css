@@ -97,6 +97,9 @@
 .half-heard p { font-style: italic }
 .half-heard small { color: #664496 }
 
+.answer { --fill: var(--gold) }
+.answer small { color: var(--ink) }
+
 .tag {
   position: absolute;
   left: calc(50% + (var(--x) - 400) * var(--unit));

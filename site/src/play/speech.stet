@@ -29,21 +29,26 @@ pub view Speech() {
 view Stalling() {
   <p class="bubble compliment" key={game.compliment}>{game.compliment}</p>
   <div aria-live="polite">
-    if game.hints.last() is some(hint) { <Remark hint={hint} key={hint.clue}/> }
+    if game.hints.last() is some(hint) { <Remark hint={hint} key={game.hints.size}/> }
   </div>
 }
 
 view Remark(hint: Hint) {
-  <div class="bubble remark" class.half-heard={not hint.is_clear}>
+  <div class="bubble remark" class.half-heard={not hint.is_clear()} class.answer={hint.is_answer()}>
     <small>
-      if hint.is_clear { "Heard clearly" } else { "Half heard over the music" }
+      match hint {
+        :clear(_) => "Heard clearly"
+        :half_heard(_) => "Half heard over the music"
+        :answer(_) => "Answered clearly"
+      }
     </small>
-    <p>{remarks.remark(hint.clue, game.variation)}</p>
+    <p>{remarks.remark(hint, game.variation)}</p>
     <div class="meaning">
-      if not hint.is_clear { "probably " }
-      <FactChip fact={hint.clue.first} is_lit={true}/>
-      " or "
-      <FactChip fact={hint.clue.second} is_lit={true}/>
+      if not hint.is_clear() { "probably " }
+      for place, fact in hint.facts() key place {
+        if place > 0 { " or " }
+        <FactChip fact={fact} is_lit={true}/>
+      }
     </div>
   </div>
 }

@@ -69,12 +69,14 @@ view Replay(outcome: Outcome, variation: Int) {
 }
 
 view NextHint(wait: Wait, variation: Int) {
-  clue = wait.hint.clue
-
-  <blockquote>{remarks.remark(clue, variation)}</blockquote>
+  <blockquote>{remarks.remark(wait.hint, variation)}</blockquote>
   <p>
-    if wait.hint.is_clear { "Heard clearly: " } else { "Half heard: probably " }
-    "{clue.first.label} or {clue.second.label}."
+    match wait.hint {
+      :clear(_) => "Heard clearly: "
+      :half_heard(_) => "Half heard: probably "
+      :answer(_) => "The answer to your question: "
+    }
+    "{wait.hint.facts().map(fact => fact.label).join(" or ")}."
   </p>
   <p>{summary(wait.release)}</p>
 }

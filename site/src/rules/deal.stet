@@ -37,7 +37,7 @@ pub fn deal(edit rng: Rng, listener: Listener, guests: [Text]) -> Encounter {
 pub fn next_subjects(book: [Card], hints: [Hint]) -> List<Clue> {
   subjects = Clue.all.filter(clue => Int(clue) < Int(clue.opposite))
   fresh =
-    subjects.filter(clue => hints.all(hint => hint.clue != clue and hint.clue != clue.opposite))
+    subjects.filter(clue => hints.all(hint => hint.clue() != clue and hint.clue() != clue.opposite))
   possible = book.filter(card => not ranking.is_ruled_out(card, hints))
   telling = fresh.filter(clue => 0 < possible.count(card => clue.fits(card)) < possible.size)
   if telling.is_empty() { fresh } else { telling }
@@ -101,5 +101,6 @@ fn deal_hint(edit rng: Rng, subject: Clue, stranger: Card, is_clear: Bool) -> Hi
 
   truth = if subject.fits(stranger) { subject } else { subject.opposite }
   is_misheard = not is_clear and rng.below(half_heard_odds + 1) == 0
-  Hint { clue: if is_misheard { truth.opposite } else { truth }, is_clear }
+  heard = if is_misheard { truth.opposite } else { truth }
+  if is_clear { :clear(heard) } else { :half_heard(heard) }
 }

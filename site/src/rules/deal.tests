@@ -16,7 +16,7 @@ test "a book is alphabetical, and its cards can be told apart" (seed: u32) {
 
 test "no subject comes up twice" (seed: u32) {
   for encounter in deal_party(seed) {
-    sides = encounter.script.flat_map(hint => [hint.clue, hint.clue.opposite])
+    sides = encounter.script.filter_map(hint => hint.clue()).flat_map(clue => [clue, clue.opposite])
     expect Set.of(sides).size == 16
   }
 }
@@ -66,10 +66,10 @@ test "strangers, subjects and mishearings are dealt with the odds that the rules
       Encounter { book, stranger, script, .. } = party[position]
       for i, card in book { strangers[i].note(card == stranger, 1.0 / F64(book.size)) }
       for heard, hint in script {
-        clarity[heard].note(hint.is_clear, F64(listener.clear_percent) / 100.0)
-        if not hint.is_clear { truth.note(hint.clue.fits(stranger), 0.75) }
+        clarity[heard].note(hint.is_clear(), F64(listener.clear_percent) / 100.0)
+        if hint is :half_heard(clue) { truth.note(clue.fits(stranger), 0.75) }
         choices = next_subjects(book, script[..heard])
-        chosen = choices.find_where(clue => clue == hint.clue or clue == hint.clue.opposite)
+        chosen = choices.find_where(clue => hint.clue() == clue or hint.clue() == clue.opposite)
         expect chosen is not none
         for i in 0..choices.size { subjects[i].note(chosen == i, 1.0 / F64(choices.size)) }
       }

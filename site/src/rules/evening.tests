@@ -38,8 +38,8 @@ fn fingerprint(parties: Int) -> u64 {
         introduction.release()
         hint = introduction.hints()[hints - 1]
         release = introduction.spoken else panic("a name has been said")
-        facts = "{hint.clue.first.label} {hint.clue.second.label}"
-        for byte in "{facts} {hint.is_clear} {release.said.name} {release.charm}".bytes {
+        facts = hint.facts().map(fact => fact.label).join(" ")
+        for byte in "{facts} {hint.is_clear()} {release.said.name} {release.charm}".bytes {
           hash = hash *% 31 +% u64(byte)
         }
       }

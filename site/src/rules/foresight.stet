@@ -73,13 +73,13 @@ fn Knowledge.weigh(self, hint: Hint) -> (Int, Int) {
 fn Knowledge.next_hints(self) -> List<Hint> {
   deal.next_subjects(@book, @heard)
     .flat_map(subject => [subject, subject.opposite])
-    .flat_map(clue => [Hint { clue, is_clear: true }, Hint { clue, is_clear: false }])
+    .flat_map(clue => [Hint.clear(clue), Hint.half_heard(clue)])
 }
 
 // How many times in 400 this is what's heard, once its subject has come up with this stranger.
 fn times_heard(hint: Hint, stranger: Card, listener: Listener) -> Int {
   if hint.rules_out(stranger) { return 0 }
-  if hint.is_clear { return listener.clear_percent * (half_heard_odds + 1) }
+  if hint.is_clear() { return listener.clear_percent * (half_heard_odds + 1) }
   (100 - listener.clear_percent) * if hint.favors(stranger) { half_heard_odds } else { 1 }
 }
 
@@ -96,7 +96,7 @@ fn rounded(total: Int, count: Int) -> Int {
 // The odds that this is the stranger, and that this hint comes next.
 spec fn Knowledge.odds(self, stranger: Card, hint: Hint) -> Int {
   clear = @listener.clear_percent
-  ranking.weight(stranger, @heard) * match (hint.is_clear, hint.is_on(stranger)) {
+  ranking.weight(stranger, @heard) * match (hint.is_clear(), hint.is_on(stranger)) {
     (true, true) => 4 * clear
     (true, false) => 0
     (false, true) => 3 * (100 - clear)

@@ -36,8 +36,8 @@ test "the player's own release stands among the others" {
 // How many times in 400 this is what's heard, once its subject has come up with this stranger.
 fn times_heard(hint: Hint, stranger: Card, clear_percent: Int) -> Int {
   facts: List<Fact> = [stranger.job, stranger.pet, stranger.school, stranger.hobby]
-  is_true = facts.has(hint.clue.first) or facts.has(hint.clue.second)
-  match (hint.is_clear, is_true) {
+  is_true = hint.facts().any(fact => facts.has(fact))
+  match (hint.is_clear(), is_true) {
     (true, true) => 4 * clear_percent
     (true, false) => 0
     (false, true) => 3 * (100 - clear_percent)

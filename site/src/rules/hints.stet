@@ -37,26 +37,57 @@ pub proof fn one_side_fits(clue: Clue, card: Card) {
   claim clue.opposite.opposite == clue
 }
 
-// A clear hint is always true. The others are half heard, and may be the opposite of the truth.
-pub data Hint { clue: Clue, is_clear: Bool }
+// A clear hint is always true, and one that's half heard may be the opposite of the truth. The
+// answer to a question gives a single fact, and is always heard clearly.
+pub type Hint = clear(Clue) | half_heard(Clue) | answer(Fact)
 
 // A half-heard hint is right this many times for each time that it's wrong.
 pub const half_heard_odds = 3
 
-// The page shows a hint as two facts. This says that one of them is written on the card.
+pub fn Hint.is_clear(self) -> Bool { self is not :half_heard(_) }
+
+pub fn Hint.is_answer(self) -> Bool { self is :answer(_) }
+
+pub fn Hint.clue(self) -> Clue? {
+  match self {
+    :clear(clue) | :half_heard(clue) => clue
+    :answer(_) => none
+  }
+}
+
+// The page shows a hint as these.
+pub fn Hint.facts(self) -> List<Fact> {
+  claim every card: Card {
+    @is_on(card) == any fact in result { card.has(fact) }
+  }
+
+  match self {
+    :clear(clue) | :half_heard(clue) => [clue.first, clue.second]
+    :answer(fact) => [fact]
+  }
+}
+
+// The answer's fact, or one of the clue's two, is written on the card.
 pub spec fn Hint.is_on(self, card: Card) -> Bool {
   written: [Fact] = [card.job, card.pet, card.school, card.hobby]
-  written.has(@clue.first) or written.has(@clue.second)
+  match self {
+    :clear(clue) | :half_heard(clue) => written.has(clue.first) or written.has(clue.second)
+    :answer(fact) => written.has(fact)
+  }
 }
 
 pub fn Hint.rules_out(self, card: Card) -> Bool {
-  claim result == (@is_clear and not @is_on(card))
+  claim result == (@is_clear() and not @is_on(card))
 
-  @is_clear and not @clue.fits(card)
+  match self {
+    :clear(clue) => not clue.fits(card)
+    :half_heard(_) => false
+    :answer(fact) => not card.has(fact)
+  }
 }
 
 pub fn Hint.favors(self, card: Card) -> Bool {
-  claim result == (not @is_clear and @is_on(card))
+  claim result == (not @is_clear() and @is_on(card))
 
-  not @is_clear and @clue.fits(card)
+  self is :half_heard(clue) and clue.fits(card)
 }

@@ -10,6 +10,11 @@ test "a half-heard hint favors the cards that it fits, and rules out none" {
   expect not book.any(card => half_heard(:fur).rules_out(card))
 }
 
+test "an answer rules out every card without its fact, and favors none" {
+  expect book.map(card => Hint.answer(:dentist).rules_out(card)) == [false, true, true, false]
+  expect not book.any(card => Hint.answer(:dentist).favors(card))
+}
+
 test "each pair of facts on a topic has one clue" {
   (a, b) = (each(Fact.all), each(Fact.all))
   is_pair = a.topic == b.topic and Int(a) < Int(b)

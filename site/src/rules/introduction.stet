@@ -87,7 +87,7 @@ pub fn Introduction.standings(self) -> List<Standing> {
 }
 
 pub fn Introduction.is_ruled_out(self, card: Card) -> Bool {
-  claim result == any hint in @hints() { hint.is_clear and not hint.is_on(card) }
+  claim result == any hint in @hints() { hint.is_clear() and not hint.is_on(card) }
 
   ranking.is_ruled_out(card, @hints())
 }

@@ -7,7 +7,7 @@ import ./timing { hint_count }
 const most_weight = half_heard_odds.pow(hint_count)
 
 pub fn is_ruled_out(card: Card, hints: [Hint]) -> Bool {
-  claim result == any hint in hints { hint.is_clear and not hint.is_on(card) }
+  claim result == any hint in hints { hint.is_clear() and not hint.is_on(card) }
 
   hints.any(hint => hint.rules_out(card))
 }
@@ -31,7 +31,7 @@ pub fn weight(card: Card, hints: [Hint]) -> Int {
 pub proof fn each_hint_counts_once(card: Card, hints: [Hint], next: Int) {
   require 0 <= next < hints.size <= hint_count
 
-  spec factor = match (hints[next].is_clear, hints[next].is_on(card)) {
+  spec factor = match (hints[next].is_clear(), hints[next].is_on(card)) {
     (true, false) => 0
     (false, true) => 3
     else => 1

@@ -9,9 +9,9 @@ pub const cy = Card { name: "Cy", job: :pilot, pet: :cat, school: :naval, hobby:
 pub const di = Card { name: "Di", job: :dentist, pet: :tortoise, school: :ballet, hobby: :knitting }
 pub const book: List<Card> = [ade, bo, cy, di]
 
-pub fn clear(clue: Clue) -> Hint { Hint { clue, is_clear: true } }
+pub fn clear(clue: Clue) -> Hint { :clear(clue) }
 
-pub fn half_heard(clue: Clue) -> Hint { Hint { clue, is_clear: false } }
+pub fn half_heard(clue: Clue) -> Hint { :half_heard(clue) }
 
 // The stranger is Bo. After each hint the top card is Ade, Cy, Ade, and from then on Bo.
 pub fn meeting_bo() -> Encounter {

@@ -1,8 +1,15 @@
-// What a stranger says to give each clue. A remark has to suit both of the clue's facts.
-import ../rules/hints { Clue }
+// What a stranger says to give each hint. A clue's remark has to suit both of its facts, and an
+// answer just the one.
+import ../rules/cards { Fact }
+import ../rules/hints { Clue, Hint }
 
 // Passing a different `variation` for each stranger keeps a joke from being told twice running.
-pub fn remark(clue: Clue, variation: Int) -> Str { wordings(clue)[variation.floor_mod(3)] }
+pub fn remark(hint: Hint, variation: Int) -> Str {
+  match hint {
+    :clear(clue) | :half_heard(clue) => wordings(clue)[variation.floor_mod(3)]
+    :answer(fact) => answers(fact)[variation.floor_mod(3)]
+  }
+}
 
 fn wordings(clue: Clue) -> [Str; 3] {
   match clue {
@@ -127,4 +134,93 @@ fn wordings(clue: Clue) -> [Str; 3] {
       "I relax by holding a stick with some string on it.",
     ]
   }
+}
+
+fn answers(fact: Fact) -> [Str; 3] {
+  match fact {
+    :dentist => [
+      "Still a dentist. You’re not flossing, are you?",
+      "Dentistry? Oh, we live hand to mouth.",
+      "I’m a dentist. I look down in the mouth all day.",
+    ]
+    :carpenter => [
+      "Still a carpenter. I can count the years on all nine fingers.",
+      "Carpentry’s fine. I’m told that I’m a little wooden.",
+      "I’m a carpenter. You still owe me for the shelves.",
+    ]
+    :pilot => [
+      "Still a pilot. In fact, I should be over Belgium.",
+      "I’m a pilot, and your nearest exit is behind you.",
+      "Flying’s a joy. It’s the landing that they go on about.",
+    ]
+    :magician => [
+      "Still a magician. Is this your watch?",
+      "The magic act’s fine. We found most of Debbie.",
+      "I’m a magician. Don’t sit down, there’s a dove in it.",
+    ]
+    :dog => [
+      "The dog’s well. He passed your sock on Tuesday.",
+      "My dog failed obedience school. I passed.",
+      "The dog has the bed now. I’m very happy in the basket.",
+    ]
+    :cat => [
+      "The cat’s well, and has agreed to keep me on.",
+      "My cat brought me half a present this morning.",
+      "The cat sends no regards whatsoever.",
+    ]
+    :parrot => [
+      "The parrot does your voice now. It isn’t kind.",
+      "My parrot is giving evidence on Thursday.",
+      "The parrot’s fine. We’ve had to stop inviting the vicar.",
+    ]
+    :tortoise => [
+      "The tortoise ran away in May. He’s nearly at the gate.",
+      "My tortoise is either hibernating or a rock.",
+      "The tortoise is really coming out of his shell.",
+    ]
+    :convent => [
+      "The convent? I never could kick the habit.",
+      "Convent school. I still flinch at penguins.",
+      "The nuns still pray for me. In shifts.",
+    ]
+    :naval => [
+      "Naval college. I scraped through with seven Cs.",
+      "The naval academy? It went down with all hands.",
+      "Naval school. I still salute the bath.",
+    ]
+    :alpine => [
+      "School in the Alps. It’s been downhill ever since.",
+      "My Alpine school? It’s a bit lower down since the avalanche.",
+      "Up an Alp. I can only do long division by yodeling.",
+    ]
+    :ballet => [
+      "Ballet school. It kept me on my toes.",
+      "Ballet school! I was Third Swan for six years.",
+      "Ballet school. I never did see the pointe.",
+    ]
+    :gardening => [
+      "Still gardening. The slugs speak very highly of me.",
+      "Gardening! I’ve left a marrow in your coat.",
+      "I garden. My family says that I’ve lost the plot.",
+    ]
+    :fishing => [
+      "Still fishing. It was this big. Stand back. Further.",
+      "Fishing! Only one more boot, and I’ll have the pair.",
+      "I fish. Would you hold these maggots a moment?",
+    ]
+    :knitting => [
+      "Still knitting. How many arms do you have, again?",
+      "Knitting! The scarf has reached the next street.",
+      "I knit. Don’t pull that thread, it’s my trousers.",
+    ]
+    :baking => [
+      "Still baking. My last scone broke a window.",
+      "Baking! The sourdough has its own bedroom now.",
+      "I bake. I wouldn’t, but I knead the dough.",
+    ]
+  }
+}
+
+test "no two answers are worded alike" {
+  expect Set.of(Fact.all.flat_map(fact => answers(fact).map(words => Text(words)))).size == 48
 }
