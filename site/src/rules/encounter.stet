@@ -1,5 +1,5 @@
 // All that is settled before an introduction begins.
-import ./cards { Card, is_alphabetical }
+import ./cards { Card, Topic, is_alphabetical }
 import ./hints { Hint }
 import ./listeners { Listener }
 import ./ranking
@@ -25,6 +25,28 @@ pub fn Encounter.hints_at(self, held: Held) -> [Hint] {
   claim result.is_prefix_of(@script) and result.size == timing.hints_by(held)
 
   @script[..timing.hints_by(held)]
+}
+
+// `place` is the number of hints that had been shown when the topic was chosen.
+pub data Question { topic: Topic, place: Int } where 0 <= place < timing.hint_count
+
+pub fn Question.is_answered_by(self, held: Held) -> Bool { timing.hints_by(held) > @place }
+
+// The encounter as it goes with this question. The answer is the next hint, and the rest move along.
+pub fn Encounter.asking(self, question: Question?) -> Encounter {
+  claim result.listener == @listener and result.book == @book and result.stranger == @stranger
+  claim match question {
+    none => result == self
+    some(Question { topic, place }) =>
+      result.script[place] == :answer(@stranger.fact(topic))
+        and result.script[..place] == @script[..place]
+        and every later in place + 1..timing.hint_count { result.script[later] == @script[later - 1] }
+  }
+
+  Question { topic, place } = question else return self
+  var script = @script[..timing.hint_count - 1].list()
+  script.insert(place, :answer(@stranger.fact(topic)))
+  Encounter { ..self, script }
 }
 
 // What comes of letting go at some moment. `percent` is the chance that the book gave the name.

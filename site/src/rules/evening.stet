@@ -1,10 +1,13 @@
 // An evening's introductions, one after another.
+import ./cards { Topic }
 import ./deal
 import ./introduction { Introduction, Outcome }
 
 // A party's number settles its books, its strangers and their hints.
 pub const party_count = 999_999
 pub type Party = Int where 1 <= it <= party_count
+
+pub const question_count = 3
 
 pub type Evening {
   pub readonly party: Party,
@@ -15,6 +18,9 @@ pub type Evening {
   // Every earlier introduction has ended, and no later one has begun.
   claim every i in 0..@position { @introductions[i].spoken is not none }
   claim every i in @position + 1..@introductions.size { @introductions[i].is_untouched() }
+  // No evening has more than three answers, even once the question that's waiting has its own.
+  claim @introductions.count(introduction => introduction.has_answer())
+    <= if @introductions[@position].waiting() is none { 3 } else { 2 }
   // This covers each method that changes an evening, including any that's added later.
   claim every method { @follows(old self) }
 
@@ -64,6 +70,17 @@ pub fn Evening.seconds_stalled(self) -> Int {
   @introductions.sum(introduction => introduction.held) / 1000
 }
 
+// A question is only spent when it's answered.
+pub fn Evening.questions_left(self) -> Int {
+  claim 0 <= result == 3 - @introductions.count(introduction => introduction.has_answer())
+
+  question_count - @introductions.count(introduction => introduction.has_answer())
+}
+
+pub fn Evening.can_choose(self, topic: Topic) -> Bool {
+  @questions_left() > 0 and @current().can_choose(topic)
+}
+
 // It's the same party, it hasn't gone back or skipped anyone, and at most the introduction that was
 // under way has changed.
 pub spec fn Evening.follows(self, before: Evening) -> Bool {
@@ -80,6 +97,17 @@ pub fn Evening.stall(edit self, ms: Size) {
   claim @position == old @position and @current().is_stalled((old self).current(), ms)
 
   @introductions[@position].stall(ms)
+}
+
+pub fn Evening.choose(edit self, topic: Topic) {
+  claim @position == old @position
+  claim if (old self).can_choose(topic) {
+    @current().is_chosen((old self).current(), topic)
+  } else {
+    self == old self
+  }
+
+  if @can_choose(topic) { @introductions[@position].choose(topic) }
 }
 
 pub fn Evening.release(edit self) {

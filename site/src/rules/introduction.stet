@@ -1,18 +1,22 @@
 // One introduction, from the first press to the name.
-import ./cards { Card }
-import ./encounter { Encounter, Release }
+import ./cards { Card, Topic }
+import ./encounter { Encounter, Question, Release }
 import ./hints { Hint }
 import ./listeners { Listener }
 import ./ranking
 import ./timing { Held, breath_ms }
 
 // The encounter is private, so the page can't see the stranger's card or a hint that's still to
-// come until `outcome` gives them out.
+// come until `outcome` gives them out. `dealt` is how it would go with no question.
 pub type Introduction {
+  dealt: Encounter,
+  pub readonly question: Question?,
   encounter: Encounter,
   pub readonly held: Held,
   pub readonly spoken: Release?,
 }
+  claim @encounter == @dealt.asking(@question)
+  claim if @question is some(question) { question.place <= timing.hints_by(@held) }
   claim if @spoken is some(release) { release.held == @held and @encounter.gives(release) }
   // However a name came out, by letting go or for lack of breath, it's the one that's on top.
   claim if @spoken is some(release) {
@@ -23,16 +27,23 @@ pub type Introduction {
 
 // Only an introduction that has ended can make one, so the report can't be given a release that
 // belongs to some other encounter.
-pub type Outcome { pub readonly encounter: Encounter, pub readonly release: Release }
-  claim @encounter.gives(@release)
+pub type Outcome {
+  pub readonly dealt: Encounter,
+  pub readonly question: Question?,
+  pub readonly encounter: Encounter,
+  pub readonly release: Release,
+}
+  claim @encounter == @dealt.asking(@question) and @encounter.gives(@release)
 
 pub fn Introduction.new(encounter: Encounter) -> Introduction {
   claim result.encounter == encounter and result.hints().is_empty() and result.is_untouched()
 
-  Introduction { encounter, held: 0, spoken: none }
+  Introduction { dealt: encounter, question: none, encounter, held: 0, spoken: none }
 }
 
-pub spec fn Introduction.is_untouched(self) -> Bool { @held == 0 and @spoken is none }
+pub spec fn Introduction.is_untouched(self) -> Bool {
+  @held == 0 and @spoken is none and @question is none
+}
 
 pub fn Introduction.listener(self) -> Listener { @encounter.listener }
 
@@ -92,17 +103,46 @@ pub fn Introduction.is_ruled_out(self, card: Card) -> Bool {
   ranking.is_ruled_out(card, @hints())
 }
 
-pub fn Introduction.outcome(self) -> Outcome? {
-  claim result?.release == @spoken
-  claim if result is some(outcome) { outcome.encounter == @encounter }
-
-  Outcome { encounter: @encounter, release: try @spoken }
+pub fn Introduction.has_answer(self) -> Bool {
+  @question is some(question) and question.is_answered_by(@held)
 }
 
-// What every step has to keep: the stranger and their hints are the same, no time or hint is taken
-// back, a name that was ruled out still is, and a name that was said stays said.
+// The topic that the next hint will answer.
+pub fn Introduction.waiting(self) -> Topic? {
+  if @spoken is none and not @has_answer() { @question?.topic } else { none }
+}
+
+pub fn Introduction.can_choose(self, topic: Topic) -> Bool {
+  claim result
+    == (@spoken is none and not @has_answer() and @hints().size < 8 and any card in @book() {
+      any other in @book() {
+        not @is_ruled_out(card)
+          and not @is_ruled_out(other)
+          and card.fact(topic) != other.fact(topic)
+      }
+    })
+
+  if @spoken is not none or @has_answer() or @hints().size == timing.hint_count { return false }
+  likeliest = @top().fact(topic)
+  @book().any(card => not @is_ruled_out(card) and card.fact(topic) != likeliest)
+}
+
+pub fn Introduction.outcome(self) -> Outcome? {
+  claim result?.release == @spoken
+  claim if result is some(outcome) {
+    outcome.encounter == @encounter and outcome.dealt == @dealt and outcome.question == @question
+  }
+
+  Outcome { dealt: @dealt, question: @question, encounter: @encounter, release: try @spoken }
+}
+
+// What every step has to keep: the stranger and the hints that were dealt are the same, no time,
+// hint or answer is taken back, a name that was ruled out still is, and a name that was said stays
+// said.
 pub spec fn Introduction.follows(self, before: Introduction) -> Bool {
-  @encounter == before.encounter
+  @dealt == before.dealt
+    and @encounter.stranger == before.encounter.stranger
+    and (@question == before.question or (before.spoken is none and not before.has_answer()))
     and @held >= before.held
     and before.hints().is_prefix_of(@hints())
     and (before.spoken is none or @spoken == before.spoken)
@@ -114,13 +154,43 @@ pub spec fn Introduction.follows(self, before: Introduction) -> Bool {
 // Time passes until a name is said, and only running out of breath says one.
 pub spec fn Introduction.is_stalled(self, before: Introduction, ms: Int) -> Bool {
   if before.spoken is not none { return self == before }
-  @held == min(before.held + ms, breath_ms) and (@spoken is none) == (@held < breath_ms)
+  @question == before.question
+    and @held == min(before.held + ms, breath_ms)
+    and (@spoken is none) == (@held < breath_ms)
 }
 
 // No time passes, and the name that was on top has been said.
 pub spec fn Introduction.is_released(self, before: Introduction) -> Bool {
   if before.spoken is not none { return self == before }
-  @held == before.held and @spoken is some(release) and release.said == before.top()
+  @question == before.question
+    and @held == before.held
+    and @spoken is some(release)
+    and release.said == before.top()
+}
+
+// The topic is now waiting, or was waiting and has been taken back. Nothing else that shows has
+// changed.
+pub spec fn Introduction.is_chosen(self, before: Introduction, topic: Topic) -> Bool {
+  @waiting() == (if before.waiting() == topic { none } else { some(topic) })
+    and not @has_answer()
+    and @held == before.held
+    and @spoken is none
+    and @book() == before.book()
+    and @hints() == before.hints()
+}
+
+pub fn Introduction.choose(edit self, topic: Topic) {
+  claim if (old self).can_choose(topic) { @is_chosen(old self, topic) } else { self == old self }
+
+  if not @can_choose(topic) { return }
+  question: Question? = if @waiting() == topic {
+    none
+  } else {
+    Question { topic, place: @hints().size }
+  }
+
+  @encounter = @dealt.asking(question)
+  @question = question
 }
 
 // Keeps talking for this many milliseconds. When the breath runs out, the name comes out by itself.

@@ -38,3 +38,34 @@ test "a name can't be taken back" {
   introduction.release()
   expect introduction.spoken?.said == ade and introduction.hints().is_empty()
 }
+
+test "an answer comes at the next hint's time, and the rest come one place later" {
+  var introduction = Introduction(meeting_bo())
+  script = meeting_bo().script
+  introduction.stall(5000)
+  introduction.choose(:pet)
+  introduction.stall(3999)
+  expect introduction.hints() == script[..2] and introduction.waiting() == :pet
+  introduction.stall(1)
+  expect introduction.hints().last() == :answer(:parrot) and introduction.waiting() is none
+  introduction.stall(20_000)
+  expect introduction.hints() == script[..2] + [Hint.answer(:parrot)] + script[2..7]
+}
+
+test "a question that's taken back leaves no trace" {
+  var introduction = Introduction(meeting_bo())
+  for topic in [Topic.job, :pet, :pet] { introduction.choose(topic) }
+  expect introduction == Introduction(meeting_bo())
+}
+
+test "the eighth hint can be an answer, and after it nothing can be chosen" {
+  var introduction =
+    Introduction(Encounter { ..meeting_bo(), script: List.filled(8, Hint.half_heard(:fur)) })
+  introduction.stall(28_999)
+  var too_late = copy introduction
+  introduction.choose(:job)
+  introduction.stall(1)
+  expect introduction.hints()[7] == :answer(:carpenter)
+  too_late.stall(1)
+  expect not Topic.all.any(topic => too_late.can_choose(topic))
+}

@@ -1,4 +1,5 @@
 // The evening and the hold on the button. These methods are all that the page can do to them.
+import ./cards { Topic }
 import ./evening { Evening, Party }
 
 // What is holding the button down. Only the same finger or key can let it go. A tool that only
@@ -15,11 +16,11 @@ pub type Play {
   // The report only comes once every name has been said.
   claim if @is_over { @evening.is_finished() }
   // These cover any method that's added later, too. Nothing else deals new strangers or leaves the
-  // report, and nothing else says a name, passes time or shows a hint.
+  // report, and nothing else says a name, passes time, shows a hint or changes a question.
   claim every method except [start_another] {
     @evening.follows(old @evening) and (@is_over or not old @is_over)
   }
-  claim every method except [start_another, let_go, stall] {
+  claim every method except [start_another, let_go, stall, choose] {
     @evening.introductions == old @evening.introductions
   }
 
@@ -72,6 +73,34 @@ pub fn Play.let_go(edit self, by: Grip) -> Bool {
   if @is_changing_scene or @evening.current().spoken is not none { return false }
   @evening.release()
   true
+}
+
+pub fn Play.can_choose(self, topic: Topic) -> Bool {
+  claim result
+    == (not @is_changing_scene
+      and @evening.questions_left() > 0
+      and @evening.current().can_choose(topic))
+
+  not @is_changing_scene and @evening.can_choose(topic)
+}
+
+// Asks about the topic, or takes the question back if it's the one that's waiting.
+pub fn Play.choose(edit self, topic: Topic) {
+  spec before = (old @evening).current()
+  claim if (old self).can_choose(topic) {
+    @evening.current().is_chosen(before, topic)
+  } else {
+    self == old self
+  }
+
+  // It never starts, ends or pauses a hold, moves a card or spends a question.
+  claim self == Play { ..old self, evening: @evening }
+    and @evening.position == old @evening.position
+  claim @offers_name() == (old self).offers_name()
+  claim @evening.current().ranked() == before.ranked()
+  claim @evening.questions_left() == (old @evening).questions_left()
+
+  if @can_choose(topic) { @evening.choose(topic) }
 }
 
 // The player didn't choose to let go, so no name is said, and the introduction waits for them.

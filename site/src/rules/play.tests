@@ -1,3 +1,8 @@
+import random
+import ./deal
+import ./encounter { Encounter }
+import ./hints { Hint }
+
 const space = Grip.key(" ")
 const finger = Grip.pointer(1)
 
@@ -32,4 +37,61 @@ test "five names lead to the report, and the report to another evening" {
 
   expect play.start_another(3)
   expect play == Play(3)
+}
+
+// The ticket's rules for one introduction, a hint at a time.
+type Model { met: Encounter, heard: List<Hint> = [], used: Int = 0, waiting: Topic? = none }
+
+fn Model.can_choose(self, topic: Topic) -> Bool {
+  possible = @met.book.filter(card => not @heard.any(hint => hint.rules_out(card)))
+  @used == @heard.size
+    and @heard.size < 8
+    and Set.of(possible.map(card => card.fact(topic))).size > 1
+}
+
+fn Model.hear_next(edit self) {
+  if @waiting.take() is some(topic) {
+    @heard.push(:answer(@met.stranger.fact(topic)))
+  } else {
+    @heard.push(@met.script[@used])
+    @used += 1
+  }
+}
+
+test "questions go as a plain model says, whatever is chosen and when" (party: Party, seed: u32) {
+  var play = Play(party), rng = random.new(seed), left = 3
+  for met in deal.deal_party(party) {
+    var model = Model { met }, held = 0
+    eagerness = rng.below(4)
+    for _ in 0..rng.below(32) {
+      for _ in 0..rng.below(eagerness + 1) {
+        (topic, is_walking) = (Topic.all[rng.below(4)], rng.below(8) == 0)
+        if rng.below(2) == 0 { play.interrupt() }
+        play.set_changing_scene(is_walking)
+        is_allowed = left > 0 and not is_walking and model.can_choose(topic)
+        expect play.can_choose(topic) == is_allowed
+        play.choose(topic)
+        if is_allowed {
+          model.waiting = if model.waiting == topic { none } else { topic }
+        }
+      }
+
+      expect play.evening.current().waiting() == model.waiting
+      play.set_changing_scene(false)
+      play.take_hold(space)
+      play.stall(1000)
+      held += 1
+      if held % 4 == 1 {
+        if model.waiting is not none { left -= 1 }
+        model.hear_next()
+      }
+
+      expect play.evening.current().hints() == model.heard and play.evening.questions_left() == left
+    }
+
+    play.take_hold(space)
+    expect play.let_go(space) and not Topic.all.any(topic => play.can_choose(topic))
+    expect play.evening.current().outcome()?.encounter.stranger == met.stranger
+    _ = play.move_on()
+  }
 }
