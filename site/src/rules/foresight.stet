@@ -1,6 +1,6 @@
 // What one more hint is worth on the odds. Nothing in this file is told who the stranger is, or
 // which hint was really coming.
-import ./cards { Card, is_alphabetical }
+import ./cards { Card, Fact, Topic, is_alphabetical }
 import ./deal
 import ./encounter { charm_for }
 import ./hints { Hint, half_heard_odds }
@@ -9,7 +9,7 @@ import ./ranking
 import ./timing { Held, hint_count }
 
 // All that the player knew as they let go, with a hint still to come.
-pub data Knowledge { listener: Listener, book: List<Card>, heard: List<Hint>, held: Held }
+pub data Knowledge { listener: Listener, book: List<Card>, heard: List<Hint>, waiting: Topic?, held: Held }
   where heard.size == timing.hints_by(held)
     and heard.size < hint_count
     and not book.is_empty()
@@ -69,9 +69,15 @@ fn Knowledge.weigh(self, hint: Hint) -> (Int, Int) {
   (total_odds, total_gain)
 }
 
-// Each subject that may come up, as either of its clues, heard clearly or not.
+// Each answer to the question that's waiting. Otherwise it's each subject that may come up, as either
+// of its clues, heard clearly or not.
 fn Knowledge.next_hints(self) -> List<Hint> {
-  deal.next_subjects(@book, @heard)
+  if @waiting is some(topic) {
+    return Fact.all.filter(fact => fact.topic == topic).map(fact => Hint.answer(fact))
+  }
+
+  // The subjects were dealt before any question was asked, so they take no notice of an answer.
+  deal.next_subjects(@book, @heard.filter(hint => not hint.is_answer()))
     .flat_map(subject => [subject, subject.opposite])
     .flat_map(clue => [Hint.clear(clue), Hint.half_heard(clue)])
 }
@@ -79,6 +85,7 @@ fn Knowledge.next_hints(self) -> List<Hint> {
 // How many times in 400 this is what's heard, once its subject has come up with this stranger.
 fn times_heard(hint: Hint, stranger: Card, listener: Listener) -> Int {
   if hint.rules_out(stranger) { return 0 }
+  if hint.is_answer() { return 100 * (half_heard_odds + 1) }
   if hint.is_clear() { return listener.clear_percent * (half_heard_odds + 1) }
   (100 - listener.clear_percent) * if hint.favors(stranger) { half_heard_odds } else { 1 }
 }
@@ -95,7 +102,7 @@ fn rounded(total: Int, count: Int) -> Int {
 
 // The odds that this is the stranger, and that this hint comes next.
 spec fn Knowledge.odds(self, stranger: Card, hint: Hint) -> Int {
-  clear = @listener.clear_percent
+  clear = if hint is :answer(_) { 100 } else { @listener.clear_percent }
   ranking.weight(stranger, @heard) * match (hint.is_clear(), hint.is_on(stranger)) {
     (true, true) => 4 * clear
     (true, false) => 0

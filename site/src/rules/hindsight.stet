@@ -75,6 +75,7 @@ pub fn expected_gain(outcome: Outcome) -> Int? {
         listener: met.listener,
         book: met.book,
         heard: met.hints_at(held),
+        waiting: outcome.waiting(),
         held,
       }.expected_gain()
   }
@@ -82,5 +83,11 @@ pub fn expected_gain(outcome: Outcome) -> Int? {
   Encounter { listener, book, .. } = outcome.encounter
   heard = outcome.encounter.hints_at(outcome.release.held)
   if heard.size == timing.hint_count { return none }
-  Knowledge { listener, book, heard, held: outcome.release.held }.expected_gain()
+  Knowledge {
+    listener,
+    book,
+    heard,
+    waiting: outcome.waiting(),
+    held: outcome.release.held,
+  }.expected_gain()
 }

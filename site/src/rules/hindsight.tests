@@ -1,4 +1,4 @@
-import ./cards { Card, Fact }
+import ./cards { Card, Fact, Topic }
 import ./deal
 import ./timing { Held }
 import ./introduction { Introduction }
@@ -7,6 +7,16 @@ import ./samples { bo, clear, half_heard, meeting_bo }
 fn letting_go(met: Encounter, held: Held) -> Outcome {
   var introduction = Introduction(met)
   introduction.stall(held)
+  introduction.release()
+  introduction.outcome() else panic("a name has been said")
+}
+
+// Chooses the topic, if it can be chosen, and lets go some time later.
+fn asking(met: Encounter, topic: Topic, chosen_at: Held, held: Held) -> Outcome {
+  var introduction = Introduction(met)
+  introduction.stall(chosen_at)
+  introduction.choose(topic)
+  introduction.stall(held - chosen_at)
   introduction.release()
   introduction.outcome() else panic("a name has been said")
 }
@@ -106,4 +116,59 @@ test "over many parties, the expected gain is the mean of the real ones" {
 
 fn surprise(outcome: Outcome) -> Int {
   gain(outcome) - (expected_gain(outcome) else panic("a hint was still to come"))
+}
+
+test "if a question was waiting, one more hint is its answer" {
+  outcome = asking(meeting_bo(), :pet, 2000, 3000)
+  release = Release { held: 5000, said: bo, percent: 100, is_right: true, charm: 94 }
+  expect one_more_hint(outcome) == Wait { hint: :answer(:parrot), release }
+
+  // Every card has a different pet, so Ade's 3 in 8 become certain, for 3 more awkwardness.
+  expect expected_gain(outcome) == 91
+}
+
+// Plays out every way that the dealer could have gone on from the hints that were heard, with the
+// same question asked. Returns the real gains, each with its odds.
+fn every_future_of(outcome: Outcome, topic: Topic, chosen_at: Held) -> List<(i128, Int)> {
+  (met, held) = (outcome.dealt, outcome.release.held)
+  heard = outcome.encounter.hints_at(held)
+  dealt = met.script[..heard.count(hint => not hint.is_answer())]
+  clues = deal.next_subjects(met.book, dealt).flat_map(subject => [subject, subject.opposite])
+  var futures = List<(i128, Int)>()
+  for stranger in met.book {
+    for next in clues.flat_map(clue => [clear(clue), half_heard(clue)]) {
+      var script = dealt + [next], odds: i128 = 1
+      for hint in script {
+        odds *= times_heard(hint, stranger, met.listener.clear_percent)
+      }
+
+      if odds == 0 { continue }
+      script.grow_by(timing.hint_count - script.size, next)
+      future = asking(Encounter { ..met, stranger, script }, topic, chosen_at, held)
+      if future.encounter.hints_at(held) == heard { futures.push((odds, gain(future))) }
+    }
+  }
+
+  futures
+}
+
+test "with a question waiting or answered, the expected gain is still the mean over every way" (
+  seed: u32,
+  topic: Topic,
+) {
+  set_time_limit(120s)
+  for position, met in deal.deal_party(seed) {
+    // Between them, these wait for the answer, and let go after it by up to three more hints.
+    place = Int(seed % 4)
+    chosen_at = timing.time_of(place)
+    outcome = asking(met, topic, chosen_at, timing.time_of(place + position) + 500)
+    mean = expected_gain(outcome) else panic("a hint was still to come")
+    var total_odds: i128 = 0, total_gain: i128 = 0
+    for (odds, gain) in every_future_of(outcome, topic, chosen_at) {
+      total_odds += odds
+      total_gain += odds * gain
+    }
+
+    expect total_odds > 0 and -total_odds <= 2 * (total_odds * mean - total_gain) <= total_odds
+  }
 }

@@ -35,6 +35,14 @@ pub type Outcome {
 }
   claim @encounter == @dealt.asking(@question) and @encounter.gives(@release)
 
+pub fn Outcome.answered(self) -> Question? {
+  question = try @question
+  if question.is_answered_by(@release.held) { question } else { none }
+}
+
+// The topic that was still waiting for its answer when the name was said.
+pub fn Outcome.waiting(self) -> Topic? { if @answered() is none { @question?.topic } else { none } }
+
 pub fn Introduction.new(encounter: Encounter) -> Introduction {
   claim result.encounter == encounter and result.hints().is_empty() and result.is_untouched()
 
