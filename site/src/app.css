@@ -31,7 +31,8 @@
   grid-area: controls;
   container-type: inline-size;
   display: grid;
-  min-height: 5.6rem;
+  grid-template-rows: auto minmax(5.2rem, auto);
+  gap: 0.5rem;
   padding-bottom: 6px;
 }
 
@@ -46,7 +47,17 @@
   }
 
   .gauges { gap: 0.2rem }
-  .controls { position: sticky; bottom: 0.4rem; z-index: 10; min-height: 4.6rem }
+  
+  .controls {
+    position: sticky;
+    bottom: 0;
+    z-index: 10;
+    grid-template-rows: auto minmax(3.6rem, auto);
+    gap: 0.3rem;
+    margin: -0.3rem -0.5rem -0.5rem;
+    padding: 0.3rem 0.5rem calc(0.4rem + 6px);
+    background: var(--night);
+  }
 }
 
 /* On its side, a phone has room for two columns again. The picture takes the height that's left. */
@@ -56,7 +67,7 @@
     height: max(100dvh - 3.25rem, 16.75rem);
   }
 
-  .controls { position: static }
+  .controls { position: static; margin: 0; padding: 0 0 6px; background: none }
   .cards { min-height: 0 }
 }
 

@@ -8,6 +8,7 @@ import ./play/hold_button { HoldButton }
 import ./play/meter { Meter }
 import ./play/scene { Scene }
 import ./play/speech { Speech }
+import ./play/topics { Topics }
 import ./play/verdict { Verdict }
 import ./report/report { Report }
 import ./rules/deal
@@ -51,6 +52,7 @@ view Party() {
     <div class="stage"><Scene/><Speech/></div>
     <div class="gauges"><HintStrip/><Meter/></div>
     <div class="controls">
+      <Topics/>
       if game.outcome is some(outcome) { <Verdict outcome={outcome}/> } else { <HoldButton/> }
     </div>
     <div class="cards"><AddressBook/></div>
@@ -58,6 +60,7 @@ view Party() {
 }
 
 fn press(event: KeyEvent) {
+  if not masthead.shows_help { topics.press_key(event) }
   if event.key is not " " | "Enter" { return }
   sound.wake()
   if event.repeat {

@@ -1,12 +1,14 @@
 // The evening that's being played, and the gestures that move it along.
 import router
 import widgets/toasts
+import ./rules/cards { Topic }
 import ./rules/evening { Party, party_count }
 import ./rules/hints { Hint }
 import ./rules/introduction { Outcome }
 import ./rules/play { Grip, Play }
 import ./saved
 import ./words/compliments
+import ./words/questions
 
 pub type Phase = waiting | stalling | interrupted | blurting | right | wrong
 
@@ -25,7 +27,16 @@ pub live top = @introduction.top()
 pub fn variation_at(position: Int) -> Int { @evening.party + position }
 
 pub live variation = variation_at(@evening.position)
-pub live compliment = compliments.compliment(@introduction.held, @variation)
+
+// A question takes the compliment's place. Once it's answered, it stays until the next line is due.
+pub live line: Text = match @introduction.question {
+  some(question) if not question.is_answered_by(compliments.line_start(@introduction.held)) =>
+    questions.question(question.topic, @variation)
+  else => compliments.compliment(@introduction.held, @variation)
+}
+
+pub live waiting = @introduction.waiting()
+pub live open_topics = Topic.all.filter(topic => @play.can_choose(topic))
 
 pub live phase: Phase = match @introduction.spoken {
   some(_) if hush.running => :blurting
@@ -59,6 +70,8 @@ pub fn take_hold(by: Grip) { @play.take_hold(by) }
 pub fn let_go(by: Grip) {
   if @play.let_go(by) { hush() }
 }
+
+pub fn choose(topic: Topic) { @play.choose(topic) }
 
 // The name hangs in the air for a moment before anyone reacts.
 action hush() {

@@ -7,9 +7,9 @@ import ./sound { SoundButton }
 import ./words/figures
 import ./words/small_talk
 
-pub view Masthead() {
-  var shows_help = false
+pub var shows_help = false
 
+pub view Masthead() {
   fn open_help() {
     game.interrupt()
     @shows_help = true

@@ -3,7 +3,7 @@
 // seconds, so the seeds are listed, and not generated by the hundred.
 import random
 import test_tabs { BrowserTab, css, wait }
-import ./playing { arrive, button_text, play_evening, stall_for, verdict }
+import ./playing { arrive, button_text, play_evening, shown_hints, stall_for, verdict }
 import ./rules/evening { party_count }
 
 with test_tabs
@@ -27,9 +27,6 @@ fn shown_cards(tab: BrowserTab) -> List<ShownCard> {
     ShownCard { name, facts: [job, pet, school, hobby], chance }
   })
 }
-
-// Each is like "Probably Cat or Parrot".
-fn shown_hints(tab: BrowserTab) -> List<Text> { tab.texts(css(".hints li:not(.to-come)")) }
 
 fn odds(card: ShownCard, hints: [Text]) -> Int {
   var product = 1

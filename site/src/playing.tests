@@ -40,6 +40,20 @@ pub fn stall_for(tab: BrowserTab, time: Duration) {
   wait(1s)
 }
 
+pub fn questions_left(tab: BrowserTab) -> Text { tab.texts(css(".questions-left"))[0] }
+
+pub fn waiting_topics(tab: BrowserTab) -> List<Text> { tab.texts(css(".topic[aria-pressed=true] strong")) }
+
+pub fn open_topics(tab: BrowserTab) -> List<Text> { tab.texts(css(".topic:not([aria-disabled=true]) strong")) }
+
+// Each is like "Probably Cat or Parrot".
+pub fn shown_hints(tab: BrowserTab) -> List<Text> { tab.texts(css(".hints li:not(.to-come)")) }
+
+pub fn next_guest(tab: BrowserTab) {
+  tab.click(css(".verdict button"))
+  wait(1s)
+}
+
 pub fn verdict(tab: BrowserTab) -> List<Text> { tab.texts(css("#verdict > *")) }
 
 // Plays a whole evening, holding for this many seconds and a half each time, and opens the report.

@@ -20,9 +20,9 @@ pub fn wake() {
 // The player's voice climbs as the awkwardness grows.
 task voice_player {
   run while game.phase == :stalling
-  restart on game.compliment
+  restart on game.line
 
-  play(babble(game.compliment, -5 + timing.awkwardness(game.introduction.held) / 5), 0.08)
+  play(babble(game.line, -5 + timing.awkwardness(game.introduction.held) / 5), 0.08)
 }
 
 task voice_stranger {

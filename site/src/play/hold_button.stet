@@ -1,4 +1,4 @@
-// The game's one control.
+// The button that stalls, and says the name.
 import browser
 import ../game
 import ../sound

@@ -36,7 +36,7 @@ test "a key that's pressed on any other control passes no time, and says no name
   tab.click("Another evening")
   wait(600ms)
   var tried = List<Text>()
-  for _ in 0..6 {
+  for _ in 0..10 {
     tab.press("tab")
     if tab.count(css(":focus:not(.hold)")) == 0 { continue }
     tried.push(tab.name_of(css(":focus")))
@@ -47,7 +47,7 @@ test "a key that's pressed on any other control passes no time, and says no name
     expect tab.texts(css(".hold strong")) == ["“This is my dear friend…”"]
   }
 
-  expect ["Sound", "How to play", "Dismiss"].all(name => tried.has(name))
+  expect ["Sound", "How to play", "Dismiss", "Job", "Hobby"].all(name => tried.has(name))
 }
 
 test "the space bar still holds after a click elsewhere" {

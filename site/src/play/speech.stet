@@ -27,7 +27,7 @@ pub view Speech() {
 }
 
 view Stalling() {
-  <p class="bubble compliment" key={game.compliment}>{game.compliment}</p>
+  <p class="bubble compliment" key={game.line}>{game.line}</p>
   <div aria-live="polite">
     if game.hints.last() is some(hint) { <Remark hint={hint} key={game.hints.size}/> }
   </div>

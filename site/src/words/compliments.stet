@@ -51,6 +51,13 @@ const compliments: [[Str; 5]; 8] = [
 // A new line comes halfway between two hints, so that there's one thing to read at a time.
 const first_compliment_ms = 3000
 
+// When the line that's being said at this moment began.
+pub fn line_start(held: Held) -> Held {
+  max(held - (held - first_compliment_ms).floor_mod(timing.hint_gap_ms), 0)
+}
+
+expect [0, 2999, 3000, 6999, 7000].map(held => line_start(held)) == [0, 0, 3000, 3000, 7000]
+
 pub fn compliment(held: Held, variation: Int) -> Text {
   if held < first_compliment_ms { return "This is my dear friend…" }
   row = compliments[(held - first_compliment_ms) / timing.hint_gap_ms]

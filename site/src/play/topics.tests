@@ -1,0 +1,213 @@
+import test_tabs { BrowserTab, css, role, wait }
+import ../playing {
+  arrive, bare_click, button_text, next_guest, open_topics, play_evening, questions_left,
+  shown_hints, stall_for, standings, verdict, waiting_topics,
+}
+
+with test_tabs
+
+const every_topic: List<Text> = ["Job", "Pet", "School", "Hobby"]
+
+fn result(tab: BrowserTab) -> Text { "{tab.texts(css(".blurt"))[0]} {verdict(tab)[0]}" }
+
+test "a question that's chosen before the hold is answered by the first hint, and only then spent" {
+  tab = arrive()
+  tab.click("Hobby")
+  expect standings(tab) == ["Blair 25%", "Drew 25%", "Quinn 25%", "Remy 25%"]
+  expect tab.texts(css(".topic[aria-pressed=true] > *")) == ["Hobby", "Waiting"]
+  tab.key_down("space")
+  wait(900ms)
+  expect tab.texts(css(".bubble, .lit")) == ["Do tell them how you spend your Sundays!"]
+  expect questions_left(tab) == "3 questions left" and shown_hints(tab).is_empty()
+  wait(600ms)
+  expect tab.texts(css(".remark.answer > *"))
+    == ["Answered clearly", "I fish. Would you hold these maggots a moment?", "Fishing"]
+  expect tab.texts(css(".hints .answer, .entry .lit")) == ["Answer: Fishing", "Fishing"]
+  expect standings(tab) == ["Drew 100%", "Blair ruled out", "Quinn ruled out", "Remy ruled out"]
+  expect questions_left(tab) == "2 questions left" and waiting_topics(tab).is_empty()
+  tab.key_up("space")
+  wait(1s)
+  expect result(tab) == "Drew Mulberry! That’s the one! +99 charm"
+}
+
+test "a question during the hold takes the next hint's place, and the rest follow" {
+  tab = arrive()
+  tab.key_down("space")
+  wait(6s)
+  tab.press("2")
+  expect standings(tab)[0] == "Quinn 50%" and waiting_topics(tab) == ["Pet"]
+  wait(2.8s)
+  expect shown_hints(tab).size == 2 and open_topics(tab) == every_topic
+  wait(700ms)
+  expect standings(tab) == ["Blair 50%", "Drew 50%", "Quinn ruled out", "Remy ruled out"]
+  expect open_topics(tab).is_empty()
+  expect tab.texts(css(".compliment")) == ["And who’s feeding the beast tonight?"]
+  wait(4s)
+  expect tab.texts(css(".compliment")) == ["…once met, never forgotten…"]
+  expect shown_hints(tab)[2..] == ["Answer: Parrot", "Probably Cat or Parrot"]
+  wait(4s)
+  expect shown_hints(tab)[4..] == ["Certainly Fishing or Baking"]
+  wait(12s)
+  expect shown_hints(tab).size == 8 and shown_hints(tab)[7].ends_with("Dentist or Magician")
+}
+
+test "a question that's still waiting at the release isn't spent, and doesn't carry over" {
+  tab = arrive()
+  tab.key_down("space")
+  wait(2s)
+  tab.click("Hobby")
+  wait(1.5s)
+  tab.key_up("space")
+  expect open_topics(tab).is_empty() and waiting_topics(tab).is_empty()
+  wait(1s)
+  expect result(tab) == "Quinn Abara! Wrong name. −13 charm"
+  tab.click("Next guest")
+  wait(400ms)
+  tab.press("1")
+  expect open_topics(tab).is_empty()
+  wait(200ms)
+  expect open_topics(tab) == every_topic and waiting_topics(tab).is_empty()
+  expect questions_left(tab) == "3 questions left"
+}
+
+test "another topic changes the question, and the same one takes it back" {
+  tab = arrive()
+  for (topic, waiting) in [("Job", "Job"), ("Pet", "Pet"), ("Pet", "")] {
+    tab.click(topic)
+    expect waiting_topics(tab).join(" ") == waiting and tab.is_focused(css(".hold"))
+  }
+
+  stall_for(tab, 13.5s)
+  expect shown_hints(tab)[0] == "Probably Convent or Ballet"
+  expect result(tab) == "Drew Mulberry! That’s the one! +76 charm"
+  expect questions_left(tab) == "3 questions left"
+}
+
+test "a second finger or a bare click chooses, and the hold goes on" {
+  set_time_limit(120s)
+  is_finger = each(true, false)
+  tab = arrive()
+  tab.resize(390, 800)
+  if is_finger { tab.finger_down(css(".hold"), 40, 30) } else { bare_click(tab) }
+  wait(2s)
+  if is_finger {
+    tab.finger_down("School", 20, 15, finger: 2)
+    tab.finger_up(finger: 2)
+  } else {
+    tab.fire_event("School", "click")
+  }
+
+  wait(3.5s)
+  expect shown_hints(tab)[1] == "Answer: Alpine"
+  if is_finger { tab.finger_up() } else { bare_click(tab) }
+  wait(1s)
+  expect result(tab) == "Drew Mulberry! That’s the one! +94 charm"
+}
+
+test "a tap chooses once, and leaves the space bar to the hold button" {
+  set_time_limit(120s)
+  tab = arrive()
+  for waiting in ["Pet", "", "Pet"] {
+    tab.tap("Pet")
+    wait(500ms)
+    expect waiting_topics(tab).join(" ") == waiting and tab.is_focused(css(".hold"))
+  }
+
+  stall_for(tab, 1.5s)
+  expect shown_hints(tab) == ["Answer: Parrot"]
+}
+
+test "a topic can be chosen in a pause, which it doesn't end" {
+  tab = arrive()
+  tab.key_down("space")
+  wait(2s)
+  tab.hide()
+  tab.show()
+  tab.key_up("space")
+  tab.click("School")
+  wait(10s)
+  expect tab.texts(css(".hold strong")) == ["“As I was saying…”"] and shown_hints(tab).size == 1
+  stall_for(tab, 3.5s)
+  expect shown_hints(tab)[1] == "Answer: Alpine"
+}
+
+test "the keys 1 to 4 choose once, however long they're down, and not with Ctrl" {
+  (key, topic) = each(("1", "Job"), ("2", "Pet"), ("3", "School"), ("4", "Hobby"))
+  tab = arrive()
+  tab.key_down(key)
+  tab.key_repeat(key)
+  tab.key_up(key)
+  tab.press("ctrl+{key}")
+  expect waiting_topics(tab) == [topic]
+}
+
+test "the keys do nothing while the help is open" {
+  tab = arrive()
+  tab.click("How to play")
+  tab.press("1")
+  tab.click(css("dialog h2"))
+  tab.press("2")
+  tab.click("Back to the party")
+  expect waiting_topics(tab).is_empty()
+  tab.press("3")
+  expect waiting_topics(tab) == ["School"]
+}
+
+test "a topic that has the focus is chosen by the space bar or Enter" {
+  tab = arrive()
+  tab.press_in("Pet", each("space", "enter"))
+  expect waiting_topics(tab) == ["Pet"]
+  expect tab.texts(css(".hold strong")) == ["“This is my dear friend…”"]
+}
+
+test "an evening has three questions, and another evening has three more" {
+  tab = arrive()
+  var results = List<Text>()
+  for topic in ["Hobby", "Job", "Job"] {
+    tab.click(topic)
+    stall_for(tab, 1.5s)
+    results.push("{result(tab)}, {questions_left(tab)}")
+    next_guest(tab)
+  }
+
+  expect results == [
+    "Drew Mulberry! That’s the one! +99 charm, 2 questions left",
+    "Pip Larkspur! That’s the one! +99 charm, 1 question left",
+    "Yuki Hayashi! Wrong name. −51 charm, 0 questions left",
+  ]
+  for _ in 0..2 {
+    for number, topic in every_topic {
+      tab.fire_event(topic, "click")
+      expect waiting_topics(tab).is_empty()
+      tab.press("{number + 1}")
+      expect waiting_topics(tab).is_empty() and open_topics(tab).is_empty()
+    }
+
+    stall_for(tab, 1.5s)
+    expect tab.count(css(".answer")) == 0
+    next_guest(tab)
+  }
+
+  tab.click("Another evening")
+  expect questions_left(tab) == "3 questions left"
+}
+
+test "a topic that the remaining cards agree on can't be chosen" {
+  set_time_limit(120s)
+  tab = arrive()
+  play_evening(tab, [0, 0, 0, 0])
+  tab.key_down("space")
+  wait(13.5s)
+  tab.press("2")
+  tab.point_at("Pet", 20, 15)
+  tab.pointer_down()
+  tab.pointer_up()
+  expect open_topics(tab) == ["Job", "School", "Hobby"] and waiting_topics(tab).is_empty()
+  expect tab.is_focused(css(".hold"))
+  tab.click("Job")
+  wait(4s)
+  expect shown_hints(tab)[4] == "Answer: Carpenter"
+  tab.key_up("space")
+  wait(1s)
+  expect result(tab) == "Indigo Boateng! That’s the one! +64 charm"
+}
