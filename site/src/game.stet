@@ -17,7 +17,8 @@ var play = Play(invited_party() else random_party())
 
 pub live evening = @play.evening
 pub live is_over = @play.is_over
-pub live is_held_by_click = @play.grip == :click
+pub live grip = @play.grip
+pub live is_held_by_click = @grip == :click
 pub live introduction = @evening.current()
 pub live hints: List<Hint> = @introduction.hints()
 pub live standings = @introduction.standings()

@@ -40,6 +40,9 @@ pub fn stall_for(tab: BrowserTab, time: Duration) {
   wait(1s)
 }
 
+// The name that was said, and what it brought.
+pub fn result(tab: BrowserTab) -> Text { "{tab.texts(css(".blurt"))[0]} {verdict(tab)[0]}" }
+
 pub fn questions_left(tab: BrowserTab) -> Text { tab.texts(css(".questions-left"))[0] }
 
 pub fn waiting_topics(tab: BrowserTab) -> List<Text> { tab.texts(css(".topic[aria-pressed=true] strong")) }

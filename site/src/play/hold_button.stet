@@ -2,6 +2,7 @@
 import browser
 import ../game
 import ../sound
+import ./resting
 
 pub view HoldButton() {
   // A mouse or a finger sends a mouseup just before its click, and a tool that only clicks doesn't.
@@ -11,9 +12,15 @@ pub view HoldButton() {
     class="plain hold"
     class.held={game.phase == :stalling}
     autofocus
-    on.pointerdown={if event.button == 0 { game.take_hold(:pointer(event.id)) }}
+    on.pointerdown={
+      if event.button == 0 { game.take_hold(:pointer(event.id)) }
+      resting.follow(event)
+    }
     // Listening for moves also makes the button follow a pointer that slides off it.
-    on.pointermove={if event.button == 0 { change_main_button(event) }}
+    on.pointermove={
+      if event.button == 0 { change_main_button(event) }
+      resting.follow(event)
+    }
     on.pointerup={if event.button == 0 { lift_pointer(event) }}
     on.pointercancel={game.lose_hold(:pointer(event.id))}
     // The other buttons mustn't cut a hold short by leaving the page or opening a menu.

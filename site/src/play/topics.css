@@ -41,6 +41,8 @@
 .topic:focus-visible { outline: 2px solid var(--paper); outline-offset: 1px }
 .topic[aria-pressed="true"] { border-color: var(--mint); background: var(--mint); color: var(--ink) }
 
+.rested-on { outline: 3px solid var(--paper) }
+
 .topic[aria-disabled="true"] {
   border: 1.5px dashed #ffffff40;
   background: none;

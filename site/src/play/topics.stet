@@ -2,6 +2,7 @@
 import widgets/shortcuts
 import ../game
 import ../rules/cards { Topic }
+import ./resting
 
 pub view Topics() {
   live left = game.evening.questions_left()
@@ -22,6 +23,7 @@ view TopicButton(topic: Topic) {
   // It isn't `disabled`, since a press on a disabled button would take the focus after all.
   <button
     class="plain topic topic-{topic.name}"
+    class.rested-on={resting.topic == topic}
     aria-label={topic.label}
     aria-keyshortcuts={key_for(topic)}
     aria-pressed={game.waiting == topic}

@@ -1,14 +1,12 @@
 import test_tabs { BrowserTab, css, role, wait }
 import ../playing {
-  arrive, bare_click, button_text, next_guest, open_topics, play_evening, questions_left,
-  shown_hints, stall_for, standings, verdict, waiting_topics,
+  arrive, bare_click, button_text, next_guest, open_topics, play_evening, questions_left, result,
+  shown_hints, stall_for, standings, waiting_topics,
 }
 
 with test_tabs
 
 const every_topic: List<Text> = ["Job", "Pet", "School", "Hobby"]
-
-fn result(tab: BrowserTab) -> Text { "{tab.texts(css(".blurt"))[0]} {verdict(tab)[0]}" }
 
 test "a question that's chosen before the hold is answered by the first hint, and only then spent" {
   tab = arrive()
