@@ -40,7 +40,7 @@ async function faults_of_place() {
     if (top === 0 && (own.top < 0 || own.bottom > innerHeight)) faults.push("it's cut off")
     if (notice.scrollWidth > notice.clientWidth) faults.push("its words spill")
     for (const toast of document.querySelectorAll(".toast")) {
-      for (const control of document.querySelectorAll(".hold, .verdict button, .entry")) {
+      for (const control of document.querySelectorAll(".hold, .verdict button, .entry, .topic, .questions-left")) {
         const [a, b] = [toast, control].map(it => it.getBoundingClientRect())
         if (a.left < b.right && b.left < a.right && a.top < b.bottom && b.top < a.bottom) {
           faults.push(`it covers ${control.className}`)

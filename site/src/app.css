@@ -36,12 +36,19 @@
   padding-bottom: 6px;
 }
 
-/* On a phone it's one column, with the button under the thumb. */
-@media (width < 54rem) {
+/* In a short window, the picture and the book give way so that the button stays in view. */
+@media (width >= 54rem) and (height < 38rem) {
+  .party { grid-template-rows: minmax(0, 1fr) auto auto; height: calc(100dvh - 5.25rem) }
+  .cards { min-height: 0 }
+}
+
+/* On a phone it's one column, with the topics and the button under the thumb. */
+@media (width < 54rem), (height < 30rem) {
   .page { padding: 0 0.5rem 0.5rem }
 
   .party {
-    grid-template: "stage" min(58vw, 36dvh) "gauges" auto "cards" 1fr "controls" auto / minmax(0, 1fr);
+    --stage-height: min(58vw, 36dvh, max(9rem, 100dvh - 30rem));
+    grid-template: "stage" var(--stage-height) "gauges" auto "cards" 1fr "controls" auto / minmax(0, 1fr);
     gap: 0.4rem;
     min-height: calc(100dvh - 3.25rem);
   }
@@ -52,7 +59,7 @@
     position: sticky;
     bottom: 0;
     z-index: 10;
-    grid-template-rows: auto minmax(3.6rem, auto);
+    grid-template-rows: auto minmax(clamp(3.6rem, 9dvh, 4.2rem), auto);
     gap: 0.3rem;
     margin: -0.3rem -0.5rem -0.5rem;
     padding: 0.3rem 0.5rem calc(0.4rem + 6px);
@@ -61,7 +68,7 @@
 }
 
 /* On its side, a phone has room for two columns again. The picture takes the height that's left. */
-@media (width < 54rem) and (height < 30rem) and (orientation: landscape) {
+@media (height < 30rem) and (orientation: landscape) {
   .party {
     grid-template: "stage cards" minmax(0, 1fr) "gauges cards" auto "controls cards" auto / minmax(0, 1fr) 19rem;
     height: max(100dvh - 3.25rem, 16.75rem);

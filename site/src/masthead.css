@@ -38,7 +38,7 @@ button {
 
 button:hover { background: #ffffff14; color: var(--paper) }
 
-@media (width < 54rem) {
+@media (width < 54rem), (height < 30rem) {
   button { width: 1.9rem }
   .masthead { gap: 0.4rem; height: 2.75rem }
   h1 { font-size: clamp(0.9rem, 3.4vw, 1.4rem) }

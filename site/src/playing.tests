@@ -7,7 +7,7 @@
 //
 // Three hints are half heard: convent or ballet at 1 s, parrot or tortoise at 5 s, and cat or
 // parrot at 9 s. The fourth, at 13 s, is clear: fishing or baking.
-import test_tabs { BrowserTab, css, open_blank_tab, wait }
+import test_tabs { BoundingBox, BrowserTab, css, open_blank_tab, wait }
 
 // The sound is off, since the simulated browser has none, and Chromium is much slower.
 pub fn arrive(address: Str = "/?party=2", browser: Str = "tab") -> BrowserTab {
@@ -45,9 +45,13 @@ pub fn result(tab: BrowserTab) -> Text { "{tab.texts(css(".blurt"))[0]} {verdict
 
 pub fn questions_left(tab: BrowserTab) -> Text { tab.texts(css(".questions-left"))[0] }
 
-pub fn waiting_topics(tab: BrowserTab) -> List<Text> { tab.texts(css(".topic[aria-pressed=true] strong")) }
+pub fn waiting_topics(tab: BrowserTab) -> List<Text> {
+  tab.texts(css(".topic[aria-pressed=true] strong"))
+}
 
-pub fn open_topics(tab: BrowserTab) -> List<Text> { tab.texts(css(".topic:not([aria-disabled=true]) strong")) }
+pub fn open_topics(tab: BrowserTab) -> List<Text> {
+  tab.texts(css(".topic:not([aria-disabled=true]) strong"))
+}
 
 // Each is like "Probably Cat or Parrot".
 pub fn shown_hints(tab: BrowserTab) -> List<Text> { tab.texts(css(".hints li:not(.to-come)")) }
@@ -66,4 +70,11 @@ pub fn play_evening(tab: BrowserTab, seconds: [Int]) {
     tab.click(if position < 4 { "Next guest" } else { "Read the report" })
     wait(1s)
   }
+}
+
+pub fn is_inside(part: BoundingBox, whole: BoundingBox) -> Bool {
+  whole.x <= part.x
+    and whole.y <= part.y
+    and part.x + part.width <= whole.x + whole.width
+    and part.y + part.height <= whole.y + whole.height
 }

@@ -20,6 +20,8 @@ header {
 h2 { font: italic 700 1.3rem var(--serif) }
 header p { color: var(--faded-ink); font-size: 0.85rem }
 
+.headings { display: none }
+
 ol {
   position: relative;
   min-height: calc(var(--cards) * 3.4rem);
@@ -90,21 +92,43 @@ ol {
   rotate: -5deg;
 }
 
-/* On a phone each card is one line, and its facts are icons. */
-@media (width < 54rem) {
-  .book { grid-template-rows: 1fr; padding: 0.5rem 0.5rem 0.15rem; border-left-width: 0.4rem }
+@media (width >= 54rem) and (height < 38rem) {
+  .book { overflow-y: auto }
+  ol { min-height: calc(var(--cards) * 3rem) }
+}
+
+/* On a phone each card is one line, and its facts are icons under their topics' names. */
+@media (width < 54rem), (height < 30rem) {
+  .book {
+    --column: clamp(1.9rem, 11.5cqw, 3.2rem);
+    --chance: 2.5rem;
+    container-type: inline-size;
+    padding: 0.15rem 0.5rem;
+    border-left-width: 0.4rem;
+  }
+
   header { display: none }
-  ol { min-height: calc(var(--cards) * 1.8rem); max-height: calc(var(--cards) * 3.2rem) }
-  .entry { grid-template: "name facts chance" / 1fr auto 3.4rem; padding: 0 0.4rem 0 0.1rem }
-  .name, .chance { font-size: 0.95rem }
-  .out .chance { font-size: 0.55rem; white-space: nowrap }
-  .facts { display: flex; gap: 2px }
-  .facts :global(.fact) { padding: 2px 4px; font-size: 0 }
+  ol { min-height: calc(var(--cards) * 1.65rem); max-height: calc(var(--cards) * 3.2rem) }
+  .entry { grid-template: "name facts chance" / minmax(0, 1fr) auto var(--chance); padding: 0 0.4rem 0 0.1rem }
+  .name, .chance { font-size: min(0.95rem, 4.9cqw) }
+  .out .chance { font-size: 0.5rem }
+  .facts, .headings { display: grid; grid-template-columns: repeat(4, var(--column)); justify-items: center }
+
+  .headings {
+    justify-content: end;
+    margin: 0 0 2px;
+    padding-right: calc(var(--chance) + 0.4rem);
+    font-size: clamp(0.56rem, 3.2cqw, 0.75rem);
+    line-height: 1.3;
+  }
+
+  .asked { border-radius: 0.2rem; background: var(--mint); box-shadow: 0 0 0 1px var(--mint) }
+  .facts :global(.fact) { gap: 0; padding: 2px 4px; font-size: 0 }
   .facts :global(svg) { font-size: 0.95rem }
 }
 
 /* On its side, the book is no taller than the window. */
-@media (width < 54rem) and (height < 30rem) and (orientation: landscape) {
+@media (height < 30rem) and (orientation: landscape) {
   .book { overflow-y: auto }
   ol { min-height: calc(var(--cards) * 1.55rem) }
 }

@@ -17,6 +17,12 @@ pub view AddressBook() {
         }
       </p>
     </header>
+    // Where the facts are bare icons, these head their columns.
+    <p class="headings" aria-hidden="true">
+      for topic in Topic.all {
+        <span class.asked={game.waiting == topic}>{topic.label}</span>
+      }
+    </p>
     // The cards stay in the book's order and are placed by their rank, so that they can slide.
     <ol style.--cards={game.standings.size}>
       for standing in game.standings key standing.card.name { <Entry standing={standing}/> }

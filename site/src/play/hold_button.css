@@ -27,7 +27,7 @@
 small { color: inherit; font-size: 0.875rem; font-weight: 600 }
 strong { font: italic 700 1.9rem/1.2 var(--serif) }
 
-@media (width < 54rem) {
+@media (width < 54rem), (height < 30rem) {
   strong { font-size: 1.5rem }
 }
 

@@ -30,7 +30,7 @@ i { font: italic 1.05rem var(--serif) }
     linear-gradient(90deg, var(--gold), var(--coral) 40%, #ff3b57);
 }
 
-@media (width < 54rem) {
+@media (width < 54rem), (height < 30rem) {
   .meter { font-size: 0.8rem }
   b { font-size: 1rem }
   i { display: none }

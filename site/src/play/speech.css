@@ -129,3 +129,14 @@
   .blurt { padding-inline: 0; font-size: 1.25em }
   .compliment::after { clip-path: polygon(0 0, 70% 0, 100% 100%) }
 }
+
+/* On the smallest phones, the topics have taken some of the picture's height. */
+@container (height < 10rem) {
+  .speech { font-size: 0.74rem }
+  .tag { padding-inline: 0.4em }
+}
+
+@container (height < 10rem) and (width < 22rem) {
+  .of-listener { left: 0; translate: none }
+  .of-stranger { right: 0; left: auto; translate: none }
+}

@@ -1,6 +1,6 @@
-import test_tabs { BrowserTab, css, role, wait }
+import test_tabs { BoundingBox, BrowserTab, css, wait }
 import ../playing {
-  arrive, bare_click, button_text, next_guest, open_topics, play_evening, questions_left, result,
+  arrive, bare_click, is_inside, next_guest, open_topics, play_evening, questions_left, result,
   shown_hints, stall_for, standings, waiting_topics,
 }
 
@@ -208,4 +208,51 @@ test "a topic that the remaining cards agree on can't be chosen" {
   tab.key_up("space")
   wait(1s)
   expect result(tab) == "Indigo Boateng! That’s the one! +64 charm"
+}
+
+fn check_in_view(tab: BrowserTab, width: Int, height: Int) {
+  tab.resize(width, height)
+  window = BoundingBox { x: 0.0, y: 0.0, width: F64(width), height: F64(height) }
+  parts = tab.bounding_boxes(css(".topic, .questions-left, .hold, .top"))
+  expect parts.size == 7 and parts.all(part => is_inside(part, window))
+  for i, part in parts { expect not parts[..i].any(other => other.overlaps(part)) }
+  expect not tab.overflows_horizontally(css("html, .topics, .topics > *"))
+  expect is_inside(tab.bounding_box(css(".remark")), tab.bounding_box(css(".stage")))
+
+  // This fails if something else is at that point.
+  card = tab.bounding_box(css(".top"))
+  tab.point_at(css(".top"), 40, card.height - 2.0)
+}
+
+// Beside the ticket's four sizes, these lie on each side of every change of layout.
+test "at any size, the topics, their count, the hold button and the top card are in view together" {
+  set_time_limit(120s)
+  tab = arrive()
+  tab.set_reduced_motion(true)
+  tab.set_frame_rate(2)
+  play_evening(tab, [0, 0, 0, 0])
+  tab.key_down("space")
+  wait(2s)
+  tab.press("3")
+  for (width, height) in [(320, 568), (390, 800), (1280, 800)] { check_in_view(tab, width, height) }
+  for width in [568, 672, 863, 864, 1400] {
+    for height in [320, 479, 480, 607, 608] { check_in_view(tab, width, height) }
+  }
+}
+
+test "where the cards show bare icons, each is under its topic's name" {
+  set_time_limit(120s)
+  tab = arrive()
+  tab.set_reduced_motion(true)
+  for (width, height) in [(320, 568), (568, 320), (390, 800), (932, 430)] {
+    tab.resize(width, height)
+    expect tab.texts(css(".headings span")) == every_topic
+    headings = tab.bounding_boxes(css(".headings span"))
+    for i, icon in tab.bounding_boxes(css(".entry .fact svg")) {
+      heading = headings[i % 4]
+      expect (heading.x + heading.width / 2.0 - icon.x - icon.width / 2.0).abs() < 2.0
+    }
+
+    expect not tab.overflows_horizontally(css(".entry .name"))
+  }
 }

@@ -1,5 +1,5 @@
 import test_tabs { BoundingBox, BrowserTab, css, wait }
-import ../playing { arrive, stall_for, verdict }
+import ../playing { arrive, is_inside, stall_for, verdict }
 
 with test_tabs
 
@@ -55,13 +55,6 @@ test "a stray press as the next guests walk in says nothing" {
   tab.click("Next guest")
   stall_for(tab, 300ms)
   expect tab.is_visible("Manners, dear. Who is your friend?")
-}
-
-fn is_inside(part: BoundingBox, whole: BoundingBox) -> Bool {
-  whole.x <= part.x
-    and whole.y <= part.y
-    and part.x + part.width <= whole.x + whole.width
-    and part.y + part.height <= whole.y + whole.height
 }
 
 test "on a small phone the verdict fits its box, and hides neither the awkwardness nor the hints" {

@@ -32,15 +32,15 @@ pub data Question { topic: Topic, place: Int } where 0 <= place < timing.hint_co
 
 pub fn Question.is_answered_by(self, held: Held) -> Bool { timing.hints_by(held) > @place }
 
-// The encounter as it goes with this question. The answer is the next hint, and the rest move along.
+// The encounter as it goes with this question. The answer is the next hint, and the rest move
+// along.
 pub fn Encounter.asking(self, question: Question?) -> Encounter {
   claim result.listener == @listener and result.book == @book and result.stranger == @stranger
   claim match question {
     none => result == self
-    some(Question { topic, place }) =>
-      result.script[place] == :answer(@stranger.fact(topic))
-        and result.script[..place] == @script[..place]
-        and every later in place + 1..timing.hint_count { result.script[later] == @script[later - 1] }
+    some(Question { topic, place }) => result.script[place] == :answer(@stranger.fact(topic))
+      and result.script[..place] == @script[..place]
+      and every later in place + 1..timing.hint_count { result.script[later] == @script[later - 1] }
   }
 
   Question { topic, place } = question else return self

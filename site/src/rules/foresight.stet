@@ -9,7 +9,13 @@ import ./ranking
 import ./timing { Held, hint_count }
 
 // All that the player knew as they let go, with a hint still to come.
-pub data Knowledge { listener: Listener, book: List<Card>, heard: List<Hint>, waiting: Topic?, held: Held }
+pub data Knowledge {
+  listener: Listener,
+  book: List<Card>,
+  heard: List<Hint>,
+  waiting: Topic?,
+  held: Held,
+}
   where heard.size == timing.hints_by(held)
     and heard.size < hint_count
     and not book.is_empty()
@@ -69,8 +75,8 @@ fn Knowledge.weigh(self, hint: Hint) -> (Int, Int) {
   (total_odds, total_gain)
 }
 
-// Each answer to the question that's waiting. Otherwise it's each subject that may come up, as either
-// of its clues, heard clearly or not.
+// Each answer to the question that's waiting. Otherwise it's each subject that may come up, as
+// either of its clues, heard clearly or not.
 fn Knowledge.next_hints(self) -> List<Hint> {
   if @waiting is some(topic) {
     return Fact.all.filter(fact => fact.topic == topic).map(fact => Hint.answer(fact))

@@ -41,7 +41,9 @@ pub fn Outcome.answered(self) -> Question? {
 }
 
 // The topic that was still waiting for its answer when the name was said.
-pub fn Outcome.waiting(self) -> Topic? { if @answered() is none { @question?.topic } else { none } }
+pub fn Outcome.waiting(self) -> Topic? {
+  if @answered() is none { @question?.topic } else { none }
+}
 
 pub fn Introduction.new(encounter: Encounter) -> Introduction {
   claim result.encounter == encounter and result.hints().is_empty() and result.is_untouched()
