@@ -20,15 +20,18 @@ fn y_of_charm(charm: Int) -> F64 { 232.0 - F64(charm) / 3.0 }
 pub view Chart(outcome: Outcome) {
   shown = timing.hints_by(outcome.release.held)
   releases = hindsight.every_release(outcome)
+  answer_place = outcome.question.map(question => question.place + 1)
+  answer_note = answer_place.map(place => ". The answer is hint {place}") else ""
 
   <svg
     class="chart"
-    viewBox="0 0 470 356"
+    viewBox="0 0 470 372"
     role="img"
-    aria-label="Charm for letting go after 0 to {hint_count} hints: {releases.map(release => figures.signed(release.charm)).join(", ")}"
+    aria-label="Charm for letting go after 0 to {hint_count} hints: {releases.map(release => figures.signed(release.charm)).join(", ")}{answer_note}"
   >
     <g class="yours"><Band hints={shown} label="You"/></g>
     if shown < hint_count { <g class="next"><Band hints={shown + 1} label="Next"/></g> }
+    if answer_place is some(hints) { <AnswerMark x={x_of(hints)}/> }
     <text class="title" x="0" y="14">"Each card’s chance"</text>
     for percent in [0, 50, 100] {
       <path class="rule" d="M{left} {y_of_percent(percent)}H{right}"/>
@@ -41,7 +44,7 @@ pub view Chart(outcome: Outcome) {
       <Bar x={x_of(hints)} release={release}/>
       <text x={x_of(hints)} y="330">"{hints}"</text>
     }
-    <text x={(left + right) / 2} y="352">"Hints heard"</text>
+    <text x={(left + right) / 2} y="368">"Hints heard"</text>
   </svg>
 }
 
@@ -52,6 +55,15 @@ view Band(hints: Int, label: Str) {
   <rect x={x} y="22" width={column_width - 1} height="135" rx="6"/>
   <rect x={x} y="182" width={column_width - 1} height="155" rx="6"/>
   <text x={x_of(hints)} y="38">{label}</text>
+}
+
+// A ring round the hint's number, and a line through the chances that it brings.
+view AnswerMark(x: Int) {
+  <g class="answer">
+    <path d="M{x} {y_of_percent(100)}V{y_of_percent(0)}"/>
+    <circle cx={x} cy="325.5" r="9"/>
+    <text x={x} y="350">"Answer"</text>
+  </g>
 }
 
 view Chances(outcome: Outcome) {

@@ -12,4 +12,12 @@
 .said.wrong { color: var(--red) }
 .said span { color: var(--ink) }
 
+.asked {
+  padding: 0.1em 0.45em;
+  border-radius: 0.3rem;
+  background: var(--gold);
+  color: var(--ink);
+  white-space: nowrap;
+}
+
 i { font: italic 1.05rem var(--serif) }

@@ -39,7 +39,10 @@ view Cell(outcome: Outcome, field: Str) {
   later = hindsight.one_more_hint(outcome)?.release
 
   match field {
-    "listener" => <b>{small_talk.part(outcome.encounter.listener).title}</b>
+    "listener" => <span>
+      <b>{small_talk.part(outcome.encounter.listener).title}</b>
+      if outcome.answered() is some(question) { " " <small class="asked">"Asked: {question.topic.label}"</small> }
+    </span>
     "release" => <Said release={outcome.release}/>
     "wait" => if later is some(release) { <Said release={release}/> } else { "No hints were left" }
     "gain" => <b>{figures.signed(hindsight.gain(outcome))}</b>

@@ -36,6 +36,23 @@ figcaption span::before {
 .yours { background: var(--yours) }
 .next { background: var(--next) }
 
+.question {
+  grid-column: 1 / -1;
+  display: grid;
+  grid-template-columns: subgrid;
+  row-gap: 0.5rem;
+  padding: 0.8rem 1rem;
+  border: 2px solid var(--gold);
+  border-radius: 0.5rem;
+  font-size: 0.95rem;
+}
+
+dl { display: grid; grid-template-columns: repeat(4, 1fr); gap: 0; margin: 0.4rem 0 0; text-align: center }
+dl > div { padding: 0.2rem 0; border-radius: 0.5rem }
+dt { color: var(--ink); font-size: 0.85rem }
+dd { margin: 0; font: 700 1.3rem/1.2 var(--serif) }
+.asked { background: var(--gold) }
+
 details { grid-column: 1 / -1; font-size: 0.95rem }
 
 /* Tabbing here mustn't leave it under the report's footer. */

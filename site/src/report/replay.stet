@@ -1,8 +1,9 @@
 // A closer look at each introduction.
 import widgets/tabs
 import ../game
+import ../rules/cards { Topic }
 import ../rules/encounter { Release }
-import ../rules/hindsight { Wait }
+import ../rules/hindsight { Review, Wait }
 import ../rules/introduction { Outcome }
 import ../rules/timing
 import ../words/figures
@@ -57,6 +58,7 @@ view Replay(outcome: Outcome, variation: Int) {
         <div><h4>"Luck aside"</h4><p>{judgment(gain)}</p></div>
       }
     </div>
+    if hindsight.review_question(outcome) is some(review) { <YourQuestion review={review}/> }
     <details>
       <summary>"The name behind each bar"</summary>
       <ol start="0">
@@ -79,6 +81,28 @@ view NextHint(wait: Wait, variation: Int) {
     "{wait.hint.facts().map(fact => fact.label).join(" or ")}."
   </p>
   <p>{summary(wait.release)}</p>
+}
+
+view YourQuestion(review: Review) {
+  Review { answer, without, percents } = review
+
+  <div class="question">
+    <div>
+      <h4>"Your question"</h4>
+      <p>"You asked about their {answer.topic.name}, and the answer was {answer.label}."</p>
+      <p>"Without it you’d have said {without.said.name}, for {figures.signed(without.charm)}."</p>
+    </div>
+    <div>
+      <p>"On what you knew then, each topic’s chance of putting the right name on top:"</p>
+      <dl>
+        for topic in Topic.all {
+          <div class.asked={topic == answer.topic}>
+            <dt>{topic.label}</dt><dd>"{percents[Int(topic)]}%"</dd>
+          </div>
+        }
+      </dl>
+    </div>
+  </div>
 }
 
 fn summary(release: Release) -> Text {

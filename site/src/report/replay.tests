@@ -1,5 +1,5 @@
-import test_tabs { BrowserTab, css, role }
-import ../playing { arrive, play_evening }
+import test_tabs { BrowserTab, css, role, wait }
+import ../playing { arrive, next_guest, play_evening, stall_for }
 
 with test_tabs
 
@@ -114,4 +114,89 @@ test "wherever the bands are, nothing in the chart touches a caption" {
       expect not marks.any(mark => mark.overlaps(caption))
     }
   }
+}
+
+// Taps through the evening, but for one guest, who's asked about a topic. Opens that closer look.
+fn report_asking(topic: Str, chosen_at: Duration, held: Duration, position: Int = 0) -> BrowserTab {
+  tab = arrive()
+  for guest in 0..5 {
+    if guest == position {
+      tab.key_down("space")
+      wait(chosen_at)
+      tab.click(topic)
+      wait(held - chosen_at)
+      tab.key_up("space")
+      wait(1s)
+    } else {
+      stall_for(tab, 0s)
+    }
+
+    next_guest(tab)
+  }
+
+  tab.click(role(:tab, tab.texts(role(:tab))[position]))
+  tab
+}
+
+fn your_question(tab: BrowserTab) -> List<Text> {
+  tab.texts(css(".question :is(h4, p:not(:has(+ dl)), dl > div)"))
+}
+
+// The number on the chart's axis that's marked as the answer's.
+fn answer_place(tab: BrowserTab) -> List<Text> {
+  tab.texts(
+    css(".chart > text[y='330'][x='{tab.attribute(css(".chart .answer circle"), "cx") else ""}']")
+  )
+}
+
+test "a question that was answered is named in its row, marked in its chart, and reviewed" {
+  tab = report_asking("Hobby", 0s, 1.5s)
+  expect tab.texts(css("tbody tr > :first-child"))[..2]
+    == ["Your flatmate Asked: Hobby", "Aunt Prudence"]
+  expect your_question(tab) == [
+    "Your question",
+    "You asked about their hobby, and the answer was Fishing.",
+    "Without it you’d have said Quinn Abara, for −11.",
+    "Job 50%",
+    "Pet 75%",
+    "School 75%",
+    "Hobby 75%",
+  ]
+  expect answer_place(tab) == ["1"] and chances(tab, "actual")[..3] == [25, 100, 100]
+  tab.click(role(:tab, "Aunt Prudence"))
+  expect tab.count(css(".question, .chart .answer")) == 0
+}
+
+test "after an answer, the next hint is the one that it put off" {
+  tab = report_asking("Pet", 6s, 9.5s)
+  expect tab.texts(css("tbody tr"))[0]
+    == "Your flatmate Asked: Pet Blair Tuppence (wrong) −24 Blair Tuppence (wrong) −34 −10 Wrong either way"
+  expect tab.has_text(css(".account .next"), "Half heard: probably Cat or Parrot.")
+  expect tab.has_text(css(".account"), "would have gained 8 charm")
+  expect your_question(tab)[3..] == ["Job 67%", "Pet 83%", "School 83%", "Hobby 83%"]
+  expect answer_place(tab) == ["3"]
+    and chances(tab, "actual") == [25, 13, 17, 50, 50, 100, 100, 100, 100]
+}
+
+test "a question that was still waiting is the next hint, and isn't reviewed" {
+  tab = report_asking("Hobby", 2s, 3.5s)
+  expect tab.texts(css("tbody tr"))[0]
+    == "Your flatmate Quinn Abara (wrong) −13 Drew Mulberry (right) +94 +107 One hint too soon"
+  expect tab.texts(css(".account :is(p, blockquote)"))[1..] == [
+    "I fish. Would you hold these maggots a moment?",
+    "The answer to your question: Fishing.",
+    "At 5 s, with awkwardness 6: Drew Mulberry, 100% likely. Right, for +94.",
+    "On what you knew, waiting for one more hint would have gained 52 charm on average.",
+  ]
+  expect your_question(tab).is_empty() and answer_place(tab) == ["2"]
+}
+
+test "a topic that couldn't be chosen has the chance that the top card already had" {
+  expect your_question(report_asking("Job", 13.5s, 17.5s, position: 4))[2..] == [
+    "Without it you’d have said Alex Pomfret, for −136.",
+    "Job 100%",
+    "Pet 50%",
+    "School 67%",
+    "Hobby 67%",
+  ]
 }

@@ -96,6 +96,30 @@ fn times_heard(hint: Hint, stranger: Card, listener: Listener) -> Int {
   (100 - listener.clear_percent) * if hint.favors(stranger) { half_heard_odds } else { 1 }
 }
 
+// The chance that asking about this topic puts the right name on top, rounded as a card's chance is.
+pub fn percent_on_top(book: [Card], heard: [Hint], topic: Topic) -> Int {
+  require heard.size < hint_count, not book.is_empty(), is_alphabetical(book)
+  spec part = book.sum(card => if wins_by_answer(card, book, heard, topic) { ranking.weight(card, heard) } else { 0 })
+  spec whole = book.sum(card => ranking.weight(card, heard))
+  claim if 0 < whole <= 100 * part <= 99 * whole { 2 * (result * whole - 100 * part).abs() <= whole }
+  claim if 0 < 100 * part < whole { result == 1 }
+  claim if 99 * whole < 100 * part < 100 * whole { result == 99 }
+
+  // Nobody is told that a question was sure to work when it might not have, or the other way round.
+  claim if whole > 0 {
+    (result == 100) == every card in book { ranking.is_ruled_out(card, heard) or wins_by_answer(card, book, heard, topic) }
+  }
+
+  var on_top = 0, total = 0
+  for card in book {
+    weight = ranking.weight(card, heard)
+    if ranking.top(book, heard + [Hint.answer(card.fact(topic))]) == card { on_top += weight }
+    total += weight
+  }
+
+  ranking.share(on_top, total)
+}
+
 // To the nearest whole number, with a half going away from zero.
 fn rounded(total: Int, count: Int) -> Int {
   require count > 0
@@ -128,6 +152,13 @@ spec fn is_on_top(card: Card, book: [Card], hints: [Hint]) -> Bool {
   require hints.size <= hint_count
 
   every other in book { other == card or ranking.outranks(card, other, hints) }
+}
+
+// If this card is the stranger's, their answer puts it on top.
+spec fn wins_by_answer(card: Card, book: [Card], heard: [Hint], topic: Topic) -> Bool {
+  require heard.size < hint_count
+
+  is_on_top(card, book, heard + [Hint.answer(card.fact(topic))])
 }
 
 spec fn Knowledge.odds_of(self, hint: Hint) -> Int { @book.sum(card => @odds(card, hint)) }

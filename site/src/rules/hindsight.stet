@@ -1,4 +1,5 @@
-// What waiting for another hint would have brought.
+// What waiting for another hint would have brought, and what a question did.
+import ./cards { Fact, Topic }
 import ./encounter { Encounter, Release }
 import ./foresight { Knowledge }
 import ./hints { Hint }
@@ -90,4 +91,32 @@ pub fn expected_gain(outcome: Outcome) -> Int? {
     waiting: outcome.waiting(),
     held: outcome.release.held,
   }.expected_gain()
+}
+
+// `without` is what letting go at the same moment would have brought with no question. `percents`
+// has each topic's chance of putting the right name on top, had it been asked instead.
+pub data Review { answer: Fact, without: Release, percents: List<Int> }
+
+pub fn review_question(outcome: Outcome) -> Review? {
+  spec heard = outcome.encounter.hints_at(outcome.release.held)
+  claim (result is none) == (outcome.answered() is none)
+  claim if result is some(review) and outcome.answered() is some(question) {
+    heard[question.place] == :answer(review.answer)
+      and review.without == outcome.dealt.release_at(outcome.release.held)
+      and review.percents.size == Topic.all.size
+      and every topic: Topic {
+        review.percents[Int(topic)]
+          == foresight.percent_on_top(outcome.encounter.book, heard[..question.place], topic)
+      }
+  }
+
+  question = try outcome.answered()
+  met = outcome.encounter
+  Review {
+    answer: met.stranger.fact(question.topic),
+    without: outcome.dealt.release_at(outcome.release.held),
+    percents: Topic.all.map(
+      topic => foresight.percent_on_top(met.book, met.script[..question.place], topic)
+    ),
+  }
 }

@@ -172,3 +172,29 @@ test "with a question waiting or answered, the expected gain is still the mean o
     expect total_odds > 0 and -total_odds <= 2 * (total_odds * mean - total_gain) <= total_odds
   }
 }
+
+test "a question's review goes only by the hints before its answer" {
+  // Ade, Bo, Cy and Di stand at 3, 1, 3 and 1. Ade hides Di's job and Bo's hobby, and Cy Bo's
+  // school.
+  review = review_question(asking(meeting_bo(), :school, 2000, each(5000, 32_000)))
+  expect review?.answer == :naval and review?.percents == [88, 100, 88, 88]
+  expect review_question(asking(meeting_bo(), :school, 2000, 4999)) is none
+}
+
+test "over many parties, a topic puts the right name on top as often as its chance says" {
+  set_time_limit(120s)
+  topic = each(Topic.all)
+  var asked = 0, surplus = 0
+  for seed in 0..2000 {
+    for met in deal.deal_party(seed) {
+      outcome = asking(met, topic, 6000, 9000)
+      review = review_question(outcome) else continue
+      expect review.without == letting_go(met, 9000).release
+      asked += 1
+      surplus += (if outcome.release.is_right { 100 } else { 0 }) - review.percents[Int(topic)]
+    }
+  }
+
+  // Chance alone moves the mean by about half a point.
+  expect asked > 8000 and surplus.abs() < 2 * asked
+}

@@ -105,7 +105,7 @@ pub fn percent(card: Card, book: [Card], hints: [Hint]) -> Int {
 }
 
 // Rounding never makes a long shot look impossible, or a favorite look certain.
-fn share(part: Int, whole: Int) -> Int {
+pub fn share(part: Int, whole: Int) -> Int {
   if part == 0 { return 0 }
   if part == whole { return 100 }
   ((200 * part + whole) / (2 * whole)).clamp(1, 99)
