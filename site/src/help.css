@@ -18,3 +18,8 @@ h2 { outline: none; font: italic 700 1.7rem var(--serif) }
   .note { margin: 0.2rem 0.5rem 0.6rem; padding: 0.3em 0.8em 0.6em; font-size: 0.9rem }
   .note h3 { display: none }
 }
+
+@media (width < 54rem) and (height < 40rem), (height < 30rem) {
+  .note { margin: 0 0.2rem 0.4rem; padding: 0.2em 0.6em; font-size: 0.78rem; line-height: 1.15; rotate: -0.7deg }
+  .note p { margin: 0 }
+}

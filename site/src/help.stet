@@ -1,5 +1,6 @@
 import widgets/dialog
 import ./rules/encounter { right_name_charm }
+import ./rules/evening { question_count }
 import ./rules/listeners { Listener }
 import ./rules/timing
 
@@ -17,6 +18,16 @@ pub view Help(on.close) {
         <b>"Listen closely. "</b>
         "A hint that you hear clearly is true, and rules out every card that it doesn’t fit. "
         "One that you half hear is right three times in four, so it only shifts the odds."
+      </p>
+      <p>
+        <b>"Ask a leading question. "</b>
+        "Choose a topic that the cards differ on, and the next hint is the true answer. "
+        "You have {question_count} questions an evening, one to a guest, and they cost no charm. "
+        "Until the answer comes, you can change the topic, or choose it again to take it back."
+      </p>
+      <p>
+        "To choose, click or tap a topic, or press 1 to 4. "
+        "If your mouse or finger is busy holding, slide it onto the topic and rest there a moment."
       </p>
       <p>
         <b>"Let go to say the top name. "</b>
@@ -41,6 +52,7 @@ pub view NoteToSelf() {
   <aside class="note">
     <h3>"Note to self"</h3>
     <p><b>"Hold"</b> " to stall, and they’ll drop hints."</p>
+    <p><b>"Ask"</b> " about a topic that the cards differ on."</p>
     <p><b>"Watch"</b> " the likeliest card rise to the top."</p>
     <p><b>"Let go"</b> " to say it, before this gets awkward."</p>
   </aside>

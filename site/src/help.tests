@@ -47,3 +47,20 @@ test "the note to self is only in the first book" {
   tab.click("Next guest")
   expect not tab.is_visible("Note to self")
 }
+
+test "the help and the note to self teach asking" {
+  tab = arrive()
+  expect tab.has_text(css(".note"), "Ask about a topic that the cards differ on.")
+  tab.click("How to play")
+  expect tab.has_text(role(:dialog), "You have 3 questions an evening, one to a guest")
+  expect tab.has_text(role(:dialog), "press 1 to 4")
+}
+
+test "on the smallest phones, the note to self is in view and clear of the topics" {
+  set_time_limit(120s)
+  (width, height) = each((320, 568), (568, 320))
+  tab = arrive()
+  tab.resize(width, height)
+  (note, topics) = (tab.bounding_box(css(".note")), tab.bounding_box(css(".topics")))
+  expect note.y + note.height <= F64(height) and not note.overlaps(topics)
+}
