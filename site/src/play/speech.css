@@ -137,6 +137,6 @@
 }
 
 @container (height < 10rem) and (width < 22rem) {
-  .of-listener { left: 0; translate: none }
-  .of-stranger { right: 0; left: auto; translate: none }
+  .of-listener { left: 0; padding-left: 0.7em; translate: none }
+  .of-stranger { right: 0; left: auto; padding-right: 0.7em; translate: none }
 }
