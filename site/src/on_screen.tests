@@ -3,7 +3,10 @@
 // seconds, so the seeds are listed, and not generated by the hundred.
 import random
 import test_tabs { BrowserTab, css, wait }
-import ./playing { arrive, button_text, play_evening, shown_hints, stall_for, verdict }
+import ./playing {
+  arrive, button_text, next_guest, open_topics, play_evening, questions_left, shown_hints,
+  stall_for, verdict, waiting_topics,
+}
 import ./rules/evening { party_count }
 
 with test_tabs
@@ -33,7 +36,7 @@ fn odds(card: ShownCard, hints: [Text]) -> Int {
   for hint in hints {
     fits = card.facts.any(fact => hint.contains(fact))
     if hint.starts_with("Probably") and fits { product *= 3 }
-    if hint.starts_with("Certainly") and not fits { product = 0 }
+    if not hint.starts_with("Probably") and not fits { product = 0 }
   }
 
   product
@@ -128,6 +131,53 @@ test "the hints on show rank the book, and its top name is the one that's said" 
     hasty.click("Next guest")
     wait(1s)
   }
+}
+
+const topics: List<Text> = ["Job", "Pet", "School", "Hobby"]
+
+// The topics on which the cards that aren't ruled out differ.
+fn telling_topics(tab: BrowserTab) -> List<Text> {
+  possible = shown_cards(tab).filter(card => card.chance != "Ruled out")
+  topics.filter(
+    topic => Set.of(possible.map(card => card.facts[topics.find(topic) else never])).size > 1
+  )
+}
+
+test "a question moves no card, and its true answer comes among the hints that would have come" {
+  set_time_limit(120s)
+  var rng = random.new(each(0..3)), left = 3
+  party = 1 + rng.below(party_count)
+  (tab, silent) = (attend(party), attend(party, browser: "silent"))
+  for _ in 0..5 {
+    tab.key_down("space")
+    silent.key_down("space")
+    keep_holding(tab, rng.below(10_000))
+    expect open_topics(tab) == if left > 0 { telling_topics(tab) } else { [] }
+    before = tab.texts(css(".entry, .hints li, .hold, .questions-left"))
+    for _ in 0..4 { tab.press("{1 + rng.below(4)}") }
+    expect tab.texts(css(".entry, .hints li, .hold, .questions-left")) == before
+    (place, asked) = (shown_hints(tab).size, topics.find(waiting_topics(tab).join("")))
+    keep_holding(tab, 4500 + rng.below(8000))
+    on_top = check_book(tab)
+    tab.key_up("space")
+    silent.key_up("space")
+    wait(1s)
+    stranger = check_verdict(tab, on_top)
+    expect silent.texts(css(".of-stranger")) == [stranger]
+    var expected = shown_hints(silent)
+    if asked is some(topic) {
+      card = shown_cards(tab).first_where(shown => shown.name == stranger) else never
+      expected.insert(place, "Answer: {card.facts[topic]}")
+      _ = expected.pop()
+      left -= 1
+    }
+
+    expect shown_hints(tab) == expected and questions_left(tab).starts_with("{left} ")
+    next_guest(silent)
+    next_guest(tab)
+  }
+
+  expect left < 3
 }
 
 // Party 2's first hint puts Quinn above Blair.
