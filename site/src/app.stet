@@ -33,6 +33,9 @@ claim never uses deal.deal except [Play.new]
 claim never uses Introduction.stall except [Play.stall]
 claim never uses Introduction.release except [Play.let_go, Play.stall]
 
+// No question is asked behind the evening's back.
+claim never uses Introduction.choose except [Play.choose]
+
 view Page() {
   <div
     class="page light"

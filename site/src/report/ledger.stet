@@ -41,7 +41,9 @@ view Cell(outcome: Outcome, field: Str) {
   match field {
     "listener" => <span>
       <b>{small_talk.part(outcome.encounter.listener).title}</b>
-      if outcome.answered() is some(question) { " " <small class="asked">"Asked: {question.topic.label}"</small> }
+      if outcome.answered() is some(question) {
+        " " <small class="asked">"Asked: {question.topic.label}"</small>
+      }
     </span>
     "release" => <Said release={outcome.release}/>
     "wait" => if later is some(release) { <Said release={release}/> } else { "No hints were left" }

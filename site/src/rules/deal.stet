@@ -13,6 +13,7 @@ import ./timing
 pub fn deal(edit rng: Rng, listener: Listener, guests: [Text]) -> Encounter {
   proved require not guests.is_empty() and guests.all_distinct(name => name)
   claim result.listener == listener and result.book.size == guests.size
+  claim result.has_no_answer()
 
   book = deal_book(edit rng, guests)
   stranger = book[rng.below(book.size)]
@@ -46,6 +47,7 @@ pub fn next_subjects(book: [Card], hints: [Hint]) -> List<Clue> {
 // Deals one encounter for each listener. No name is in two of their books.
 pub fn deal_party(seed: Int) -> List<Encounter> {
   claim result.size == Listener.all.size
+  claim every encounter in result { encounter.has_no_answer() }
   claim every i in 0..result.size {
     result[i].listener == Listener.all[i] and result[i].book.size == Listener.all[i].cards
   }
@@ -97,7 +99,7 @@ fn deal_fact(edit rng: Rng, topic: Topic) -> Fact {
 }
 
 fn deal_hint(edit rng: Rng, subject: Clue, stranger: Card, is_clear: Bool) -> Hint {
-  claim not result.rules_out(stranger)
+  claim not result.rules_out(stranger) and not result.is_answer()
 
   truth = if subject.fits(stranger) { subject } else { subject.opposite }
   is_misheard = not is_clear and rng.below(half_heard_odds + 1) == 0

@@ -21,6 +21,10 @@ pub data Encounter { listener: Listener, book: List<Card>, stranger: Card, scrip
     and book.has(stranger)
     and not ranking.is_ruled_out(stranger, script)
 
+pub spec fn Encounter.has_no_answer(self) -> Bool {
+  every hint in @script { not hint.is_answer() }
+}
+
 pub fn Encounter.hints_at(self, held: Held) -> [Hint] {
   claim result.is_prefix_of(@script) and result.size == timing.hints_by(held)
 

@@ -21,6 +21,8 @@ pub type Evening {
   // No evening has more than three answers, even once the question that's waiting has its own.
   claim @introductions.count(introduction => introduction.has_answer())
     <= if @introductions[@position].waiting() is none { 3 } else { 2 }
+  // The dealer gives no answers away, so each one on show was asked for.
+  claim every introduction in @introductions { introduction.was_dealt_no_answer() }
   // This covers each method that changes an evening, including any that's added later.
   claim every method { @follows(old self) }
 

@@ -96,24 +96,49 @@ fn times_heard(hint: Hint, stranger: Card, listener: Listener) -> Int {
   (100 - listener.clear_percent) * if hint.favors(stranger) { half_heard_odds } else { 1 }
 }
 
-// The chance that asking about this topic puts the right name on top, rounded as a card's chance is.
+// The chance that asking about this topic puts the right name on top, rounded as a card's chance
+// is.
 pub fn percent_on_top(book: [Card], heard: [Hint], topic: Topic) -> Int {
   require heard.size < hint_count, not book.is_empty(), is_alphabetical(book)
-  spec part = book.sum(card => if wins_by_answer(card, book, heard, topic) { ranking.weight(card, heard) } else { 0 })
+  spec part = book.sum(card => if wins_by_answer(card, book, heard, topic) {
+    ranking.weight(card, heard)
+  } else {
+    0
+  })
+
   spec whole = book.sum(card => ranking.weight(card, heard))
-  claim if 0 < whole <= 100 * part <= 99 * whole { 2 * (result * whole - 100 * part).abs() <= whole }
+  claim if 0 < whole <= 100 * part <= 99 * whole {
+    2 * (result * whole - 100 * part).abs() <= whole
+  }
+
   claim if 0 < 100 * part < whole { result == 1 }
   claim if 99 * whole < 100 * part < 100 * whole { result == 99 }
 
   // Nobody is told that a question was sure to work when it might not have, or the other way round.
   claim if whole > 0 {
-    (result == 100) == every card in book { ranking.is_ruled_out(card, heard) or wins_by_answer(card, book, heard, topic) }
+    (result == 100) == every card in book {
+      ranking.is_ruled_out(card, heard) or wins_by_answer(card, book, heard, topic)
+    }
   }
 
   var on_top = 0, total = 0
-  for card in book {
+  for done, card in book {
+    invariant total == book[..done].sum(past => ranking.weight(past, heard))
+    invariant on_top == book[..done].sum(past => if wins_by_answer(past, book, heard, topic) {
+      ranking.weight(past, heard)
+    } else {
+      0
+    })
+
+    invariant 0 <= on_top <= total
+    invariant (on_top == total) == every past in book[..done] {
+      ranking.is_ruled_out(past, heard) or wins_by_answer(past, book, heard, topic)
+    }
+
     weight = ranking.weight(card, heard)
-    if ranking.top(book, heard + [Hint.answer(card.fact(topic))]) == card { on_top += weight }
+    wins = ranking.top(book, heard + [Hint.answer(card.fact(topic))]) == card
+    prove wins == wins_by_answer(card, book, heard, topic)
+    if wins { on_top += weight }
     total += weight
   }
 

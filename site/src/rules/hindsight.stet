@@ -19,6 +19,10 @@ pub fn one_more_hint(outcome: Outcome) -> Wait? {
       and outcome.encounter.hints_at(wait.release.held - 1) == heard
   }
 
+  claim if outcome.waiting() is some(topic) {
+    result?.hint == :answer(outcome.encounter.stranger.fact(topic))
+  }
+
   shown = timing.hints_by(outcome.release.held)
   hint = try outcome.encounter.script.get(shown)
   Wait { hint, release: outcome.encounter.release_at(timing.time_of(shown + 1)) }

@@ -34,6 +34,7 @@ pub type Outcome {
   pub readonly release: Release,
 }
   claim @encounter == @dealt.asking(@question) and @encounter.gives(@release)
+  claim if @question is some(question) { question.place <= timing.hints_by(@release.held) }
 
 pub fn Outcome.answered(self) -> Question? {
   question = try @question
@@ -46,6 +47,7 @@ pub fn Outcome.waiting(self) -> Topic? {
 }
 
 pub fn Introduction.new(encounter: Encounter) -> Introduction {
+  claim result.dealt == encounter
   claim result.encounter == encounter and result.hints().is_empty() and result.is_untouched()
 
   Introduction { dealt: encounter, question: none, encounter, held: 0, spoken: none }
@@ -54,6 +56,8 @@ pub fn Introduction.new(encounter: Encounter) -> Introduction {
 pub spec fn Introduction.is_untouched(self) -> Bool {
   @held == 0 and @spoken is none and @question is none
 }
+
+pub spec fn Introduction.was_dealt_no_answer(self) -> Bool { @dealt.has_no_answer() }
 
 pub fn Introduction.listener(self) -> Listener { @encounter.listener }
 
@@ -119,6 +123,10 @@ pub fn Introduction.has_answer(self) -> Bool {
 
 // The topic that the next hint will answer.
 pub fn Introduction.waiting(self) -> Topic? {
+  claim if result is some(topic) {
+    @encounter.script.get(@hints().size) == :answer(@dealt.stranger.fact(topic))
+  }
+
   if @spoken is none and not @has_answer() { @question?.topic } else { none }
 }
 
@@ -139,6 +147,7 @@ pub fn Introduction.can_choose(self, topic: Topic) -> Bool {
 
 pub fn Introduction.outcome(self) -> Outcome? {
   claim result?.release == @spoken
+  claim if result is some(outcome) { (outcome.answered() is not none) == @has_answer() }
   claim if result is some(outcome) {
     outcome.encounter == @encounter and outcome.dealt == @dealt and outcome.question == @question
   }
@@ -224,5 +233,29 @@ pub fn Introduction.release(edit self) {
 pub proof fn only_shown_hints_count(one: Introduction, other: Introduction) {
   claim if one.book() == other.book() and one.hints() == other.hints() {
     one.ranked() == other.ranked()
+  }
+}
+
+// An answer only shows once it's due, in its own place, and it's the stranger's fact on the topic.
+// So an introduction never has two.
+pub proof fn answers_are_true_and_on_time(introduction: Introduction, place: Int) {
+  require introduction.was_dealt_no_answer(), 0 <= place < introduction.hints().size
+
+  spec hint = introduction.hints()[place]
+  claim hint.is_answer() == (introduction.question?.place == place)
+  claim if hint is :answer(fact) {
+    introduction.has_answer()
+      and introduction.question?.topic == fact.topic
+      and introduction.dealt.stranger.has(fact)
+  }
+}
+
+// Until a question is answered, and if none is, the hints, the name and the charm are those of the
+// deal.
+pub proof fn unanswered_questions_change_nothing(introduction: Introduction) {
+  require not introduction.has_answer()
+  claim introduction.hints() == introduction.dealt.hints_at(introduction.held)
+  claim if introduction.spoken is some(release) {
+    release == introduction.dealt.release_at(introduction.held)
   }
 }
