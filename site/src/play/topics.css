@@ -36,7 +36,7 @@
 }
 
 /* If a touch began on a word that's then replaced, the button wouldn't hear it end. */
-.topic :global(*) { pointer-events: none }
+.topic * { pointer-events: none }
 
 .topic:focus-visible { outline: 2px solid var(--paper); outline-offset: 1px }
 .topic[aria-pressed="true"] { border-color: var(--mint); background: var(--mint); color: var(--ink) }
@@ -53,13 +53,13 @@
 
 strong { font: 700 1.1rem/1.1 var(--serif) }
 small { color: inherit; font-size: 0.7rem; font-weight: 700; line-height: 1.1 }
-.topic :global(kbd) { border-color: #ffffff40; background: none; color: var(--haze) }
+kbd { border-color: #ffffff40; background: none; color: var(--haze) }
 
 @container (width < 36rem) {
   .topics { gap: 0.25rem; height: 2.25rem }
   .questions-left { width: 4.1rem; gap: 0.3em; font-size: 0.66rem }
   .topic { flex-direction: column }
-  .topic :global(kbd) { display: none }
+  kbd { display: none }
   strong { font-size: min(1rem, 5cqw) }
   small { font-size: min(0.66rem, 4cqw) }
 }

@@ -39,11 +39,7 @@ view TopicButton(topic: Topic) {
     on.contextmenu.prevent={}
   >
     <strong>{topic.label}</strong>
-    if game.waiting == topic {
-      <small>"Waiting"</small>
-    } else {
-      <shortcuts.KeyCaps keys={key_for(topic)}/>
-    }
+    if game.waiting == topic { <small>"Waiting"</small> } else { <kbd>{key_for(topic)}</kbd> }
   </button>
 }
 
