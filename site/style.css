@@ -21,7 +21,7 @@
 }
 
 html, body { background: var(--night) }
-dialog { background: var(--paper) }
+dialog { width: 40rem; background: var(--paper) }
 
 /* A notice would otherwise inherit the page's cream, and blend into the report's paper. */
 .toast { border: 1px solid var(--ink); color: var(--ink); overflow-wrap: anywhere }

@@ -1,5 +1,5 @@
-import test_tabs { css, role, wait }
-import ./playing { arrive, bare_click, button_text, stall_for, standings, verdict }
+import test_tabs { BoundingBox, css, role, wait }
+import ./playing { arrive, bare_click, button_text, is_inside, stall_for, standings, verdict }
 
 with test_tabs
 
@@ -63,4 +63,16 @@ test "on the smallest phones, the note to self is in view and clear of the topic
   tab.resize(width, height)
   (note, topics) = (tab.bounding_box(css(".note")), tab.bounding_box(css(".topics")))
   expect note.y + note.height <= F64(height) and not note.overlaps(topics)
+}
+
+test "the help fits a phone's width, and a laptop without scrolling" {
+  set_time_limit(120s)
+  tab = arrive()
+  tab.set_reduced_motion(true)
+  tab.resize(1280, 720)
+  tab.click("How to play")
+  expect is_inside(tab.bounding_box("Back to the party"), tab.bounding_box(role(:dialog)))
+  tab.resize(320, 568)
+  window = BoundingBox { x: 0.0, y: 0.0, width: 320.0, height: 568.0 }
+  expect is_inside(tab.bounding_box(role(:dialog)), window)
 }
