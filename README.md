@@ -94,14 +94,23 @@ These hold for the code in site/src/rules, for every call that returns.
 
 - **Names are ranked only by the hints shown so far.** The first hint comes after one second of
   holding, and another every four. Every card starts level. A clear hint rules out the cards that
-  have neither of its two facts, and a half-heard one triples those that have one. The book is in
-  that order, with each card once and ties alphabetical, whoever the stranger is.
+  have neither of its two facts, and a half-heard one triples those that have one. An answer rules
+  out those without its fact. The book is in that order, with each card once and ties alphabetical,
+  whoever the stranger is.
 - **A ruled-out name never returns.** No step takes back a hint, so it stays ruled out, has a chance
   of 0%, and is never the name that's said.
 - **The name spoken is the one on top at release,** and can't be changed afterward. The card that's
   given first place, the name that's given to the button and the name that's said are the same.
 - **The stranger's identity is fixed before the first hint.** An evening begins with its five
-  strangers chosen and no hint shown, and no step changes a stranger, a book or the hints to come.
+  strangers chosen and no hint shown, and no step changes a stranger, a book or the hints that were dealt.
+- **An answer is always true, and isn't among the hints before it's due.** It's the next hint, gives
+  the stranger's fact on the topic that was waiting, and moves the rest one place later.
+- **Choosing, changing or taking back a question moves no card.** Nor does it spend a question, pass
+  time, or start, end or pause a hold. A topic can be chosen just when the rules above say so.
+- **No evening has more than three answers, and no introduction more than one.** The count of
+  questions left is three less the answers.
+- **With no question answered, the hints, the name and the charm are those that were dealt.** That
+  the deal is the same as before there were questions is only tested.
 - A step changes only the introduction that's under way, and time passes only while the button is
   held. A name is said just when whatever holds it lets go, unless guests are walking in, or when
   the breath runs out.
@@ -122,10 +131,15 @@ These hold for the code in site/src/rules, for every call that returns.
 - The report's wait is the release that would have come at the very moment of the next hint. There is
   one unless all eight were heard. Its gain is the difference in charm, and is positive just when it
   would have put a wrong name right. The chart is given the real release for each number of hints.
+  If a question was waiting, the next hint is its answer.
 - The report's "on average" figure depends only on what the player knew. It's the mean gain over
   each stranger and each possible next hint, to the nearest point, and never favors waiting once only
   one card is left. Listing the possible hints, and that they're dealt with those odds, are only
   tested.
+- "Your question" has figures just when one was answered. Its name and charm are those of the same
+  moment with no question. A topic's chance goes only by the book and the hints before the answer. It's
+  the share of the odds held by the cards that their own answer would put on top, to the nearest
+  percent from 1 to 99, and is 100% just when that's every card that was left.
 
 On the page, claims cover every handler, action and task, including any that's added later.
 
@@ -133,7 +147,8 @@ On the page, claims cover every handler, action and task, including any that's a
 - Letting go always goes through one of three functions, `lift_key`, `lift_pointer` and `toggle_hold`.
 - Only the task that runs during a hold passes time, and by at most half a second in a step.
 - Nothing else deals a party, or stalls or releases an introduction, even in a copy. So a view can't
-  find out a stranger or a hint early in those ways.
+  find out a stranger, a hint or an answer early in those ways.
+- A question is only chosen through `Play.choose`, which keeps the count.
 
 ### Where the proofs stop
 
@@ -149,12 +164,16 @@ On the page, claims cover every handler, action and task, including any that's a
 - That the page draws what the rules give it. Four evenings are played at random, with stray keys
   and interruptions, and the order, the chances, the button and the name that's said are compared with
   a ranking that's worked out from the screen alone. In four more, the report's wait is compared with
-  really waiting.
+  really waiting. In three more, questions are chosen at random, beside the same evening with none.
+- That 500 parties with no question give the hints, names and charm that they gave before there were
+  questions. Evenings with questions are also compared with a plain model.
+- That a topic's chance is true odds, to within two points over 2,000 parties.
 - That the percentages are true odds, to within a point over 10,000 parties, and that strangers,
   subjects and mishearings are dealt with the odds that the rules assume.
 - That the "on average" figure is the real average. It's compared with every way that a wait could
-  have gone, to within its rounding. Over 80,000 real waits the means agree to half a point, and to
-  two points for any one number of hints.
+  have gone, to within its rounding, with a question waiting, answered or never asked. Over 80,000
+  real waits with no question, the means agree to half a point, and to two points for any one number
+  of hints.
 - That being sure enough beats both blurting and waiting to be certain, over 300 parties.
 - The exact awkwardness at each second, the evening's other totals, that a book's cards have different
   facts, and that no subject comes up twice.
@@ -162,10 +181,12 @@ On the page, claims cover every handler, action and task, including any that's a
   finger and click, keys on other controls, the half second after a change of screen, saving from one
   tab or two, smudged invitations, keeping the page's path, and the layout and the top card's place
   on phones from 320 pixels and on a laptop.
+- Choosing a topic by click, tap, second finger, key and resting, the question that's asked aloud,
+  what the report shows of it, and that the topics are in view, at 28 sizes.
 - The notices' contrast and place, and every order of two mouse buttons, by the scripts in test/.
   Bare clicks are made by the tests, and no real voice control has been tried.
 - The sound is only tested to play without an error. Nobody has listened to it, and nothing checks
-  that a stranger's remark suits its two facts.
+  that a stranger's remark suits its facts.
 
 ## The code
 
@@ -174,8 +195,9 @@ people and the room, and play/ and report/ are the two screens. The state is one
 rules/play.stet, and the page's own claims are at the top of app.stet. The scripts in test/ are
 JavaScript, since a page test can't read a color, refuse the clipboard or press two mouse buttons.
 
-It uses Stet's look, icons, dialog, tabs, toasts and data table. It leaves out widgets/shortcuts, which
-hears a key's press but not its release, and widgets/tooltips, since the only two bare icons are the
-usual ones for sound and help. The address book is a list and not a data table, because its cards have
+It uses Stet's look, icons, dialog, tabs, toasts and data table, and widgets/shortcuts for the keys 1 to
+4. That can't serve the hold, since it hears a key's press but not its release, and its key caps are left
+out because they read the device's platform. It leaves out widgets/tooltips, since the only two buttons
+that are bare icons are the usual ones for sound and help. The address book is a list and not a data table, because its cards have
 to slide past each other, and only the hints may sort it. The names behind the chart's bars are a list
 too, since each is one sentence.
