@@ -48,10 +48,9 @@ The brief in SPEC.md is loose, so these were decided here.
 - `?party=2` always deals the same evening, which is how "Challenge a friend" works. The browser keeps
   your choice of sound, and your best score from the moment that the fifth name is said. A
   replayed party counts as a best score too.
-- If the address has a `party` that's empty, or isn't a number from 1 to 999999, a fresh party is
-  dealt, and a notice says that the invitation is smudged. "Another evening" drops an invitation
-  from the address, good or smudged.
-- A reload abandons the evening.
+- If the address has a `party` that's empty, or isn't a number from 1 to 999999, it counts as no
+  invitation, and a notice says that it's smudged. "Another evening" drops an invitation from the
+  address, good or smudged.
 - A notice has a contrast of at least 4.5 to 1. At the party it lies over the picture, and never over
   a button or a card. Only the newest shows there, and an older one waits behind it.
 
@@ -87,6 +86,29 @@ The brief in SPEC.md is loose, so these were decided here.
   question". That gives the name and charm that letting go at the same moment would have brought
   without it. For each topic, it also gives the chance that asking it then would have put the right
   name on top, going only by the hints before the answer, and rounded as a card's chance is.
+
+### Keeping your place
+
+- Reloading, or opening the page later in the same browser, brings back the same party at the same
+  guest, with the names that were said, the charm and the questions left. If that guest's name had
+  been said, its verdict is showing.
+- An introduction that was under way comes back paused, with its time, its hints and its question,
+  whether that was waiting or answered. So a reload takes back no hint, awkwardness or answer. A page
+  that's killed in mid-hold comes back at the hold's last whole second.
+- A notice says "You slip back in. Nobody noticed." There's none if the player had done nothing yet,
+  or had only chosen a topic and taken it back.
+- The evening comes back with no invitation, with one to the same party, or with a smudged one. The
+  smudged one's notice shows first, and then the other. An invitation to another party starts that
+  party, and the old evening is dropped.
+- Opening the report ends the evening. After that, an invitation deals its party from the start, and
+  a plain address deals a fresh one. The evening that "Another evening" begins is kept like any other.
+- A browser keeps one evening, that of the tab that was last opened or played in. A tab that's open
+  goes on with its own, and its report doesn't end another party's evening.
+- If what was kept can't be read, or no way of playing leads to it, a new evening begins. If the
+  browser won't keep the evening, nothing is said, and the next load begins a new one.
+- An evening with reloads between its guests ends with the same report and best score as without.
+- Nothing that's kept of an evening can stop the page from loading, or lose the best score or the
+  choice of sound.
 
 ## What's proved
 
