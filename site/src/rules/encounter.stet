@@ -1,4 +1,5 @@
 // All that is settled before an introduction begins.
+import json { Json }
 import ./cards { Card, Topic, is_alphabetical }
 import ./hints { Hint }
 import ./listeners { Listener }
@@ -33,6 +34,7 @@ pub fn Encounter.hints_at(self, held: Held) -> [Hint] {
 
 // `place` is the number of hints that had been shown when the topic was chosen.
 pub data Question { topic: Topic, place: Int } where 0 <= place < timing.hint_count
+Question is Json
 
 pub fn Question.is_answered_by(self, held: Held) -> Bool { timing.hints_by(held) > @place }
 
