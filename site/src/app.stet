@@ -11,6 +11,7 @@ import ./play/speech { Speech }
 import ./play/topics { Topics }
 import ./play/verdict { Verdict }
 import ./report/report { Report }
+import ./rules/bookmark { Bookmark }
 import ./rules/deal
 import ./rules/introduction { Introduction }
 import ./rules/play { Play }
@@ -20,8 +21,11 @@ const config = site.Config { base: "./" }
 
 // These cover every handler, action and task on the page, including any that's added later.
 
-// An evening is only dealt as the page loads, or once the last one is over.
+// An evening is only dealt as the page loads, or once the last one is over, and is only brought
+// back as the page loads.
 claim never uses Play.new except [game.play, Play.start_another]
+claim never uses Play.arrive except [game.play]
+claim never uses Bookmark.replay except [Play.arrive]
 
 // Letting go goes through the functions for a key or a pointer coming up or a bare click, and only
 // the task that runs during a hold passes time.
@@ -29,12 +33,12 @@ claim never uses Play.let_go except [lift_key, hold_button.lift_pointer, hold_bu
 claim never uses Play.stall except [game.keep_talking]
 
 // Nothing finds out a stranger or a hint early, by dealing the party again or playing on in a copy.
-claim never uses deal.deal except [Play.new]
-claim never uses Introduction.stall except [Play.stall]
-claim never uses Introduction.release except [Play.let_go, Play.stall]
+claim never uses deal.deal except [Play.new, Bookmark.replay]
+claim never uses Introduction.stall except [Play.stall, Bookmark.replay]
+claim never uses Introduction.release except [Play.let_go, Play.stall, Bookmark.replay]
 
 // No question is asked behind the evening's back.
-claim never uses Introduction.choose except [Play.choose]
+claim never uses Introduction.choose except [Play.choose, Bookmark.replay]
 
 view Page() {
   <div

@@ -13,7 +13,7 @@ import ./words/questions
 pub type Phase = waiting | stalling | interrupted | blurting | right | wrong
 
 // Change this only by its methods, whose claims keep the rules. Don't assign to it.
-var play = Play(invited_party() else random_party())
+var play = Play.arrive(saved.bookmark(), invited_party(), random_party())
 
 pub live evening = @play.evening
 pub live is_over = @play.is_over
@@ -90,6 +90,14 @@ task keep_best_score {
   run while @evening.is_finished()
 
   saved.record_evening(@evening)
+}
+
+// Hints and awkwardness only change on a whole second, so a hold needn't be saved at every frame.
+// Leaving the page pauses it, which saves the rest.
+task keep_place {
+  restart on @is_over, @phase, @evening.position, @introduction.question, @introduction.held / 1000
+
+  if @is_over { saved.end_evening(@evening.party) } else { saved.keep_evening(@evening) }
 }
 
 pub fn go_home() {

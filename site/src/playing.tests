@@ -9,10 +9,14 @@
 // parrot at 9 s. The fourth, at 13 s, is clear: fishing or baking.
 import test_tabs { BoundingBox, BrowserTab, css, open_blank_tab, wait }
 
-// The sound is off, since the simulated browser has none, and Chromium is much slower.
+pub const evening_key = "dear-friend-evening"
+
+// The sound is off, since the simulated browser has none, and Chromium is much slower. There's no
+// earlier evening to come back to.
 pub fn arrive(address: Str = "/?party=2", browser: Str = "tab") -> BrowserTab {
   tab = open_blank_tab(browser: browser)
   tab.store(:local, "dear-friend", `{"is_muted":true}`)
+  tab.store(:local, evening_key, none)
   tab.visit(address)
   tab.set_frame_rate(10)
   tab

@@ -27,6 +27,11 @@ function stop_the_clock() {
   }
 }
 
+// This runs in the page. Only a reload comes back to an evening, so each visit starts afresh.
+function drop_the_evening() {
+  if (performance.getEntriesByType("navigation")[0].type !== "reload") localStorage.removeItem("dear-friend-evening")
+}
+
 function connect(chromium) {
   const waiting = new Map()
   let unread = "", last_id = 0
@@ -52,7 +57,10 @@ async function open_tab(browser, origin) {
   const { sessionId } = await browser.send("Target.attachToTarget", { targetId, flatten: true })
   const send = (method, params) => browser.send(method, params, sessionId)
   await send("Page.enable")
-  await send("Page.addScriptToEvaluateOnNewDocument", { source: `(${stop_the_clock})()` })
+  for (const code of [stop_the_clock, drop_the_evening]) {
+    await send("Page.addScriptToEvaluateOnNewDocument", { source: `(${code})()` })
+  }
+
   let mouse = { x: 0, y: 0, buttons: 0 }
 
   async function change_button(type, button) {

@@ -76,7 +76,8 @@ test "a best evening is kept even if its report is never opened" {
   tab = arrive()
   play_evening(tab, [0, 0, 0, 0])
   stall_for(tab, 500ms)
-  tab.reload()
+  tab.visit("/?party=3")
+  tab.visit("/?party=2")
   play_evening(tab, [1, 1, 1, 1, 1])
   expect tab.texts(css(".score b, .best b")) == ["−265", "−260"]
 }

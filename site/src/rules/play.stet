@@ -1,4 +1,5 @@
 // The evening and the hold on the button. These methods are all that the page can do to them.
+import ./bookmark { Bookmark }
 import ./cards { Topic }
 import ./evening { Evening, Party }
 
@@ -28,6 +29,18 @@ pub fn Play.new(party: Party) -> Play {
   claim result.is_fresh(party)
 
   Play { evening: Evening(party), grip: none, is_over: false, is_changing_scene: false }
+}
+
+// How the page begins. `chance` is the party to deal if there's no evening to go back to, and no
+// invitation.
+pub fn Play.arrive(kept: Bookmark?, invited: Party?, chance: Party) -> Play {
+  if kept is some(bookmark)
+      and (invited else bookmark.party) == bookmark.party
+      and bookmark.replay() is some(evening) {
+    return Play { evening, grip: none, is_over: false, is_changing_scene: false }
+  }
+
+  Play(invited else chance)
 }
 
 spec fn Play.is_fresh(self, party: Party) -> Bool {

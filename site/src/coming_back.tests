@@ -1,0 +1,188 @@
+// Reloading the page, or opening it again later. The top of playing.tests describes party 2.
+import test_tabs { BrowserTab, css, open_tab, wait }
+import ./playing {
+  arrive, button_text, next_guest, play_evening, questions_left, result, shown_hints, stall_for,
+  standings, verdict, waiting_topics,
+}
+
+with test_tabs
+
+// Who's listening, the charm and the questions that are left.
+fn place(tab: BrowserTab) -> Text {
+  tab.texts(css(".of-listener, .score, .questions-left")).join(", ")
+}
+
+const beginning = "0 charm, Your flatmate, 3 questions left"
+const first_book: List<Text> = ["Blair 25%", "Drew 25%", "Quinn 25%", "Remy 25%"]
+
+fn open_later(address: Str) -> BrowserTab {
+  tab = open_tab(address)
+  tab.set_frame_rate(10)
+  tab
+}
+
+fn stall_asking(tab: BrowserTab, topic: Str, chosen_at: Duration, held: Duration) {
+  tab.key_down("space")
+  wait(chosen_at)
+  tab.click(topic)
+  wait(held - chosen_at)
+  tab.key_up("space")
+  wait(1s)
+}
+
+test "a reload brings back the same guest, with the names, the charm and the questions" {
+  tab = arrive()
+  tab.click("Hobby")
+  stall_for(tab, 1.5s)
+  expect result(tab) == "Drew Mulberry! That’s the one! +99 charm"
+  tab.click("Next guest")
+  tab.reload()
+  expect place(tab) == "99 charm, Aunt Prudence, 2 questions left"
+  expect tab.name_of(css(".progress .right")) == "Your flatmate: right"
+  stall_for(tab, 9.5s)
+  expect result(tab) == "Pip Larkspur! That’s the one! +86 charm"
+}
+
+test "a name that was said comes back with its verdict, and only counts once" {
+  tab = arrive()
+  stall_for(tab, 3.5s)
+  for _ in 0..3 {
+    tab.reload()
+    expect result(tab) == "Quinn Abara! Wrong name. −13 charm" and tab.is_focused("Next guest")
+    expect place(tab) == "−13 charm, Your flatmate, 3 questions left"
+  }
+}
+
+test "a reload before the room reacts doesn't take the name back" {
+  tab = arrive()
+  tab.press("space")
+  tab.reload()
+  expect result(tab) == "Blair Tuppence! Wrong name. −10 charm"
+}
+
+// Returns all that the report says, with each closer look.
+fn play_with_questions(tab: BrowserTab, reloads: Bool) -> List<Text> {
+  for position in 0..5 {
+    match position {
+      0 => stall_asking(tab, "Hobby", 2s, 3.5s)
+      1 => {
+        tab.click("Job")
+        stall_for(tab, 1.5s)
+      }
+      2 => stall_for(tab, 17.5s)
+      3 => stall_for(tab, 13.5s)
+      else => stall_asking(tab, "Job", 13.5s, 17.5s)
+    }
+
+    if reloads { tab.reload() }
+    next_guest(tab)
+    if reloads and position < 4 { tab.reload() }
+  }
+
+  List.filled_by(5, position => {
+    tab.click(css("[role=tab]:nth-child({5 - position})"))
+    tab.screen()
+  })
+}
+
+test "an evening with reloads has the same report and best score, and the report ends it" {
+  set_time_limit(120s)
+  tab = arrive()
+  expect play_with_questions(tab, true) == play_with_questions(arrive(browser: "steady"), false)
+  expect tab.texts(css(".totals dd, .best b")) == ["4 of 5", "53", "290", "352", "290"]
+  expect tab.texts(css("tbody tr"))[0].ends_with("+107 One hint too soon")
+  expect tab.has_text(css(".account .next"), "The answer to your question: Fishing.")
+  expect tab.texts(css("tbody tr > :first-child")) == [
+    "Your flatmate",
+    "Aunt Prudence Asked: Job",
+    "Your boss",
+    "Your ex",
+    "The Ambassador Asked: Job",
+  ]
+
+  tab.reload()
+  expect place(tab) == beginning and standings(tab) == first_book
+  play_evening(tab, [0, 0, 0, 0, 0])
+  expect tab.texts(css(".score b, .best b")) == ["−260", "290"]
+}
+
+test "after the report, a plain address deals a fresh party" {
+  tab = arrive()
+  play_evening(tab, [0, 0, 0, 0, 0])
+  tab.visit("/")
+  expect place(tab) == beginning and standings(tab) != first_book
+}
+
+fn leave_at_third_guest() {
+  tab = arrive()
+  play_evening(tab, [13, 9])
+  tab.close()
+}
+
+test "the evening comes back with no invitation, a smudged one, or one to the same party" {
+  leave_at_third_guest()
+  tab = open_later(each("/", "/?party=abc", "/?party=", "/?party=2", "/?from=chat&party=02"))
+  expect place(tab) == "162 charm, Your boss, 3 questions left"
+}
+
+test "an invitation to another party starts that one, and drops the old evening" {
+  leave_at_third_guest()
+  tab = open_later("/?party=3")
+  expect place(tab) == beginning
+  expect standings(tab) == ["Evelyn 25%", "Mika 25%", "Noor 25%", "Pat 25%"]
+  tab.visit("/?party=2")
+  expect place(tab) == beginning and standings(tab) == first_book
+}
+
+test "a fresh party is kept from the start, and so is another evening" {
+  tab = arrive(address: "/")
+  for _ in 0..2 {
+    book = tab.texts(css(".entry"))
+    tab.reload()
+    expect tab.texts(css(".entry")) == book
+    play_evening(tab, [0])
+    tab.reload()
+    expect place(tab).contains("Aunt Prudence")
+    for _ in 1..5 {
+      stall_for(tab, 0s)
+      next_guest(tab)
+    }
+
+    tab.click("Another evening")
+  }
+}
+
+test "a reload in mid-hold pauses it, and takes back no time, hint or answer" {
+  tab = arrive()
+  tab.click("Hobby")
+  tab.key_down("space")
+  wait(4.7s)
+  tab.reload()
+  tab.key_up("space")
+  wait(10s)
+  expect button_text(tab) == "You were interrupted. Hold to go on “As I was saying…”"
+  expect shown_hints(tab) == ["Answer: Fishing"] and questions_left(tab) == "2 questions left"
+  expect standings(tab) == ["Drew 100%", "Blair ruled out", "Quinn ruled out", "Remy ruled out"]
+  stall_for(tab, 600ms)
+  expect verdict(tab) == ["That’s the one! +94 charm", "You let go after 2 hints, 100% sure."]
+}
+
+// The second tab finds what a page that was killed, with no warning, would have left.
+test "each hint and each second is kept as it comes" {
+  tab = arrive()
+  tab.key_down("space")
+  wait(14.5s)
+  later = open_later("/")
+  expect shown_hints(later).size == 4
+  expect later.texts(css(".entry, .reading")) == tab.texts(css(".entry, .reading"))
+}
+
+test "a question that's waiting comes back, and one that was taken back doesn't" {
+  tab = arrive()
+  tab.click("Pet")
+  tab.reload()
+  expect waiting_topics(tab) == ["Pet"] and questions_left(tab) == "3 questions left"
+  tab.click("Pet")
+  tab.reload()
+  expect waiting_topics(tab).is_empty()
+}
