@@ -1,8 +1,8 @@
 // Reloading the page, or opening it again later. The top of playing.tests describes party 2.
-import test_tabs { BrowserTab, css, open_tab, wait }
+import test_tabs { BrowserTab, css, open_blank_tab, open_tab, wait }
 import ./playing {
-  arrive, button_text, next_guest, play_evening, questions_left, result, shown_hints, stall_for,
-  standings, verdict, waiting_topics,
+  arrive, button_text, evening_key, next_guest, play_evening, questions_left, result, shown_hints,
+  stall_for, standings, verdict, waiting_topics,
 }
 
 with test_tabs
@@ -185,4 +185,103 @@ test "a question that's waiting comes back, and one that was taken back doesn't"
   tab.click("Pet")
   tab.reload()
   expect waiting_topics(tab).is_empty()
+}
+
+// This is all that the page kept before it kept evenings.
+const best_and_sound = `{"best_charm":290,"is_muted":true}`
+
+fn arrive_with_best() -> BrowserTab {
+  tab = open_blank_tab()
+  tab.store(:local, "dear-friend", best_and_sound)
+  tab.visit("/?party=2")
+  tab.set_frame_rate(10)
+  tab
+}
+
+test "a browser that has only a best score and a choice of sound keeps both, even after nonsense" {
+  tab = arrive_with_best()
+  if each(false, true) {
+    play_evening(tab, [1])
+    tab.store(:local, evening_key, "nonsense")
+    tab.reload()
+  }
+
+  expect place(tab) == beginning and standings(tab) == first_book
+  expect tab.attribute("Sound", "aria-pressed") == "false"
+  play_evening(tab, [0, 0, 0, 0, 0])
+  expect tab.texts(css(".score b, .best b")) == ["−260", "290"]
+}
+
+const tap = `{"held":0,"is_said":true}`
+
+fn kept(turns: [Str], party: Int = 2) -> Text {
+  "\{\"party\":{party},\"turns\":[{turns.join(",")}]}"
+}
+
+test "what can't be read or makes no sense begins a new evening, and harms nothing else" {
+  set_time_limit(120s)
+  tab = arrive_with_best()
+  tab.store(:local, evening_key, kept([tap, tap]))
+  tab.reload()
+  expect place(tab) == "−40 charm, Aunt Prudence, 3 questions left"
+  damages: List<Text> = [
+    "",
+    "null",
+    `{}`,
+    kept([tap])[..20].utf8_lossy(),
+    kept([]),
+    kept([tap; 6]),
+    kept([tap], party: 0),
+    kept([`{"held":-1,"is_said":true}`]),
+    kept([`{"held":0.5,"is_said":true}`]),
+    kept([`{"held":32001,"is_said":true}`]),
+    kept([`{"held":99999999999999999999,"is_said":true}`]),
+    kept([`{"held":0,"is_said":false}`, tap]),
+    kept([`{"held":9000,"question":{"topic":"wine","place":0},"is_said":true}`]),
+    kept([`{"held":32000,"question":{"topic":"job","place":8},"is_said":true}`]),
+    kept([`{"held":0,"question":{"topic":"job","place":3},"is_said":true}`]),
+    `{"more":` + "[".repeat(100_000),
+  ]
+
+  for damage in damages {
+    tab.store(:local, evening_key, damage)
+    tab.reload()
+    expect place(tab) == beginning and standings(tab) == first_book
+    expect tab.count(css(".toast")) == 0 and tab.stored(:local, "dear-friend") == best_and_sound
+  }
+
+  expect tab.stored_keys(:local) == ["dear-friend", evening_key]
+}
+
+test "a browser that won't keep the evening says nothing, and never comes back to an earlier place" {
+  tab = arrive()
+  play_evening(tab, [13])
+  tab.set_storage_full(true)
+  play_evening(tab, [9])
+  expect place(tab) == "162 charm, Your boss, 3 questions left"
+  expect tab.count(css(".toast, [role=alert]")) == 0
+  tab.reload()
+  expect place(tab) == beginning and tab.count(css(".toast, [role=alert]")) == 0
+}
+
+test "a tab that's only left open or closed doesn't put back its older place" {
+  (idle, busy) = (arrive(), arrive())
+  play_evening(busy, [13, 9])
+  expect place(idle) == beginning
+  idle.hide()
+  idle.show()
+  idle.close()
+  busy.reload()
+  expect place(busy) == "162 charm, Your boss, 3 questions left"
+}
+
+test "one tab's report doesn't end the evening at another tab's party" {
+  first = arrive()
+  play_evening(first, [0, 0, 0, 0])
+  stall_for(first, 0s)
+  second = open_later("/?party=3")
+  play_evening(second, [0])
+  first.click("Read the report")
+  second.reload()
+  expect place(second).contains("Aunt Prudence")
 }
