@@ -112,6 +112,13 @@ await in_chromium(async tab => {
     await tab.wait_for(".toast")
     assert.deepEqual(await tab.run(faults_of_place), [])
     await tab.visit("/?party=2", { width, height })
+    await tab.click(".hold")
+    await tab.reload()
+    await tab.wait_for(".toast")
+    assert.deepEqual(await tab.texts(".toast span"), ["You slip back in. Nobody noticed."])
+    assert.deepEqual(await tab.run(faults_of_place), [])
+    await check_contrast(tab)
+    await tab.visit("/?party=2", { width, height })
     await play_evening(tab)
     for (let refusals = 0; refusals < 4; refusals++) await challenge(tab, false)
     await activate(tab, ".golden")

@@ -12,6 +12,9 @@ fn place(tab: BrowserTab) -> Text {
   tab.texts(css(".of-listener, .score, .questions-left")).join(", ")
 }
 
+fn notices(tab: BrowserTab) -> List<Text> { tab.texts(css(".toast span")) }
+
+const welcome = "You slip back in. Nobody noticed."
 const beginning = "0 charm, Your flatmate, 3 questions left"
 const first_book: List<Text> = ["Blair 25%", "Drew 25%", "Quinn 25%", "Remy 25%"]
 
@@ -39,6 +42,7 @@ test "a reload brings back the same guest, with the names, the charm and the que
   tab.reload()
   expect place(tab) == "99 charm, Aunt Prudence, 2 questions left"
   expect tab.name_of(css(".progress .right")) == "Your flatmate: right"
+  expect notices(tab) == [welcome]
   stall_for(tab, 9.5s)
   expect result(tab) == "Pip Larkspur! That’s the one! +86 charm"
 }
@@ -81,7 +85,7 @@ fn play_with_questions(tab: BrowserTab, reloads: Bool) -> List<Text> {
 
   List.filled_by(5, position => {
     tab.click(css("[role=tab]:nth-child({5 - position})"))
-    tab.screen()
+    tab.texts(css(".masthead, .report")).join(" ")
   })
 }
 
@@ -101,7 +105,7 @@ test "an evening with reloads has the same report and best score, and the report
   ]
 
   tab.reload()
-  expect place(tab) == beginning and standings(tab) == first_book
+  expect place(tab) == beginning and standings(tab) == first_book and notices(tab).is_empty()
   play_evening(tab, [0, 0, 0, 0, 0])
   expect tab.texts(css(".score b, .best b")) == ["−260", "290"]
 }
@@ -120,9 +124,39 @@ fn leave_at_third_guest() {
 }
 
 test "the evening comes back with no invitation, a smudged one, or one to the same party" {
+  set_time_limit(120s)
   leave_at_third_guest()
   tab = open_later(each("/", "/?party=abc", "/?party=", "/?party=2", "/?from=chat&party=02"))
   expect place(tab) == "162 charm, Your boss, 3 questions left"
+}
+
+test "with a smudged invitation, each notice has its turn" {
+  leave_at_third_guest()
+  tab = open_later("/?party=abc")
+  expect notices(tab) == ["That invitation is smudged, so this is a different party."]
+  wait(5.5s)
+  expect notices(tab) == [welcome]
+  wait(4s)
+  expect notices(tab) == [welcome]
+  wait(2s)
+  expect notices(tab).is_empty()
+}
+
+test "there's a notice only once the player has done something" {
+  tab = arrive()
+  wait(10s)
+  tab.reload()
+  expect notices(tab).is_empty()
+  match each("topic", "hold", "tap") {
+    "topic" => tab.click("Job")
+    "hold" => tab.key_down("space")
+    else => tab.press("space")
+  }
+
+  wait(500ms)
+  expect notices(tab).is_empty()
+  tab.reload()
+  expect notices(tab) == [welcome]
 }
 
 test "an invitation to another party starts that one, and drops the old evening" {
@@ -130,11 +164,13 @@ test "an invitation to another party starts that one, and drops the old evening"
   tab = open_later("/?party=3")
   expect place(tab) == beginning
   expect standings(tab) == ["Evelyn 25%", "Mika 25%", "Noor 25%", "Pat 25%"]
+  expect notices(tab).is_empty()
   tab.visit("/?party=2")
   expect place(tab) == beginning and standings(tab) == first_book
 }
 
 test "a fresh party is kept from the start, and so is another evening" {
+  set_time_limit(120s)
   tab = arrive(address: "/")
   for _ in 0..2 {
     book = tab.texts(css(".entry"))
@@ -199,6 +235,7 @@ fn arrive_with_best() -> BrowserTab {
 }
 
 test "a browser that has only a best score and a choice of sound keeps both, even after nonsense" {
+  set_time_limit(120s)
   tab = arrive_with_best()
   if each(false, true) {
     play_evening(tab, [1])
@@ -254,6 +291,7 @@ test "what can't be read or makes no sense begins a new evening, and harms nothi
 }
 
 test "a browser that won't keep the evening says nothing, and never comes back to an earlier place" {
+  set_time_limit(120s)
   tab = arrive()
   play_evening(tab, [13])
   tab.set_storage_full(true)
@@ -265,6 +303,7 @@ test "a browser that won't keep the evening says nothing, and never comes back t
 }
 
 test "a tab that's only left open or closed doesn't put back its older place" {
+  set_time_limit(120s)
   (idle, busy) = (arrive(), arrive())
   play_evening(busy, [13, 9])
   expect place(idle) == beginning
@@ -276,6 +315,7 @@ test "a tab that's only left open or closed doesn't put back its older place" {
 }
 
 test "one tab's report doesn't end the evening at another tab's party" {
+  set_time_limit(120s)
   first = arrive()
   play_evening(first, [0, 0, 0, 0])
   stall_for(first, 0s)

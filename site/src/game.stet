@@ -58,8 +58,14 @@ pub live charm = @outcomes.sum(past => past.release.charm)
 
 fn invited_party() -> Party? { Party.of(try (try router.query("party")).to_int()) }
 
-task explain_smudged_invitation {
-  if router.query("party") is not none and invited_party() is none {
+task explain_arrival {
+  is_smudged = router.query("party") is not none and invited_party() is none
+  if not @evening.is_untouched() {
+    // Only the newest notice shows, so this has to outlast the other.
+    toasts.show("You slip back in. Nobody noticed.", duration: if is_smudged { 10s } else { 5s })
+  }
+
+  if is_smudged {
     toasts.show("That invitation is smudged, so this is a different party.", kind: :warning)
   }
 }

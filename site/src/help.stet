@@ -42,6 +42,9 @@ pub view Help(on.close) {
       <p>
         "With voice control, or another tool that only clicks, click the button once to stall and again to say the name."
       </p>
+      <p>
+        "If you reload the page, or come back later in this browser, your evening is still there."
+      </p>
       <button class="golden" on.click={on.close()}>"Back to the party"</button>
     </div>
   </dialog.Dialog>

@@ -56,6 +56,15 @@ test "the help and the note to self teach asking" {
   expect tab.has_text(role(:dialog), "press 1 to 4")
 }
 
+test "the help says that the evening is kept" {
+  tab = arrive()
+  tab.click("How to play")
+  expect tab.has_text(
+    role(:dialog),
+    "come back later in this browser, your evening is still there.",
+  )
+}
+
 test "on the smallest phones, the note to self is in view and clear of the topics" {
   set_time_limit(120s)
   (width, height) = each((320, 568), (568, 320))

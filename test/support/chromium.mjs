@@ -87,6 +87,10 @@ async function open_tab(browser, origin) {
       await Promise.all([browser.hear("Page.loadEventFired"), send("Page.navigate", { url: origin + address })])
       await tab.wait_for(".hold")
     },
+    async reload() {
+      await Promise.all([browser.hear("Page.loadEventFired"), send("Page.reload")])
+      await tab.wait_for(".party")
+    },
     allow_copying: is_allowed => browser.send("Browser.setPermission", {
       permission: { name: "clipboard-write" },
       setting: is_allowed ? "granted" : "denied",

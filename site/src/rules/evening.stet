@@ -34,7 +34,7 @@ pub fn Evening.new(party: Party) -> Evening {
   Evening { party, introductions, position: 0 }
 }
 
-pub spec fn Evening.is_untouched(self) -> Bool { @position == 0 and @current().is_untouched() }
+pub fn Evening.is_untouched(self) -> Bool { @position == 0 and @current().is_untouched() }
 
 pub fn Evening.current(self) -> read Introduction { @introductions[@position] }
 

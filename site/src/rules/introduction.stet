@@ -53,7 +53,7 @@ pub fn Introduction.new(encounter: Encounter) -> Introduction {
   Introduction { dealt: encounter, question: none, encounter, held: 0, spoken: none }
 }
 
-pub spec fn Introduction.is_untouched(self) -> Bool {
+pub fn Introduction.is_untouched(self) -> Bool {
   @held == 0 and @spoken is none and @question is none
 }
 
