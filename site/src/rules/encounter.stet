@@ -38,6 +38,17 @@ Question is Json
 
 pub fn Question.is_answered_by(self, held: Held) -> Bool { timing.hints_by(held) > @place }
 
+// The cards that the hints before the question had left didn't all agree on its topic.
+pub spec fn Encounter.is_telling(self, question: Question) -> Bool {
+  any card in @book {
+    any other in @book {
+      not ranking.is_ruled_out(card, @script[..question.place])
+        and not ranking.is_ruled_out(other, @script[..question.place])
+        and card.fact(question.topic) != other.fact(question.topic)
+    }
+  }
+}
+
 // The encounter as it goes with this question. The answer is the next hint, and the rest move
 // along.
 pub fn Encounter.asking(self, question: Question?) -> Encounter {

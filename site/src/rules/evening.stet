@@ -21,6 +21,15 @@ pub type Evening {
   // No evening has more than three answers, even once the question that's waiting has its own.
   claim @introductions.count(introduction => introduction.has_answer())
     <= if @introductions[@position].waiting() is none { 3 } else { 2 }
+  // Nor was a question left unanswered once all three were spent.
+  claim every i in 0..@introductions.size {
+    if @introductions[i].question is not none {
+      @introductions[..i].count(introduction => introduction.has_answer()) < 3
+    }
+  }
+  // The party's number settles all that the player doesn't.
+  claim @introductions.size == 5
+  claim every i in 0..5 { @introductions[i].was_dealt(deal.deal_party(@party)[i]) }
   // The dealer gives no answers away, so each one on show was asked for.
   claim every introduction in @introductions { introduction.was_dealt_no_answer() }
   // This covers each method that changes an evening, including any that's added later.
@@ -28,7 +37,6 @@ pub type Evening {
 
 pub fn Evening.new(party: Party) -> Evening {
   claim result.party == party and result.is_untouched()
-  claim result.introductions.size == 5
 
   introductions = deal.deal_party(party).map(encounter => Introduction(encounter))
   Evening { party, introductions, position: 0 }

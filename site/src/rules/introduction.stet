@@ -22,6 +22,9 @@ pub type Introduction {
   claim if @spoken is some(release) {
     release.said == ranking.ranked(@encounter.book, @encounter.hints_at(@held))[0]
   }
+  // Nobody outlasts their breath, or asks what would have told them nothing.
+  claim if @held == breath_ms { @spoken is not none }
+  claim if @question is some(question) { @dealt.is_telling(question) }
   // This covers each method that changes an introduction, including any that's added later.
   claim every method { @follows(old self) }
 
@@ -58,6 +61,10 @@ pub fn Introduction.is_untouched(self) -> Bool {
 }
 
 pub spec fn Introduction.was_dealt_no_answer(self) -> Bool { @dealt.has_no_answer() }
+
+pub spec fn Introduction.was_dealt(self, encounter: Encounter) -> Bool { @dealt == encounter }
+
+pub spec fn Introduction.has_same_deal(self, other: Introduction) -> Bool { @dealt == other.dealt }
 
 pub fn Introduction.listener(self) -> Listener { @encounter.listener }
 
@@ -218,7 +225,7 @@ pub fn Introduction.stall(edit self, ms: Size) {
 
   if @spoken is not none { return }
   @held = min(@held + ms, breath_ms)
-  if @held == breath_ms { @release() }
+  if @held == breath_ms { @spoken = @encounter.release_at(@held) }
 }
 
 pub fn Introduction.release(edit self) {

@@ -1,6 +1,7 @@
 // The evening and the hold on the button. These methods are all that the page can do to them.
 import ./bookmark { Bookmark }
 import ./cards { Topic }
+import ./deal
 import ./evening { Evening, Party }
 
 // What is holding the button down. Only the same finger or key can let it go. A tool that only
@@ -34,6 +35,20 @@ pub fn Play.new(party: Party) -> Play {
 // How the page begins. `chance` is the party to deal if there's no evening to go back to, and no
 // invitation.
 pub fn Play.arrive(kept: Bookmark?, invited: Party?, chance: Party) -> Play {
+  spec is_welcome = invited is none or invited == kept?.party
+  claim if is_welcome and kept is some(bookmark) and any left: Evening { bookmark.marks(left) } {
+    every left: Evening {
+      if bookmark.marks(left) { result.evening == left }
+    }
+  } else {
+    result.is_fresh(invited else chance)
+  }
+
+  claim result.grip is none and not result.is_over and not result.is_changing_scene
+
+  // Whatever was kept, coming back has no way to go wrong that a new evening hasn't.
+  claim never panics except [deal.deal_party, deal.deal, deal.deal_fact]
+
   if kept is some(bookmark)
       and (invited else bookmark.party) == bookmark.party
       and bookmark.replay() is some(evening) {
