@@ -1,5 +1,5 @@
 // Opens the built site in Chromium, for what Stet's page tests can't do: press two mouse buttons at
-// once, refuse the clipboard, and read colors.
+// once, refuse the clipboard or all storage, and read colors.
 import { spawn } from "node:child_process"
 import { once } from "node:events"
 import { mkdtempSync, readFile, rmSync } from "node:fs"
