@@ -133,6 +133,12 @@ These hold for the code in site/src/rules, for every call that returns.
   questions left is three less the answers.
 - **With no question answered, the hints, the name and the charm are those that were dealt.** That
   the deal is the same as before there were questions is only tested.
+- **An evening comes back from its bookmark just as it was,** at any point, with the same guest, time,
+  hints, questions, names and charm. So it gives the report and the score the same things to go on. A
+  bookmark that no evening has is refused. Writing it to the browser, and when, are only tested.
+- Given a bookmark, the page begins with that evening, and with nothing held, unless it's invited to
+  another party. Otherwise it begins an untouched one, at the invitation's party if there is one.
+  Whatever the bookmark says, only the dealing could panic, as it could for a new evening.
 - A step changes only the introduction that's under way, and time passes only while the button is
   held. A name is said just when whatever holds it lets go, unless guests are walking in, or when
   the breath runs out.
@@ -165,12 +171,14 @@ These hold for the code in site/src/rules, for every call that returns.
 
 On the page, claims cover every handler, action and task, including any that's added later.
 
-- A new evening is only dealt as the page loads, or after the report.
+- A new evening is only dealt as the page loads, or after the report. An old one is only brought back
+  as the page loads.
 - Letting go always goes through one of three functions, `lift_key`, `lift_pointer` and `toggle_hold`.
 - Only the task that runs during a hold passes time, and by at most half a second in a step.
-- Nothing else deals a party, or stalls or releases an introduction, even in a copy. So a view can't
-  find out a stranger, a hint or an answer early in those ways.
-- A question is only chosen through `Play.choose`, which keeps the count.
+- Bringing an evening back plays its turns again. Nothing else deals a party, or stalls or releases an
+  introduction, even in a copy. So a view can't find out a stranger, a hint or an answer early in
+  those ways.
+- A question is only chosen through `Play.choose`, or as its turn is played again. Both keep the count.
 
 ### Where the proofs stop
 
@@ -205,6 +213,11 @@ On the page, claims cover every handler, action and task, including any that's a
   on phones from 320 pixels and on a laptop.
 - Choosing a topic by click, tap, second finger, key and resting, the question that's asked aloud,
   what the report shows of it, and that the topics are in view, at 28 sizes.
+- That the browser keeps the bookmark and gives it back: at each verdict and guest, in mid-hold, by each
+  kind of address and with two tabs, and that the report ends it. One evening with nine reloads is
+  compared with the same evening without, by its report and its best score.
+- That unreadable text, up to 5 MB of it, begins a new evening and leaves the best score and the sound
+  alone, and that the game plays when storage is full or refused. No real phone has been tried.
 - The notices' contrast and place, and every order of two mouse buttons, by the scripts in test/.
   Bare clicks are made by the tests, and no real voice control has been tried.
 - The sound is only tested to play without an error. Nobody has listened to it, and nothing checks
@@ -214,8 +227,10 @@ On the page, claims cover every handler, action and task, including any that's a
 
 In site/src, rules/ has no vars or views, game.stet has the state, words/ has the script, art/ draws the
 people and the room, and play/ and report/ are the two screens. The state is one `Play`, from
-rules/play.stet, and the page's own claims are at the top of app.stet. The scripts in test/ are
-JavaScript, since a page test can't read a color, refuse the clipboard or press two mouse buttons.
+rules/play.stet, and the page's own claims are at the top of app.stet. saved.stet keeps the best score
+and the sound under one key, and the evening under another, as a `Bookmark` of what the player did.
+The scripts in test/ are JavaScript, since a page test can't read a color, refuse the clipboard or all
+storage, or press two mouse buttons.
 
 It uses Stet's look, icons, dialog, tabs, toasts and data table, and widgets/shortcuts for the keys 1 to
 4. That can't serve the hold, since it hears a key's press but not its release, and its key caps are left
