@@ -108,7 +108,7 @@ The brief in SPEC.md is loose, so these were decided here.
   browser won't keep the evening, nothing is said, and the next load begins a new one.
 - An evening with reloads between its guests ends with the same report and best score as without.
 - Nothing that's kept of an evening can stop the page from loading, or lose the best score or the
-  choice of sound.
+  choice of sound. If there's no room to save one of those, the kept evening is dropped to make some.
 
 ## What's proved
 

@@ -1,5 +1,5 @@
 #!/usr/bin/env node
-// The game loads and plays with megabytes of nonsense for an evening, and with no storage at all.
+// The game loads and plays with megabytes of nonsense for an evening, with little room, and with none.
 import assert from "node:assert/strict"
 import { in_chromium } from "./support/chromium.mjs"
 
@@ -18,6 +18,17 @@ async function play_guest(tab) {
 function refuse_storage() {
   for (const name of ["localStorage", "sessionStorage"]) {
     Object.defineProperty(window, name, { get() { throw new DOMException("denied", "SecurityError") } })
+  }
+}
+
+// This runs in the page.
+function fill_storage() {
+  let filler = ""
+  for (let size = 2 ** 23; size >= 1; size /= 2) {
+    try {
+      localStorage.setItem("filler", filler + "x".repeat(size))
+      filler += "x".repeat(size)
+    } catch {}
   }
 }
 
@@ -41,7 +52,14 @@ await in_chromium(async tab => {
     assert.ok(await tab.run(() => JSON.stringify(localStorage).length < 1000), "the nonsense still takes up room")
   }
 
+  // The evening never keeps a choice of sound from being saved, which is a letter longer when it's on.
   await play_guest(tab)
+  await tab.run(fill_storage)
+  await tab.click("[aria-label=Sound]")
+  await tab.wait(100)
+  assert.equal(await tab.run(() => localStorage.getItem("dear-friend")), '{"best_charm":290,"is_muted":false}')
+  assert.deepEqual(await tab.texts("[role=alert]:not(:empty), .toast"), [])
+
   await tab.send("Page.addScriptToEvaluateOnNewDocument", { source: `(${refuse_storage})()` })
   for (let loads = 0; loads < 2; loads++) {
     await tab.reload()

@@ -12,12 +12,20 @@ live slot = storage.slot("dear-friend", Saved {})
 pub live best_charm = @slot.value.best_charm
 pub live is_muted = @slot.value.is_muted
 
-pub fn set_muted(muted: Bool) { @slot.change(it => it.is_muted = muted) }
+pub fn set_muted(muted: Bool) { save(it => it.is_muted = muted) }
 
 // Only an evening that's finished counts.
 pub fn record_evening(evening: Evening) {
   charm = evening.final_charm() else return
-  @slot.change(it => it.best_charm = max(it.best_charm else charm, charm))
+  save(it => it.best_charm = max(it.best_charm else charm, charm))
+}
+
+// If the evening has taken the last of the room, it gives way.
+fn save(change: pure fn(edit Saved)) {
+  @slot.change(change)
+  if not @slot.has_failed or bookmark() is none { return }
+  drop_bookmark()
+  @slot.change(change)
 }
 
 // The evening has a key of its own, so that damage to it can't reach the rest. It isn't a slot,
