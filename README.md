@@ -112,78 +112,93 @@ The brief in SPEC.md is loose, so these were decided here.
 
 ## What's proved
 
-These hold for the code in site/src/rules, for every call that returns.
+These hold for the rules' code, in site/src/rules, unless it panics. The page that's built on it is
+mostly only tested, as "Where the proofs stop" explains.
+
+The brief's four rules:
 
 - **Names are ranked only by the hints shown so far.** The first hint comes after one second of
   holding, and another every four. Every card starts level. A clear hint rules out the cards that
-  have neither of its two facts, and a half-heard one triples those that have one. An answer rules
-  out those without its fact. The book is in that order, with each card once and ties alphabetical,
-  whoever the stranger is.
-- **A ruled-out name never returns.** No step takes back a hint, so it stays ruled out, has a chance
-  of 0%, and is never the name that's said.
-- **The name spoken is the one on top at release,** and can't be changed afterward. The card that's
-  given first place, the name that's given to the button and the name that's said are the same.
+  have neither of its two facts, and a half-heard one triples the odds of those that have one. An
+  answer rules out those without its fact. The book has each card once, likeliest first and ties
+  alphabetical, whoever the stranger is.
+- **A ruled-out name never returns.** No move takes back a hint, so the name stays ruled out, has a
+  chance of 0%, and is never said.
+- **The name spoken is the one on top at release,** and no later move changes it. It's also the name
+  that the rules give the button to show.
 - **The stranger's identity is fixed before the first hint.** An evening begins with its five
-  strangers chosen and no hint shown, and no step changes a stranger, a book or the hints that were dealt.
-- **An answer is always true, and isn't among the hints before it's due.** It's the next hint, gives
-  the stranger's fact on the topic that was waiting, and moves the rest one place later.
-- **Choosing, changing or taking back a question moves no card.** Nor does it spend a question, pass
-  time, or start, end or pause a hold. A topic can be chosen just when the rules above say so.
-- **No evening has more than three answers, and no introduction more than one.** The count of
-  questions left is three less the answers.
-- **With no question answered, the hints, the name and the charm are those that were dealt.** That
-  the deal is the same as before there were questions is only tested.
-- **An evening comes back from its bookmark just as it was,** at any point, with the same guest, time,
-  hints, questions, names and charm. So it gives the report and the score the same things to go on. A
-  bookmark that no evening has is refused. Writing it to the browser, and when, are only tested.
-- Given a bookmark, the page begins with that evening, and with nothing held, unless it's invited to
-  another party. Otherwise it begins an untouched one, at the invitation's party if there is one.
-  Whatever the bookmark says, only the dealing could panic, as it could for a new evening.
-- A step changes only the introduction that's under way, and time passes only while the button is
-  held. A name is said just when whatever holds it lets go, unless guests are walking in, or when
-  the breath runs out.
-- Whenever the rules offer a name, letting go says it with no more time passing. When they offer none,
-  it says nothing. A click can't take hold while guests walk in. That the button shows the offer, and
-  that the walk lasts half a second, are only tested.
+  strangers chosen and no hint shown. No move changes a stranger, a book or the hints that were dealt.
+
+Holding, chances and charm:
+
+- A move changes only the introduction that's under way, and time passes only while the button is held.
+- A name is said in just two ways: the breath runs out, or whatever holds the button lets go.
+- Letting go says a name just when the rules offer one, with no more time passing. While guests walk
+  in, none is offered, and a bare click can't start a hold.
 - The next guest comes only after a name, the report only after all five, and another evening only
-  after the report. An evening has a final score, the sum of its releases, only after all five.
-- Every book that's dealt is alphabetical, has no name twice and has the stranger, whom no hint
-  rules out. So saying the stranger's name is never called wrong.
+  after the report.
+- Every book is alphabetical and has no name twice. The stranger is in it, no hint rules them out, and
+  their name is never called wrong.
 - A chance is 0% just when that card is ruled out, and 100% just when all the others are. A name
   that's said at 100% is right. Any other chance is the nearest percent from 1 to 99.
 - A release earns 100 charm or loses that listener's 10 to 100, less the awkwardness. A right name
   never loses charm, and a wrong one always does.
 - Awkwardness goes from 0 to 100, rises with each second, and rises more in each four seconds than
   in the four before.
-- "Seconds stalled" is the total of the holds, rounded down.
-- The report's wait is the release that would have come at the very moment of the next hint. There is
-  one unless all eight were heard. Its gain is the difference in charm, and is positive just when it
-  would have put a wrong name right. The chart is given the real release for each number of hints.
-  If a question was waiting, the next hint is its answer.
-- The report's "on average" figure depends only on what the player knew. It's the mean gain over
-  each stranger and each possible next hint, to the nearest point, and never favors waiting once only
-  one card is left. Listing the possible hints, and that they're dealt with those odds, are only
-  tested.
-- "Your question" has figures just when one was answered. Its name and charm are those of the same
-  moment with no question. A topic's chance goes only by the book and the hints before the answer. It's
-  the share of the odds held by the cards that their own answer would put on top, to the nearest
-  percent from 1 to 99, and is 100% just when that's every card that was left.
+- Only an evening with all five names has a score that can count as your best. It's the sum of their
+  charm. The totals on screen are added up separately, and they and keeping the best are only tested.
 
-On the page, claims cover every handler, action and task, including any that's added later.
+Questions:
+
+- An answer is always true, and isn't shown before it's due. It's the next hint, gives the stranger's
+  fact on the topic that was waiting, and moves the other hints one place later.
+- Choosing, changing or taking back a question moves no card. Nor does it spend a question, pass
+  time, or start, end or pause a hold. A topic can be chosen just when "Leading questions" says so.
+- No evening has more than three answers, and no introduction more than one. The count of questions
+  left is three less the answers.
+- A question that isn't answered changes neither the hints that are shown, the name nor the charm.
+
+The report:
+
+- "Seconds stalled" is the total of the holds, rounded down.
+- "One more hint" is what letting go at the very moment of the next hint would have brought, unless all
+  eight were heard. If a question was waiting, that hint is its answer. The gain is the difference in
+  charm, and is positive just when waiting would have put a wrong name right.
+- The chart's bars are what letting go would really have brought after each number of hints.
+- "Luck aside" goes only by what the player knew. It's the mean gain over each stranger and each hint
+  that might come next, to the nearest point, and never favors waiting once only one card is left.
+  Which hints might come next, and that they're dealt with those odds, are only tested.
+- "Your question" has figures just when one was answered. Its name and charm are those of the same
+  moment with no question. A topic's chance is how likely its answer was to put the right name on top,
+  going only by the hints before it. That's rounded as a card's chance is, and is 100% only if certain.
+
+Keeping your place, which is done with a *bookmark* of the party's number and what the player did:
+
+- An evening comes back from its bookmark just as it was when the bookmark was made, with the same
+  guest, time, hints, questions, names and charm. A bookmark that no way of playing leads to is refused.
+- With a good bookmark, play begins at that evening with nothing held, unless the invitation is to
+  another party. Otherwise a new evening begins, at the invitation's party if there is one.
+- Once a bookmark has been read, bringing it back can't panic, except in the dealing, as a new evening could.
+
+A few claims cover all of the page's code too, including any that's added later:
 
 - A new evening is only dealt as the page loads, or after the report. An old one is only brought back
-  as the page loads.
-- Letting go always goes through one of three functions, `lift_key`, `lift_pointer` and `toggle_hold`.
-- Only the task that runs during a hold passes time, and by at most half a second in a step.
-- Bringing an evening back plays its turns again. Nothing else deals a party, or stalls or releases an
-  introduction, even in a copy. So a view can't find out a stranger, a hint or an answer early in
-  those ways.
-- A question is only chosen through `Play.choose`, or as its turn is played again. Both keep the count.
+  as the page loads, by playing its moves again.
+- Apart from that, time passes only in the task that runs during a hold, by at most half a second at
+  once. Letting go always goes through `lift_key`, `lift_pointer` or `toggle_hold`, and choosing a
+  question through `Play.choose`, which keeps the count.
+- So no view can find out a stranger, a hint or an answer early by dealing the party again, or by
+  playing on in a copy.
 
 ### Where the proofs stop
 
-- No claim can say what a view draws, or which event runs a handler. Both are only tested. So is the
-  clock's speed, and that nothing else calls those three functions.
+- **Nothing proves that you come back to your latest place.** Saving the bookmark, reading it back and
+  reading the invitation are only tested. An older tab, the Back button or a browser that was killed can
+  bring back an earlier place, which takes back the names, hints and answers since. A killed browser
+  can lose a new best score too. REVIEWS.md has the cases.
+- No claim can say what the page draws, such as the button's name or the chart's lines, or which press
+  runs which code. Both are only tested. So are the clock's speed, the half second that guests take
+  to walk in, and that only a real release calls those three functions.
 - The page's state is one private var in game.stet. Code in that file could still overwrite it with
   a copy that it had kept, and no claim would notice. Nothing does.
 - Working out a release is proved never to panic, but dealing and the report's figures aren't.
@@ -200,7 +215,7 @@ On the page, claims cover every handler, action and task, including any that's a
 - That a topic's chance is true odds, to within two points over 2,000 parties.
 - That the percentages are true odds, to within a point over 10,000 parties, and that strangers,
   subjects and mishearings are dealt with the odds that the rules assume.
-- That the "on average" figure is the real average. It's compared with every way that a wait could
+- That "Luck aside" is the real average. It's compared with every way that a wait could
   have gone, to within its rounding, with a question waiting, answered or never asked. Over 80,000
   real waits with no question, the means agree to half a point, and to two points for any one number
   of hints.
