@@ -58,3 +58,61 @@ README.md allows these, or names the gap. The first three lose progress with no 
   minute to write what a page saves, and that's about a whole evening.
 - **Should a smudged invitation say "this is a different party" when your own evening comes back?**
   With party 2 kept, `?party=2.0` says so, and brings back party 2.
+
+## 2027-01-08, second review, at 95614e2
+
+Two more bugs, both on the page. The code hasn't changed since the review above, so its bugs and
+questions are still open.
+
+### What was tried
+
+This looked where the first review didn't. The page was the built site, in Chromium 156. No real phone,
+screen reader, voice control program or other browser was tried.
+
+- Playing through the browser's accessibility interface, which is how voice control presses a button.
+- All 999,999 parties, each dealt and played once with questions, as far as the report's figures. None
+  panicked. That was the rules' native code, and not the page's JavaScript.
+- 349 different speech bubbles from 45 parties, each at nine sizes. No hint was cut off or covered.
+- Dark mode, high contrast, large default text, and where the page is scrolled to after a change of screen.
+- A pen, the number pad, other keyboard layouts, Tab in the help and in a hold, and closing the help.
+- The site in a folder, and invitations with other parameters, through "Challenge a friend", "Another
+  evening" and a reload.
+- A processor slowed 6 and 20 times, and finishing a worse evening on a page that the Back button
+  brought back. The best score and the saved choice of sound survived.
+
+### Bugs
+
+**1. A click from the browser's accessibility interface says a name at once, so that player can't stall.**
+
+- Input: open `?party=2`, and give the hold button its accessibility default action, once.
+- Right answer: a hold begins, and the button reads "Click again to say". A second click 13.5 s later
+  says Drew Mulberry, for +76. The help says "With voice control, or another tool that only clicks, click
+  the button once to stall and again to say the name", and README.md promises the same names and charm
+  by click.
+- What it did: the first click said Blair Tuppence, for −10, with "You let go before the first hint. Keep
+  holding next time." So did every guest's first click, with that book's top name. The report had 0 of 5
+  right, 0 seconds stalled and −260 charm.
+- README.md takes it that voice control sends a click with no press before it. Here Chromium sent
+  `pointerdown`, `mousedown`, `pointerup`, `mouseup` and `click`, as a mouse's. A script's `click()`, like
+  the tests' bare click, does start a hold, and the accessibility click then can't end it.
+- To see it without voice control, make an extension whose manifest has `"automation": {"desktop": true}`
+  and a service worker. Start headless Chromium with `--load-extension=DIR`,
+  `--allowlisted-extension-id=ID` and `--force-renderer-accessibility`. In the worker, find the button
+  under `chrome.automation.getDesktop`, and call its `doDefault()`.
+
+**2. On the smallest phone on its side, the stranger's name tag covers the end of their reply.** It's only
+cosmetic.
+
+- Input: at 568 by 320, open `?party=8`, tap the button, and wait for the verdict.
+- Right answer: "It's Wren Appleby. It's on the mug that you gave me." README.md names that size.
+- What it did: the bubble ends at "It's on the mug that you". Nine replies to a wrong name were covered
+  like this, and none at the other sizes.
+
+### For the owner to decide
+
+- **Should a double tap on "Back to the party" say a name?** At 390 by 664, open `?party=2` and the help,
+  scroll to its end, and tap that button twice. The second tap lands on the hold button, and says Blair
+  Tuppence for −10, which can't be taken back. It happened at all four phone sizes that were tried.
+  README.md allows it, though a double click on "Next guest" or "Read the report" is forgiven.
+- **Should the chart be readable in a dark high-contrast theme?** With forced colors, its two titles and
+  "Answer" are nearly black on black. The rest of the game can be read, and README.md promises nothing here.
