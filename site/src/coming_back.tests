@@ -1,28 +1,12 @@
 // Reloading the page, or opening it again later. The top of playing.tests describes party 2.
-import test_tabs { BrowserTab, css, open_blank_tab, open_tab, wait }
+import test_tabs { BrowserTab, css, open_blank_tab, wait }
 import ./playing {
-  arrive, button_text, evening_key, next_guest, play_evening, questions_left, result, shown_hints,
-  stall_for, standings, verdict, waiting_topics,
+  arrive, beginning, button_text, evening_key, first_book, next_guest, notices, open_later, place,
+  play_evening, questions_left, result, shown_hints, stall_for, standings, verdict, waiting_topics,
+  welcome,
 }
 
 with test_tabs
-
-// Who's listening, the charm and the questions that are left.
-fn place(tab: BrowserTab) -> Text {
-  tab.texts(css(".of-listener, .score, .questions-left")).join(", ")
-}
-
-fn notices(tab: BrowserTab) -> List<Text> { tab.texts(css(".toast span")) }
-
-const welcome = "You slip back in. Nobody noticed."
-const beginning = "0 charm, Your flatmate, 3 questions left"
-const first_book: List<Text> = ["Blair 25%", "Drew 25%", "Quinn 25%", "Remy 25%"]
-
-fn open_later(address: Str) -> BrowserTab {
-  tab = open_tab(address)
-  tab.set_frame_rate(10)
-  tab
-}
 
 fn stall_asking(tab: BrowserTab, topic: Str, chosen_at: Duration, held: Duration) {
   tab.key_down("space")

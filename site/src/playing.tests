@@ -7,7 +7,7 @@
 //
 // Three hints are half heard: convent or ballet at 1 s, parrot or tortoise at 5 s, and cat or
 // parrot at 9 s. The fourth, at 13 s, is clear: fishing or baking.
-import test_tabs { BoundingBox, BrowserTab, css, open_blank_tab, wait }
+import test_tabs { BoundingBox, BrowserTab, css, open_blank_tab, open_tab, wait }
 
 pub const evening_key = "dear-friend-evening"
 
@@ -18,6 +18,23 @@ pub fn arrive(address: Str = "/?party=2", browser: Str = "tab") -> BrowserTab {
   tab.store(:local, "dear-friend", `{"is_muted":true}`)
   tab.store(:local, evening_key, none)
   tab.visit(address)
+  tab.set_frame_rate(10)
+  tab
+}
+
+// Who's listening, the charm and the questions that are left.
+pub fn place(tab: BrowserTab) -> Text {
+  tab.texts(css(".of-listener, .score, .questions-left")).join(", ")
+}
+
+pub fn notices(tab: BrowserTab) -> List<Text> { tab.texts(css(".toast span")) }
+
+pub const welcome = "You slip back in. Nobody noticed."
+pub const beginning = "0 charm, Your flatmate, 3 questions left"
+pub const first_book: List<Text> = ["Blair 25%", "Drew 25%", "Quinn 25%", "Remy 25%"]
+
+pub fn open_later(address: Str) -> BrowserTab {
+  tab = open_tab(address)
   tab.set_frame_rate(10)
   tab
 }

@@ -1,5 +1,5 @@
 // Opens the built site in Chromium, for what Stet's page tests can't do: press two mouse buttons at
-// once, refuse the clipboard or all storage, and read colors.
+// once, refuse the clipboard or all storage, go back to a page that's still alive, and read colors.
 import { spawn } from "node:child_process"
 import { once } from "node:events"
 import { mkdtempSync, readFile, rmSync } from "node:fs"
@@ -52,12 +52,12 @@ function connect(chromium) {
   return { send, hear }
 }
 
-async function open_tab(browser, origin) {
+async function open_tab(browser, origin, { keeps_evening = false } = {}) {
   const { targetId } = await browser.send("Target.createTarget", { url: "about:blank" })
   const { sessionId } = await browser.send("Target.attachToTarget", { targetId, flatten: true })
   const send = (method, params) => browser.send(method, params, sessionId)
   await send("Page.enable")
-  for (const code of [stop_the_clock, drop_the_evening]) {
+  for (const code of keeps_evening ? [stop_the_clock] : [stop_the_clock, drop_the_evening]) {
     await send("Page.addScriptToEvaluateOnNewDocument", { source: `(${code})()` })
   }
 
@@ -85,12 +85,27 @@ async function open_tab(browser, origin) {
       await send("Emulation.setEmulatedMedia", { features })
       await send("Emulation.setDeviceMetricsOverride", { width, height, deviceScaleFactor: 1, mobile: false })
       await Promise.all([browser.hear("Page.loadEventFired"), send("Page.navigate", { url: origin + address })])
-      await tab.wait_for(".hold")
+      await tab.wait_for(".party")
     },
     async reload() {
       await Promise.all([browser.hear("Page.loadEventFired"), send("Page.reload")])
       await tab.wait_for(".party")
     },
+    // Goes back or forward, to a page that the browser has kept alive.
+    async go(steps) {
+      const [{ params }] = await Promise.all([browser.hear("Page.frameNavigated"), tab.run(steps => history.go(steps), steps)])
+      if (params.type !== "BackForwardCacheRestore") throw new Error("the page was loaded again")
+      await tab.wait_until_shown()
+    },
+    async switch_to() {
+      await send("Page.bringToFront")
+      await tab.wait_until_shown()
+    },
+    wait_until_shown: () => tab.run(async () => {
+      do await scheduler.postTask(() => pass(1), { delay: 10 })
+      while (document.hidden)
+    }),
+    close: () => browser.send("Target.closeTarget", { targetId }),
     allow_copying: is_allowed => browser.send("Browser.setPermission", {
       permission: { name: "clipboard-write" },
       setting: is_allowed ? "granted" : "denied",
@@ -122,7 +137,8 @@ async function open_tab(browser, origin) {
   return tab
 }
 
-// Serves the site and gives `steps` a tab. Everything is stopped afterward, or after five minutes.
+// Serves the site, and gives `steps` a tab and a way to open more. Everything is stopped afterward, or
+// after five minutes.
 export async function in_chromium(steps) {
   const server = createServer((request, response) => {
     const path = new URL(request.url, "http://site").pathname.replace(/\/$/, "/index.html")
@@ -139,9 +155,10 @@ export async function in_chromium(steps) {
   )
   const exited = once(chromium, "exit")
   const browser = connect(chromium)
+  const open = options => open_tab(browser, `http://127.0.0.1:${server.address().port}`, options)
   try {
     await Promise.race([
-      open_tab(browser, `http://127.0.0.1:${server.address().port}`).then(steps),
+      open().then(tab => steps(tab, open)),
       exited.then(() => Promise.reject(new Error("Chromium stopped, or ran out of time"))),
     ])
   } finally {

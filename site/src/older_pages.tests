@@ -1,0 +1,66 @@
+// Returning to a page that was left open. The top of playing.tests describes party 2. These tabs
+// load a page again on Back, so test/older_pages.mjs has the cases where it's still alive.
+import test_tabs { BrowserTab, css, wait }
+import ./playing {
+  arrive, beginning, button_text, first_book, next_guest, notices, open_later, open_topics, place,
+  play_evening, result, shown_hints, stall_for, standings, waiting_topics, welcome,
+}
+
+with test_tabs
+
+fn switch_tabs(from: BrowserTab, to: BrowserTab) {
+  from.hide()
+  to.show()
+}
+
+test "an older tab shows the hold that was left in another, and takes back none of its hints" {
+  (first, second) = (arrive(), open_later("/?party=2"))
+  switch_tabs(second, first)
+  first.key_down("space")
+  wait(13.5s)
+  switch_tabs(first, second)
+  expect notices(second) == [welcome] and open_topics(second).is_empty()
+  second.click("Job")
+  switch_tabs(second, first)
+  first.reload()
+  for tab in [first, second] {
+    expect button_text(tab) == "You were interrupted. Hold to go on “As I was saying…”"
+    expect standings(tab) == ["Drew 100%", "Blair ruled out", "Quinn ruled out", "Remy ruled out"]
+    expect shown_hints(tab).size == 4 and waiting_topics(tab).is_empty()
+  }
+}
+
+// Plays four guests in the first tab, and the fifth in a second, which is left at the report.
+fn end_in_second_tab(first: BrowserTab) -> BrowserTab {
+  play_evening(first, [0, 0, 0, 0])
+  first.hide()
+  second = open_later("/")
+  stall_for(second, 0s)
+  second.click("Read the report")
+  wait(1s)
+  second
+}
+
+test "an older tab doesn't reopen an evening that has ended, and the report stays where it is" {
+  first = arrive()
+  second = end_in_second_tab(first)
+  switch_tabs(second, first)
+  expect place(first) == beginning and standings(first) == first_book and notices(first).is_empty()
+  play_evening(first, [1])
+  switch_tabs(first, second)
+  expect second.texts(css(".score b, .best b")) == ["−260", "−260"]
+}
+
+test "once another party has begun, each tab goes on with its own" {
+  first = arrive()
+  first.hide()
+  second = open_later("/?party=3")
+  stall_for(second, 0s)
+  expect result(second) == "Evelyn Crumb! That’s the one! +100 charm"
+  next_guest(second)
+  switch_tabs(second, first)
+  stall_for(first, 13.5s)
+  expect result(first) == "Drew Mulberry! That’s the one! +76 charm"
+  switch_tabs(first, second)
+  expect place(second) == "100 charm, Aunt Prudence, 3 questions left"
+}
