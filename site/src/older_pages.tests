@@ -1,5 +1,6 @@
 // Returning to a page that was left open. The top of playing.tests describes party 2. These tabs
 // load a page again on Back, so test/older_pages.mjs has the cases where it's still alive.
+import random
 import test_tabs { BrowserTab, css, wait }
 import ./playing {
   arrive, beginning, button_text, first_book, next_guest, notices, open_later, open_topics, place,
@@ -63,4 +64,67 @@ test "once another party has begun, each tab goes on with its own" {
   expect result(first) == "Drew Mulberry! That’s the one! +76 charm"
   switch_tabs(first, second)
   expect place(second) == "100 charm, Aunt Prudence, 3 questions left"
+}
+
+fn showing(tab: BrowserTab) -> List<Text> {
+  tab.texts(
+    css(
+      ".score, .of-listener, .questions-left, .entry, .hints li, .reading, .hold, #verdict, .totals"
+    )
+  ) + waiting_topics(tab)
+}
+
+// Makes the same move in both tabs. It may leave a name hanging in the air, or the space bar down,
+// in which case it returns true.
+fn play_alike(tabs: [BrowserTab; 2], edit rng: random.Rng) -> Bool {
+  if tabs[0].count(css(".golden")) == 1 {
+    for tab in tabs { tab.click(css(".golden")) }
+    wait(600ms)
+    return false
+  }
+
+  topic = 1 + rng.below(6)
+  for tab in tabs {
+    tab.press("{topic}")
+    tab.key_down("space")
+  }
+
+  wait(500ms * rng.below(12))
+  if rng.below(3) == 0 { return true }
+  for tab in tabs { tab.key_up("space") }
+  if rng.below(3) > 0 { wait(1s) }
+  false
+}
+
+// The lone tab is in another browser, where no page is ever out of date.
+test "wherever the player goes on, it's as if there were one tab, which was reloaded" {
+  set_time_limit(120s)
+  var rng = random.new(each(0..2)), at = 0, reports = 0
+  tabs = [arrive(), open_later("/?party=2"), open_later("/?party=2")]
+  lone = arrive(browser: "lone")
+
+  // The last tab is in a window beside the others, so it's never hidden.
+  tabs[1].hide()
+  for _ in 0..30 {
+    is_held = play_alike([tabs[at], lone], edit rng)
+    (left, last_seen) = (tabs[at], showing(tabs[at]))
+    left.hide()
+    left.show()
+    if is_held { left.key_up("space") }
+    if at < 2 { left.hide() }
+    at = (at + 1 + rng.below(2)) % 3
+    if at < 2 { tabs[at].show() }
+    lone.reload()
+    if is_held { lone.key_up("space") }
+    wait(1s)
+    expect showing(tabs[at]) == showing(lone)
+    if left.count(css(".report")) == 1 {
+      reports += 1
+      left.show()
+      expect showing(left) == last_seen
+      left.reload()
+    }
+  }
+
+  expect reports > 0
 }
