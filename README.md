@@ -102,13 +102,29 @@ The brief in SPEC.md is loose, so these were decided here.
   party, and the old evening is dropped.
 - Opening the report ends the evening. After that, an invitation deals its party from the start, and
   a plain address deals a fresh one. The evening that "Another evening" begins is kept like any other.
-- A browser keeps one evening, that of the tab that was last opened or played in. A tab that's open
-  goes on with its own, and its report doesn't end another party's evening.
+- Returning to a page, by a tab, Back or Forward, does what a reload would if its evening has moved on
+  or ended elsewhere in the browser. That happens before anything can be played there. A window that
+  stays in view follows along, in silence. A page that's showing its report keeps it.
+- So until another party begins, no tab, Back or Forward takes back a name, a hint or an answer, or
+  reopens an ended evening.
+- A browser keeps one evening, that of the tab that was last opened or played in. If that's at another
+  party, an open tab goes on with its own, and its report doesn't end the other's evening.
 - If what was kept can't be read, or no way of playing leads to it, a new evening begins. If the
-  browser won't keep the evening, nothing is said, and the next load begins a new one.
+  browser won't keep the evening, nothing is said, each page goes on with its own, and the next load
+  begins a new one.
 - An evening with reloads between its guests ends with the same report and best score as without.
 - Nothing that's kept of an evening can stop the page from loading, or lose the best score or the
   choice of sound. If there's no room to save one of those, the kept evening is dropped to make some.
+
+### Limits
+
+- Once another party has begun in the browser, an open tab goes on with its own evening, even if that
+  had moved on or ended elsewhere. "Another evening" begins another party, and so does a plain address
+  after a report. If the tab's own party is then begun again, the tab joins that evening.
+- Loading another party's invitation drops the kept evening, even in an old tab.
+- A browser that's killed can lose what was last saved, including a new best score.
+- At 568 by 320, the stranger's name tag can cover the end of a reply.
+- The chart's titles are dim in a dark high-contrast theme.
 
 ## What's proved
 
@@ -178,12 +194,18 @@ Keeping your place, which is done with a *bookmark* of the party's number and wh
   guest, time, hints, questions, names and charm. A bookmark that no way of playing leads to is refused.
 - With a good bookmark, play begins at that evening with nothing held, unless the invitation is to
   another party. Otherwise a new evening begins, at the invitation's party if there is one.
-- Once a bookmark has been read, bringing it back can't panic, except in the dealing, as a new evening could.
+- An open page catches up just when the browser holds something new for its party, which is a good
+  bookmark or the evening's end. It then has that bookmark's evening or a new one, with nothing held. A
+  report never catches up, and nor does a page whose evening the browser didn't keep.
+- Once a bookmark has been read as the page loads, bringing it back can't panic, except in the dealing,
+  as a new evening could.
 
 A few claims cover all of the page's code too, including any that's added later:
 
-- A new evening is only dealt as the page loads, or after the report. An old one is only brought back
-  as the page loads, by playing its moves again.
+- A new evening is only dealt as the page loads or catches up, or after the report. An old one is only
+  brought back as the page loads or catches up, by playing its moves again.
+- Taking hold, letting go, choosing, going on and saving your place each come after a check that found
+  nothing to catch up with.
 - Apart from that, time passes only in the task that runs during a hold, by at most half a second at
   once. Letting go always goes through `lift_key`, `lift_pointer` or `toggle_hold`, and choosing a
   question through `Play.choose`, which keeps the count.
@@ -192,10 +214,9 @@ A few claims cover all of the page's code too, including any that's added later:
 
 ### Where the proofs stop
 
-- **Nothing proves that you come back to your latest place.** Saving the bookmark, reading it back and
-  reading the invitation are only tested. An older tab, the Back button or a browser that was killed can
-  bring back an earlier place, which takes back the names, hints and answers since. A killed browser
-  can lose a new best score too. REVIEWS.md has the cases.
+- **Nothing proves that you come back to your latest place.** Saving the bookmark, reading it back,
+  remembering what was last read, noticing that you've returned and reading the invitation are only
+  tested. "Limits" says when an earlier place can still come back.
 - No claim can say what the page draws, such as the button's name or the chart's lines, or which press
   runs which code. Both are only tested. So are the clock's speed, the half second that guests take
   to walk in, and that only a real release calls those three functions.
@@ -231,6 +252,8 @@ A few claims cover all of the page's code too, including any that's added later:
 - That the browser keeps the bookmark and gives it back: at each verdict and guest, in mid-hold, by each
   kind of address and with two tabs, and that the report ends it. One evening with nine reloads is
   compared with the same evening without, by its report and its best score.
+- That an older page catches up. Sixty random turns among three tabs are compared with one tab that's
+  reloaded, and a script in test/ goes Back and Forward to pages that Chromium has kept alive.
 - That unreadable text, up to 5 MB of it, begins a new evening and leaves the best score and the sound
   alone, and that the game plays when storage is full or refused. No real phone has been tried.
 - The notices' contrast and place, and every order of two mouse buttons, by the scripts in test/.
@@ -243,9 +266,10 @@ A few claims cover all of the page's code too, including any that's added later:
 In site/src, rules/ has no vars or views, game.stet has the state, words/ has the script, art/ draws the
 people and the room, and play/ and report/ are the two screens. The state is one `Play`, from
 rules/play.stet, and the page's own claims are at the top of app.stet. saved.stet keeps the best score
-and the sound under one key, and the evening under another, as a `Bookmark` of what the player did.
+and the sound under one key, and the evening under another, as a `Bookmark` of what the player did,
+or an `Ending` once the report is open.
 The scripts in test/ are JavaScript, since a page test can't read a color, refuse the clipboard or all
-storage, or press two mouse buttons.
+storage, go back to a page that's still alive, or press two mouse buttons.
 
 It uses Stet's look, icons, dialog, tabs, toasts and data table, and widgets/shortcuts for the keys 1 to
 4. That can't serve the hold, since it hears a key's press but not its release, and its key caps are left

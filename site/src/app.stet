@@ -15,6 +15,7 @@ import ./rules/bookmark { Bookmark }
 import ./rules/deal
 import ./rules/introduction { Introduction }
 import ./rules/play { Play }
+import ./saved
 import ./sound
 
 const config = site.Config { base: "./" }
@@ -22,10 +23,20 @@ const config = site.Config { base: "./" }
 // These cover every handler, action and task on the page, including any that's added later.
 
 // An evening is only dealt as the page loads, or once the last one is over, and is only brought
-// back as the page loads.
-claim never uses Play.new except [game.play, Play.start_another]
+// back as the page loads or catches up with another.
+claim never uses Play.new except [game.play, Play.start_another, Play.catch_up]
 claim never uses Play.arrive except [game.play]
-claim never uses Bookmark.replay except [Play.arrive]
+claim never uses Play.catch_up except [game.catch_up]
+claim never uses Bookmark.replay except [Play.arrive, Play.catch_up]
+
+// No move is made, and no place is saved, until the page has found that it's up to date.
+claim before Play.take_hold(_, _) { Play.catch_up returned false }
+claim before Play.let_go(_, _) { Play.catch_up returned false }
+claim before Play.choose(_, _) { Play.catch_up returned false }
+claim before Play.move_on(_) { Play.catch_up returned false }
+claim before Play.go_home(_) { Play.catch_up returned false }
+claim before saved.keep_evening(_) { Play.catch_up returned false }
+claim before saved.end_evening(_) { Play.catch_up returned false }
 
 // Letting go goes through the functions for a key or a pointer coming up or a bare click, and only
 // the task that runs during a hold passes time.

@@ -289,10 +289,9 @@ test "a browser that won't keep the evening says nothing, and never comes back t
 test "a tab that's only left open or closed doesn't put back its older place" {
   set_time_limit(120s)
   (idle, busy) = (arrive(), arrive())
-  play_evening(busy, [13, 9])
-  expect place(idle) == beginning
   idle.hide()
-  idle.show()
+  play_evening(busy, [13, 9])
+  if each(false, true) { idle.show() }
   idle.close()
   busy.reload()
   expect place(busy) == "162 charm, Your boss, 3 questions left"

@@ -15,6 +15,12 @@ pub type Phase = waiting | stalling | interrupted | blurting | right | wrong
 // Change this only by its methods, whose claims keep the rules. Don't assign to it.
 var play = Play.arrive(saved.bookmark(), invited_party(), random_party())
 
+// What the browser held of the evening when this page last read or wrote it.
+var known = saved.kept()
+
+// The page has caught up with another, and hasn't been played in since.
+pub var is_following = false
+
 pub live evening = @play.evening
 pub live is_over = @play.is_over
 pub live grip = @play.grip
@@ -58,7 +64,11 @@ pub live charm = @outcomes.sum(past => past.release.charm)
 
 fn invited_party() -> Party? { Party.of(try (try router.query("party")).to_int()) }
 
-task explain_arrival {
+task greet { explain_arrival() }
+
+action explain_arrival() {
+  skip if running
+
   is_smudged = router.query("party") is not none and invited_party() is none
   if not @evening.is_untouched() {
     // Only the newest notice shows, so this has to outlast the other.
@@ -68,17 +78,57 @@ task explain_arrival {
   if is_smudged {
     toasts.show("That invitation is smudged, so this is a different party.", kind: :warning)
   }
+
+  // A window beside the one that's being played in catches up every second, and one notice will do.
+  if not @evening.is_untouched() { await sleep(5s) }
 }
 
 fn random_party() -> Party { 1 + Random.below(party_count) }
 
-pub fn take_hold(by: Grip) { @play.take_hold(by) }
-
-pub fn let_go(by: Grip) {
-  if @play.let_go(by) { hush() }
+// Returns true if the evening had moved on or ended in another page, and this one now shows that.
+fn catch_up() -> Bool {
+  kept = saved.kept()
+  if not @play.catch_up(@known, kept, invited_party(), random_party()) { return false }
+  @known = kept
+  @is_following = true
+  hush.stop()
+  explain_arrival()
+  true
 }
 
-pub fn choose(topic: Topic) { @play.choose(topic) }
+// A hidden or frozen page waits until the player is back. Like a reload, it keeps a new evening.
+task notice_returning {
+  loop {
+    await Window.wait_for(["focus", "pageshow", "visibilitychange"])
+    if Window.is_visible() and catch_up() { keep_evening() }
+  }
+}
+
+// This saves nothing, so a window that's only in view never begins another party in the browser.
+task follow_other_pages {
+  loop {
+    await Window.wait_for(["storage"])
+    if Window.is_visible() { _ = catch_up() }
+  }
+}
+
+// A move that was made on a page that's out of date does nothing but bring it up to date.
+fn may_play() -> Bool {
+  @is_following = catch_up()
+  not @is_following
+}
+
+pub fn take_hold(by: Grip) {
+  if may_play() { @play.take_hold(by) }
+}
+
+pub fn let_go(by: Grip) {
+  if @grip == by and may_play() and @play.let_go(by) { hush() }
+}
+
+pub fn choose(topic: Topic) {
+  if may_play() { @play.choose(topic) }
+}
 
 // The name hangs in the air for a moment before anyone reacts.
 action hush() {
@@ -88,7 +138,7 @@ action hush() {
 }
 
 pub fn move_on() {
-  if @play.move_on() { change_scene() }
+  if may_play() and @play.move_on() { change_scene() }
 }
 
 // The player may never open the report, so this doesn't wait for it.
@@ -101,13 +151,20 @@ task keep_best_score {
 // Hints and awkwardness only change on a whole second, so a hold needn't be saved at every frame.
 // Leaving the page pauses it, which saves the rest.
 task keep_place {
+  run while not @is_following
   restart on @is_over, @phase, @evening.position, @introduction.question, @introduction.held / 1000
 
+  keep_evening()
+}
+
+fn keep_evening() {
+  if catch_up() { return }
   if @is_over { saved.end_evening(@evening.party) } else { saved.keep_evening(@evening) }
+  @known = saved.kept()
 }
 
 pub fn go_home() {
-  if @play.go_home() { change_scene() }
+  if may_play() and @play.go_home() { change_scene() }
 }
 
 pub fn start_another() {

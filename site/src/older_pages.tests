@@ -3,8 +3,9 @@
 import random
 import test_tabs { BrowserTab, css, wait }
 import ./playing {
-  arrive, beginning, button_text, first_book, next_guest, notices, open_later, open_topics, place,
-  play_evening, result, shown_hints, stall_for, standings, waiting_topics, welcome,
+  arrive, beginning, button_text, evening_key, first_book, next_guest, notices, open_later,
+  open_topics, place, play_evening, result, shown_hints, stall_for, standings, waiting_topics,
+  welcome,
 }
 
 with test_tabs
@@ -64,6 +65,78 @@ test "once another party has begun, each tab goes on with its own" {
   expect result(first) == "Drew Mulberry! That’s the one! +76 charm"
   switch_tabs(first, second)
   expect place(second) == "100 charm, Aunt Prudence, 3 questions left"
+}
+
+test "the end of another party's evening doesn't end this one" {
+  first = arrive()
+  play_evening(first, [1])
+  first.hide()
+  second = open_later("/?party=3")
+  play_evening(second, [0, 0, 0, 0, 0])
+  switch_tabs(second, first)
+  expect place(first) == "−11 charm, Aunt Prudence, 3 questions left"
+}
+
+test "after the report, a plain address has a fresh party, which is only kept on returning to it" {
+  set_time_limit(120s)
+  first = arrive()
+  (hidden, beside) = (open_later("/"), open_later("/"))
+  hidden.hide()
+  second = end_in_second_tab(first)
+  expect place(beside) == beginning and standings(beside) != first_book
+  expect second.stored(:local, evening_key) == `{"ended_party":2}`
+  switch_tabs(second, hidden)
+  book = hidden.texts(css(".entry"))
+  expect place(hidden) == beginning and standings(hidden) != first_book
+  hidden.reload()
+  expect hidden.texts(css(".entry")) == book
+}
+
+test "a window that's in view follows the one that's played in, with one notice" {
+  (tab, beside) = (arrive(), open_later("/"))
+  tab.key_down("space")
+  wait(4.5s)
+  expect standings(beside) == ["Quinn 38%", "Remy 38%", "Blair 13%", "Drew 13%"]
+  beside.click("Dismiss")
+  expect notices(beside).is_empty() and button_text(tab) == "Let go to say “Quinn Abara!”"
+}
+
+test "a move on a page that never heard the news only brings it up to date" {
+  set_time_limit(120s)
+  (guests, target) = each((0, css(".hold")), (0, "Job"), (1, "Next guest"), (5, "Read the report"))
+  tab = arrive()
+  for position in 0..guests {
+    if position > 0 { next_guest(tab) }
+    stall_for(tab, 0s)
+  }
+
+  later = `{"party":2,"turns":[{"held":13500,"is_said":true},{"held":0,"is_said":false}]}`
+  tab.store(:local, evening_key, later, is_heard: false)
+  tab.click(target)
+  wait(1s)
+  expect place(tab) == "76 charm, Aunt Prudence, 3 questions left"
+  expect tab.stored(:local, evening_key) == later and waiting_topics(tab).is_empty()
+}
+
+test "a page goes on with its own evening if the browser has lost it, or holds nonsense" {
+  tab = arrive()
+  play_evening(tab, [1])
+  unplayable = `{"party":2,"turns":[{"held":32000,"is_said":false}]}`
+  tab.store(:local, evening_key, each(none, some("nonsense"), some(unplayable)))
+  switch_tabs(tab, tab)
+  expect place(tab) == "−11 charm, Aunt Prudence, 3 questions left"
+}
+
+test "a page whose evening found no room isn't sent back by an older one" {
+  (older, newer) = (arrive(), open_later("/"))
+  older.hide()
+  newer.set_storage_full(true)
+  play_evening(newer, [1])
+  newer.set_storage_full(false)
+  switch_tabs(newer, older)
+  older.click("Job")
+  switch_tabs(older, newer)
+  expect place(newer) == "−11 charm, Aunt Prudence, 3 questions left"
 }
 
 fn showing(tab: BrowserTab) -> List<Text> {

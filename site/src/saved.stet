@@ -1,7 +1,7 @@
 // What the browser keeps from one visit to the next.
 import json { Json }
 import storage
-import ./rules/bookmark { Bookmark }
+import ./rules/bookmark { Bookmark, Ending, Kept }
 import ./rules/evening { Evening, Party }
 
 data Saved { best_charm: Int? = none, is_muted: Bool = false }
@@ -23,8 +23,8 @@ pub fn record_evening(evening: Evening) {
 // If the evening has taken the last of the room, it gives way.
 fn save(change: pure fn(edit Saved)) {
   @slot.change(change)
-  if not @slot.has_failed or bookmark() is none { return }
-  drop_bookmark()
+  if not @slot.has_failed or kept() is none { return }
+  drop_evening()
   @slot.change(change)
 }
 
@@ -36,14 +36,21 @@ pub fn bookmark() -> Bookmark? {
   json.try_decode<Bookmark>(try Storage.get(:local, evening_key))
 }
 
-// If there's no room, the older bookmark goes too, since it would take back what has happened.
-pub fn keep_evening(evening: Evening) {
-  if not Storage.set(:local, evening_key, json.encode(Bookmark(evening))) { drop_bookmark() }
+pub fn kept() -> Kept? {
+  if bookmark() is some(found) { return :bookmark(found) }
+  :ending(try json.try_decode<Ending>(try Storage.get(:local, evening_key)))
 }
+
+pub fn keep_evening(evening: Evening) { keep(json.encode(Bookmark(evening))) }
 
 // Another tab may have gone to another party since, and that evening isn't over.
 pub fn end_evening(party: Party) {
-  if bookmark()?.party == party { drop_bookmark() }
+  if (bookmark()?.party else party) == party { keep(json.encode(Ending { ended_party: party })) }
 }
 
-fn drop_bookmark() { _ = Storage.set(:local, evening_key, none) }
+// If there's no room, the older bookmark goes too, since it would take back what has happened.
+fn keep(text: Str) {
+  if not Storage.set(:local, evening_key, text) { drop_evening() }
+}
+
+fn drop_evening() { _ = Storage.set(:local, evening_key, none) }

@@ -58,7 +58,7 @@ fn tune(pitches: [Int], beat: F64) -> List<Note> {
 }
 
 fn play(notes: [Note], loudness: F64) {
-  if saved.is_muted { return }
+  if saved.is_muted or game.is_following { return }
   context = @audio else return
   var start = context.current_time
   for note in notes {

@@ -102,7 +102,7 @@ test "the report says when the next hint would have misled" {
 }
 
 test "two tabs that play at once keep the better of their evenings" {
-  (better, worse) = (arrive(), arrive())
+  (better, worse) = (arrive(), arrive(address: "/?party=15"))
   for position in 0..5 {
     better.key_down("space")
     worse.key_down("space")

@@ -15,6 +15,13 @@ Turn is Json
 pub data Bookmark { party: Party, turns: List<Turn> } where 1 <= turns.size <= Listener.all.size
 Bookmark is Json { is_saved = true }
 
+// What's kept once the report has been opened, so that an older page can tell.
+pub data Ending { ended_party: Party }
+Ending is Json { is_saved = true }
+
+// What a browser holds of its one evening.
+pub type Kept = bookmark(Bookmark) | ending(Ending)
+
 pub spec fn Bookmark.marks(self, evening: Evening) -> Bool {
   @party == evening.party
     and @turns.size == evening.position + 1

@@ -1,5 +1,5 @@
 // The evening and the hold on the button. These methods are all that the page can do to them.
-import ./bookmark { Bookmark }
+import ./bookmark { Bookmark, Kept }
 import ./cards { Topic }
 import ./deal
 import ./evening { Evening, Party }
@@ -19,17 +19,17 @@ pub type Play {
   claim if @is_over { @evening.is_finished() }
   // These cover any method that's added later, too. Nothing else deals new strangers or leaves the
   // report, and nothing else says a name, passes time, shows a hint or changes a question.
-  claim every method except [start_another] {
+  claim every method except [start_another, catch_up] {
     @evening.follows(old @evening) and (@is_over or not old @is_over)
   }
-  claim every method except [start_another, let_go, stall, choose] {
+  claim every method except [start_another, catch_up, let_go, stall, choose] {
     @evening.introductions == old @evening.introductions
   }
 
 pub fn Play.new(party: Party) -> Play {
   claim result.is_fresh(party)
 
-  Play { evening: Evening(party), grip: none, is_over: false, is_changing_scene: false }
+  Play.at(Evening(party))
 }
 
 // How the page begins. `chance` is the party to deal if there's no evening to go back to, and no
@@ -52,10 +52,46 @@ pub fn Play.arrive(kept: Bookmark?, invited: Party?, chance: Party) -> Play {
   if kept is some(bookmark)
       and (invited else bookmark.party) == bookmark.party
       and bookmark.replay() is some(evening) {
-    return Play { evening, grip: none, is_over: false, is_changing_scene: false }
+    return Play.at(evening)
   }
 
   Play(invited else chance)
+}
+
+// Does what a reload would if the evening has moved on or ended in another page, and returns true.
+// `known` is what the browser held when this page last looked, and none if it didn't keep the evening.
+pub fn Play.catch_up(edit self, known: Kept?, kept: Kept?, invited: Party?, chance: Party) -> Bool {
+  spec party = old @evening.party
+  claim result
+    == (not old @is_over and known is not none and kept != known and match kept {
+      some(:bookmark(bookmark)) =>
+        bookmark.party == party and any latest: Evening { bookmark.marks(latest) }
+      some(:ending(ending)) => ending.ended_party == party
+      none => false
+    })
+
+  claim if result { @grip is none and not @is_over } else { self == old self }
+  claim if result and kept is some(:ending(_)) { @is_fresh(invited else chance) }
+  claim if result and kept is some(:bookmark(bookmark)) {
+    every latest: Evening {
+      if bookmark.marks(latest) { @evening == latest }
+    }
+  }
+
+  if @is_over or known is none or kept == known { return false }
+  match kept {
+    some(:bookmark(bookmark)) if bookmark.party == @evening.party =>
+      self = Play.at(bookmark.replay() else return false)
+    some(:ending(ending)) if ending.ended_party == @evening.party =>
+      self = Play(invited else chance)
+    else => return false
+  }
+
+  true
+}
+
+fn Play.at(take evening: Evening) -> Play {
+  Play { evening, grip: none, is_over: false, is_changing_scene: false }
 }
 
 spec fn Play.is_fresh(self, party: Party) -> Bool {
