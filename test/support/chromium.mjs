@@ -69,6 +69,7 @@ async function open_tab(browser, origin, { keeps_evening = false } = {}) {
   }
 
   const tab = {
+    browser,
     send,
     // Calls a function in the page.
     async run(code, ...values) {
@@ -139,7 +140,7 @@ async function open_tab(browser, origin, { keeps_evening = false } = {}) {
 
 // Serves the site, and gives `steps` a tab and a way to open more. Everything is stopped afterward, or
 // after five minutes.
-export async function in_chromium(steps) {
+export async function in_chromium(steps, flags = []) {
   const server = createServer((request, response) => {
     const path = new URL(request.url, "http://site").pathname.replace(/\/$/, "/index.html")
     response.setHeader("content-type", types[extname(path)] ?? "image/svg+xml")
@@ -150,7 +151,7 @@ export async function in_chromium(steps) {
   const profile = mkdtempSync(join(tmpdir(), "chromium-"))
   const chromium = spawn(
     process.env.CHROME_PATH ?? process.env.CHROME ?? "chromium",
-    ["--headless", "--no-sandbox", "--mute-audio", "--remote-debugging-pipe", `--user-data-dir=${profile}`],
+    ["--headless", "--no-sandbox", "--mute-audio", "--remote-debugging-pipe", `--user-data-dir=${profile}`, ...flags],
     { stdio: ["ignore", "ignore", "ignore", "pipe", "pipe"], timeout: 300_000 },
   )
   const exited = once(chromium, "exit")
