@@ -5,6 +5,37 @@ import assert from "node:assert/strict"
 import { in_chromium } from "./support/chromium.mjs"
 import { flags, voice_control } from "./support/voice_control.mjs"
 
+// This runs in the page.
+function send_events(names, detail) {
+  for (const name of names) {
+    const Kind = name.startsWith("pointer") ? PointerEvent : MouseEvent
+    document.querySelector(".hold").dispatchEvent(new Kind(name, { bubbles: true, cancelable: true, detail, pointerId: 1 }))
+  }
+}
+
+// Each takes the tab, and presses and releases the hold button once.
+const ways = {}
+
+// A tool may leave out any part of what a mouse sends, and may or may not count its click.
+for (const names of [
+  "click",
+  "mousedown mouseup click",
+  "pointerdown pointerup",
+  "pointerdown pointerup click",
+  "pointerdown mousedown pointerup mouseup click",
+  "pointerdown pointerup mousedown mouseup click",
+]) {
+  for (const detail of [0, 1]) ways[`${names}, counted ${detail}`] = tab => tab.run(send_events, names.split(" "), detail)
+}
+
+ways.mouse = tab => tab.click(".hold")
+for (const [key, code, text] of [[" ", "Space", " "], ["Enter", "Enter", "\r"]]) {
+  ways[code] = async tab => {
+    await tab.send("Input.dispatchKeyEvent", { type: "keyDown", key, code, text })
+    await tab.send("Input.dispatchKeyEvent", { type: "keyUp", key, code })
+  }
+}
+
 await in_chromium(async tab => {
   const say = await voice_control(tab)
 
@@ -14,6 +45,21 @@ await in_chromium(async tab => {
   await tab.wait(1000)
   assert.deepEqual(await tab.texts(".blurt, #verdict strong"), ["Blair Tuppence!", "Wrong name. −10 charm"])
 
+  // Any way starts a hold, and any way ends it.
+  await tab.run(() => localStorage.setItem("dear-friend", '{"is_muted":true,"stalls_by_click":true}'))
+  for (const way of Object.keys(ways)) {
+    for (const [first, second] of [[way, way], [way, "click, counted 1"], ["mouse", way]]) {
+      await tab.visit("/?party=2")
+      await ways[first](tab)
+      await tab.wait(1500)
+      assert.deepEqual(await tab.texts(".hold > *"), ["Click again to say", "“Quinn Abara!”"], `${first} doesn't stall`)
+      await ways[second](tab)
+      await tab.wait(100)
+      assert.deepEqual(await tab.texts(".hold > *"), ["You said", "“Quinn Abara!”"], `${second} doesn't end ${first}`)
+    }
+  }
+
+  await tab.run(() => localStorage.clear())
   await tab.visit("/?party=2")
   await say("How to play")
   await tab.wait(100)
