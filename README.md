@@ -34,19 +34,23 @@ The brief in SPEC.md is loose, so these were decided here.
   waiting words and look until then, and a press that outlasts it becomes a hold.
 - A canceled touch, leaving the window or opening the help only pauses the introduction.
 - The same party, held for the same times, gives the same names and charm by mouse, finger, key or
-  click.
+  click, and with the help's switch on or off.
 - Only a mouse's main button holds and lets go, whatever its others are doing.
-- A click with no press before it, which is what voice control sends, starts a hold, and the next such
+- A *bare click*, with no press before it, as some tools send, starts a hold, and the next such
   click lets go. Meanwhile the button reads "Click again to say". It's a hold like any other, and only
   what took hold can let go. While guests walk in, such a click does nothing. The click that follows
   a press of a mouse, finger or key never starts or ends a hold.
+- The help has a switch, "Click to stall, click again to say", which is off at first. While it's on, each
+  press and release of the hold button by mouse, finger, key or tool is one bare click. That counts at
+  the release, unless the press was interrupted, and the button asks for a click in place of a hold.
+  While it's off, the verdict for letting go before the first hint points to the help.
 - The space bar holds the button unless another control has the focus. Clicking the sound or the
   help doesn't take the focus.
 - "Another evening" does nothing in the report's first half second, to forgive a double click.
 - "Seconds stalled" adds up the holds, and then rounds down once.
 - "One more hint" means letting go at the moment when the next hint would have come.
 - `?party=2` always deals the same evening, which is how "Challenge a friend" works. The browser keeps
-  your choice of sound, and your best score from the moment that the fifth name is said. A
+  your choice of sound, the switch, and your best score from the moment that the fifth name is said. A
   replayed party counts as a best score too.
 - If the address has a `party` that's empty, or isn't a number from 1 to 999999, it counts as no
   invitation, and a notice says that it's smudged. "Another evening" drops an invitation from the
@@ -113,14 +117,16 @@ The brief in SPEC.md is loose, so these were decided here.
   browser won't keep the evening, nothing is said, each page goes on with its own, and the next load
   begins a new one.
 - An evening with reloads between its guests ends with the same report and best score as without.
-- Nothing that's kept of an evening can stop the page from loading, or lose the best score or the
-  choice of sound. If there's no room to save one of those, the kept evening is dropped to make some.
+- Nothing that's kept of an evening can stop the page from loading, or lose the best score, the choice
+  of sound or the switch. If there's no room to save one of those, the kept evening is dropped to make some.
 
 ### Limits
 
 - Once another party has begun in the browser, an open tab goes on with its own evening, even if that
   had moved on or ended elsewhere. "Another evening" begins another party, and so does a plain address
   after a report. If the tab's own party is then begun again, the tab joins that evening.
+- The page can't be sure what pressed the button. With the switch off, a tool that sends a whole press
+  and release, as Chromium's accessibility interface does for voice control, says a name at once.
 - Loading another party's invitation drops the kept evening, even in an old tab.
 - A browser that's killed can lose what was last saved, including a new best score.
 - At 568 by 320, the stranger's name tag can cover the end of a reply.
@@ -207,7 +213,7 @@ A few claims cover all of the page's code too, including any that's added later:
 - Taking hold, letting go, choosing, going on and saving your place each come after a check that found
   nothing to catch up with.
 - Apart from that, time passes only in the task that runs during a hold, by at most half a second at
-  once. Letting go always goes through `lift_key`, `lift_pointer` or `toggle_hold`, and choosing a
+  once. Letting go always goes through `lift_key`, `lift_pointer` or `click`, and choosing a
   question through `Play.choose`, which keeps the count.
 - So no view can find out a stranger, a hint or an answer early by dealing the party again, or by
   playing on in a copy.
@@ -257,7 +263,9 @@ A few claims cover all of the page's code too, including any that's added later:
 - That unreadable text, up to 5 MB of it, begins a new evening and leaves the best score and the sound
   alone, and that the game plays when storage is full or refused. No real phone has been tried.
 - The notices' contrast and place, and every order of two mouse buttons, by the scripts in test/.
-  Bare clicks are made by the tests, and no real voice control has been tried.
+- That each press and release is one click while the switch is on, and that the same holds then bring
+  the same names and charm. A script tries 15 ways of pressing, and Chromium's own accessibility
+  interface. No real voice control has been tried.
 - The sound is only tested to play without an error. Nobody has listened to it, and nothing checks
   that a stranger's remark suits its facts.
 
@@ -265,11 +273,11 @@ A few claims cover all of the page's code too, including any that's added later:
 
 In site/src, rules/ has no vars or views, game.stet has the state, words/ has the script, art/ draws the
 people and the room, and play/ and report/ are the two screens. The state is one `Play`, from
-rules/play.stet, and the page's own claims are at the top of app.stet. saved.stet keeps the best score
-and the sound under one key, and the evening under another, as a `Bookmark` of what the player did,
+rules/play.stet, and the page's own claims are at the top of app.stet. saved.stet keeps the best score,
+the sound and the switch under one key, and the evening under another, as a `Bookmark` of what the player did,
 or an `Ending` once the report is open.
 The scripts in test/ are JavaScript, since a page test can't read a color, refuse the clipboard or all
-storage, go back to a page that's still alive, or press two mouse buttons.
+storage, go back to a page that's still alive, use the accessibility interface, or press two mouse buttons.
 
 It uses Stet's look, icons, dialog, tabs, toasts and data table, and widgets/shortcuts for the keys 1 to
 4. That can't serve the hold, since it hears a key's press but not its release, and its key caps are left

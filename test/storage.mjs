@@ -57,7 +57,7 @@ await in_chromium(async tab => {
   await tab.run(fill_storage)
   await tab.click("[aria-label=Sound]")
   await tab.wait(100)
-  assert.equal(await tab.run(() => localStorage.getItem("dear-friend")), '{"best_charm":290,"is_muted":false}')
+  assert.equal(await tab.run(() => localStorage.getItem("dear-friend")), '{"best_charm":290,"is_muted":false,"stalls_by_click":false}')
   assert.deepEqual(await tab.texts("[role=alert]:not(:empty), .toast"), [])
 
   await tab.send("Page.addScriptToEvaluateOnNewDocument", { source: `(${refuse_storage})()` })

@@ -40,7 +40,7 @@ claim before saved.end_evening(_) { Play.catch_up returned false }
 
 // Letting go goes through the functions for a key or a pointer coming up or a bare click, and only
 // the task that runs during a hold passes time.
-claim never uses Play.let_go except [lift_key, hold_button.lift_pointer, hold_button.toggle_hold]
+claim never uses Play.let_go except [lift_key, hold_button.lift_pointer, hold_button.click]
 claim never uses Play.stall except [game.keep_talking]
 
 // Nothing finds out a stranger or a hint early, by dealing the party again or playing on in a copy.
@@ -90,4 +90,4 @@ fn press(event: KeyEvent) {
   }
 }
 
-fn lift_key(event: KeyEvent) { game.let_go(:key(event.key)) }
+fn lift_key(event: KeyEvent) { game.lift(:key(event.key)) }

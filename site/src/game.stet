@@ -21,6 +21,9 @@ var known = saved.kept()
 // The page has caught up with another, and hasn't been played in since.
 pub var is_following = false
 
+// While the help's switch is on, these are down on the hold button, and each will be a click.
+var presses = Set<Grip>()
+
 pub live evening = @play.evening
 pub live is_over = @play.is_over
 pub live grip = @play.grip
@@ -91,6 +94,7 @@ fn catch_up() -> Bool {
   if not @play.catch_up(@known, kept, invited_party(), random_party()) { return false }
   @known = kept
   @is_following = true
+  @presses.clear()
   hush.stop()
   explain_arrival()
   true
@@ -118,11 +122,23 @@ fn may_play() -> Bool {
   not @is_following
 }
 
-pub fn take_hold(by: Grip) {
+pub fn press(by: Grip) {
+  if saved.stalls_by_click { @presses.add(by) } else { take_hold(by) }
+}
+
+pub fn lift(by: Grip) {
+  if @presses.swap_remove(by) { toggle_hold() } else { let_go(by) }
+}
+
+pub fn toggle_hold() {
+  if @is_held_by_click { let_go(:click) } else { take_hold(:click) }
+}
+
+fn take_hold(by: Grip) {
   if may_play() { @play.take_hold(by) }
 }
 
-pub fn let_go(by: Grip) {
+fn let_go(by: Grip) {
   if @grip == by and may_play() and @play.let_go(by) { hush() }
 }
 
@@ -181,14 +197,19 @@ pub fn start_another() {
 action change_scene() {
   restart if running
 
+  @presses.clear()
   @play.set_changing_scene(true)
   await sleep(500ms)
   @play.set_changing_scene(false)
 }
 
-pub fn interrupt() { @play.interrupt() }
+pub fn interrupt() {
+  @presses.clear()
+  @play.interrupt()
+}
 
 pub fn lose_hold(by: Grip) {
+  _ = @presses.swap_remove(by)
   if @play.grip == by { interrupt() }
 }
 

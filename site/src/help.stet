@@ -3,6 +3,7 @@ import ./rules/encounter { right_name_charm }
 import ./rules/evening { question_count }
 import ./rules/listeners { Listener }
 import ./rules/timing
+import ./saved
 
 pub view Help(on.close) {
   <dialog.Dialog aria-label="How to play" on.close={on.close()}>
@@ -39,9 +40,21 @@ pub view Help(on.close) {
         "Awkwardness grows every second, and comes off your charm either way. "
         "After {timing.breath_ms / 1000} seconds your breath runs out, and the name comes out with it."
       </p>
-      <p>
-        "With voice control, or another tool that only clicks, click the button once to stall and again to say the name."
-      </p>
+      <div>
+        <p id="click-advice">
+          "If you can’t hold, as with voice control or another tool that only clicks, turn this on."
+        </p>
+        <label>
+          <input
+            type="checkbox"
+            role="switch"
+            aria-describedby="click-advice"
+            checked={saved.stalls_by_click}
+            on.change={saved.set_stalls_by_click(checked)}
+          />
+          "Click to stall, click again to say"
+        </label>
+      </div>
       <p>
         "If you reload the page, or come back later in this browser, your evening is still there."
       </p>

@@ -23,7 +23,7 @@ test "opening the help pauses a click's hold, and another click takes it up agai
   wait(3s)
   tab.fire_event("How to play", "click")
   wait(40s)
-  expect tab.has_text(role(:dialog), "click the button once to stall and again to say the name.")
+  expect tab.has_text(role(:dialog), "If you can’t hold, as with voice control")
   tab.click("Back to the party")
   expect tab.texts(css(".hold strong")) == ["“As I was saying…”"]
   bare_click(tab)

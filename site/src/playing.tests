@@ -50,8 +50,17 @@ pub fn standings(tab: BrowserTab) -> List<Text> {
 
 pub fn button_text(tab: BrowserTab) -> Text { tab.texts(css(".hold > *")).join(" ") }
 
-// A click with no press before it, as voice control sends.
+// A click with no press before it, as some tools send.
 pub fn bare_click(tab: BrowserTab) { tab.fire_event(css(".hold"), "click") }
+
+pub const click_switch = "Click to stall, click again to say"
+
+pub fn flip_click_switch(tab: BrowserTab) {
+  tab.click("How to play")
+  tab.click(click_switch)
+  tab.click("Back to the party")
+  wait(1s)
+}
 
 // Holds the button for this long, lets go, and waits for the room to react.
 pub fn stall_for(tab: BrowserTab, time: Duration) {

@@ -4,15 +4,18 @@ import storage
 import ./rules/bookmark { Bookmark, Ending, Kept }
 import ./rules/evening { Evening, Party }
 
-data Saved { best_charm: Int? = none, is_muted: Bool = false }
+data Saved { best_charm: Int? = none, is_muted: Bool = false, stalls_by_click: Bool = false }
 Saved is Json
 
 live slot = storage.slot("dear-friend", Saved {})
 
 pub live best_charm = @slot.value.best_charm
 pub live is_muted = @slot.value.is_muted
+pub live stalls_by_click = @slot.value.stalls_by_click
 
 pub fn set_muted(muted: Bool) { save(it => it.is_muted = muted) }
+
+pub fn set_stalls_by_click(is_on: Bool) { save(it => it.stalls_by_click = is_on) }
 
 // Only an evening that's finished counts.
 pub fn record_evening(evening: Evening) {

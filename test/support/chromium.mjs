@@ -18,6 +18,7 @@ function stop_the_clock() {
   window.requestAnimationFrame = run => setTimeout(() => run(now))
   window.clearTimeout = window.cancelAnimationFrame = id => timers.delete(id)
   performance.now = () => now
+  Object.defineProperty(Event.prototype, "timeStamp", { get: () => now })
   window.pass = async ms => {
     for (const end = now + ms; now < end; ) {
       now = Math.min(now + 20, end)

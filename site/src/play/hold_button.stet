@@ -1,8 +1,12 @@
 // The button that stalls, and says the name.
 import browser
 import ../game
+import ../saved
 import ../sound
 import ./resting
+
+// When a pointer last came up, unless its click has come since.
+var lifted_at: F64? = none
 
 pub view HoldButton() {
   // A mouse or a finger sends a mouseup just before its click, and a tool that only clicks doesn't.
@@ -13,7 +17,7 @@ pub view HoldButton() {
     class.held={game.phase == :stalling}
     autofocus
     on.pointerdown={
-      if event.button == 0 { game.take_hold(:pointer(event.id)) }
+      if event.button == 0 { game.press(:pointer(event.id)) }
       resting.follow(event)
     }
     // Listening for moves also makes the button follow a pointer that slides off it.
@@ -33,13 +37,16 @@ pub view HoldButton() {
     // Some browsers click as the space bar comes up, even if its press was prevented.
     on.keyup={if event.key == " " { event.prevent_default() }}
     on.click={
-      if event.click_count == 0 or not @expects_click { toggle_hold() }
+      click(event, @expects_click)
       @expects_click = false
     }
   >
     match game.phase {
       :waiting => {
-        <small>"Press and hold, here or on the space bar"</small>
+        <small>
+          if saved.stalls_by_click { "Click to stall" } else { "Press and hold" }
+          ", here or on the space bar"
+        </small>
         <strong>"“This is my dear friend…”"</strong>
       }
       :stalling => {
@@ -49,7 +56,10 @@ pub view HoldButton() {
         <strong>"“{game.top.name}!”"</strong>
       }
       :interrupted => {
-        <small>"You were interrupted. Hold to go on"</small>
+        <small>
+          "You were interrupted. "
+          if saved.stalls_by_click { "Click to go on" } else { "Hold to go on" }
+        </small>
         <strong>"“As I was saying…”"</strong>
       }
       else => {
@@ -62,7 +72,7 @@ pub view HoldButton() {
 
 pub fn press_key(event: KeyEvent) {
   event.prevent_default()
-  if not event.repeat { game.take_hold(:key(event.key)) }
+  if not event.repeat { game.press(:key(event.key)) }
 }
 
 // While another of a mouse's buttons is down, the main one's press or release comes as a move.
@@ -72,12 +82,26 @@ fn change_main_button(event: PointerEvent) {
 
   // The other button may have gone down elsewhere, so the pointer isn't being followed yet.
   if document.query_selector(".hold") is some(button) { button.set_pointer_capture(event.id) }
-  game.take_hold(:pointer(event.id))
+  game.press(:pointer(event.id))
 }
 
-fn lift_pointer(event: PointerEvent) { game.let_go(:pointer(event.id)) }
+fn lift_pointer(event: PointerEvent) {
+  @lifted_at = event.time_stamp
+  game.lift(:pointer(event.id))
+}
 
-fn toggle_hold() {
+// A click that follows a press has been dealt with as that press.
+fn click(event: PointerEvent, follows_mouseup: Bool) {
+  lifted = @lifted_at.take()
+  follows_press = if saved.stalls_by_click {
+    // A tool may send any of a mouse's events, and a long touch sends no click, so this goes by
+    // time.
+    lifted is some(time) and event.time_stamp - time < 500.0
+  } else {
+    follows_mouseup and event.click_count > 0
+  }
+
+  if follows_press { return }
   sound.wake()
-  if game.is_held_by_click { game.let_go(:click) } else { game.take_hold(:click) }
+  game.toggle_hold()
 }

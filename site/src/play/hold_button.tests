@@ -1,5 +1,8 @@
 import test_tabs { BrowserTab, css, wait }
-import ../playing { arrive, bare_click, button_text, play_evening, stall_for, standings, verdict }
+import ../playing {
+  arrive, bare_click, button_text, click_switch, flip_click_switch, play_evening, result, stall_for,
+  standings, verdict,
+}
 
 with test_tabs
 
@@ -213,37 +216,40 @@ test "a click's hold ends with the last breath, and doesn't carry over to the ne
   expect button_text(tab) == "Click again to say “Ade Okafor!”"
 }
 
+fn press(tab: BrowserTab, way: Str) {
+  match way {
+    "mouse" => {
+      tab.hover(css(".hold"))
+      tab.pointer_down()
+    }
+    "finger" => tab.finger_down(css(".hold"), 40, 30)
+    "key" => tab.key_down("space")
+    else => bare_click(tab)
+  }
+}
+
+fn lift(tab: BrowserTab, way: Str) {
+  match way {
+    "mouse" => tab.pointer_up()
+    "finger" => tab.finger_up()
+    "key" => tab.key_up("space")
+    else => {}
+  }
+}
+
 // Each hold ends close to a hint or a second's tick, where a frame's difference would show.
-test "the same holds bring the same names and charm by mouse, finger, key or click" {
+test "the same holds bring the same names and charm by mouse, finger, key or click, with the switch on or off" {
   set_time_limit(120s)
-  way = each("mouse", "finger", "key", "click")
+  (way, is_on) = (each("mouse", "finger", "key", "click"), each(false, true))
   tab = arrive()
+  if is_on { flip_click_switch(tab) }
   var results = List<Text>()
   for held in [13.15s, 950ms] {
-    match way {
-      "mouse" => {
-        tab.hover(css(".hold"))
-        tab.pointer_down()
-        wait(held)
-        tab.pointer_up()
-      }
-      "finger" => {
-        tab.finger_down(css(".hold"), 40, 30)
-        wait(held)
-        tab.finger_up()
-      }
-      "key" => {
-        tab.key_down("space")
-        wait(held)
-        tab.key_up("space")
-      }
-      else => {
-        bare_click(tab)
-        wait(held)
-        bare_click(tab)
-      }
-    }
-
+    press(tab, way)
+    if is_on { lift(tab, way) }
+    wait(held)
+    if is_on or way == "click" { press(tab, way) }
+    lift(tab, way)
     wait(1s)
     results.append(tab.texts(css(".blurt, .score")))
     tab.click("Next guest")
@@ -251,4 +257,64 @@ test "the same holds bring the same names and charm by mouse, finger, key or cli
   }
 
   expect results == ["76 charm", "Drew Mulberry!", "46 charm", "Ade Okafor!"]
+}
+
+// `arrive` leaves only what an earlier version of the page could have kept.
+test "the switch is off at first, and is kept with the sound" {
+  tab = arrive()
+  for is_on in [false, true, false] {
+    tab.reload()
+    tab.click("How to play")
+    expect tab.is_checked(click_switch) == is_on
+    tab.click(click_switch)
+    expect tab.attribute("Sound", "aria-pressed") == "false"
+  }
+}
+
+test "with the switch on, a press of any length is one click, which counts as it's released" {
+  set_time_limit(120s)
+  way = each("mouse", "finger", "key")
+  tab = arrive()
+  flip_click_switch(tab)
+  press(tab, way)
+  wait(3s)
+  expect button_text(tab) == "Click to stall, here or on the space bar “This is my dear friend…”"
+  lift(tab, way)
+  wait(11.5s)
+  press(tab, way)
+  wait(2s)
+  expect button_text(tab) == "Click again to say “Drew Mulberry!”"
+  lift(tab, way)
+  wait(1s)
+  expect result(tab) == "Drew Mulberry! That’s the one! +76 charm"
+}
+
+test "with the switch on, a press that's interrupted is no click" {
+  set_time_limit(120s)
+  way = each("mouse", "finger", "key")
+  tab = arrive()
+  flip_click_switch(tab)
+  bare_click(tab)
+  wait(2s)
+  press(tab, way)
+  tab.hide()
+  tab.show()
+  lift(tab, way)
+  expect button_text(tab) == "You were interrupted. Click to go on “As I was saying…”"
+}
+
+test "with the switch on, nothing is a click while guests walk in, nor is the key that called them" {
+  set_time_limit(120s)
+  way = each("mouse", "finger", "key", "click")
+  tab = arrive()
+  flip_click_switch(tab)
+  for _ in 0..2 { tab.press("space") }
+  wait(1s)
+  expect verdict(tab)[1] == "You let go before the first hint. Keep holding next time."
+  tab.key_down("enter")
+  press(tab, way)
+  lift(tab, way)
+  wait(1s)
+  tab.key_up("enter")
+  expect tab.texts(css(".hold strong")) == ["“This is my dear friend…”"]
 }

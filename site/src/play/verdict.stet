@@ -3,6 +3,7 @@ import icons { Icon }
 import ../game
 import ../rules/introduction { Outcome }
 import ../rules/timing
+import ../saved
 import ../words/figures
 
 pub view Verdict(outcome: Outcome) {
@@ -32,7 +33,8 @@ fn explanation(outcome: Outcome) -> Text {
   (held, percent) = (outcome.release.held, outcome.release.percent)
   hints = timing.hints_by(held)
   if hints == 0 {
-    return "You let go before the first hint. Keep holding next time."
+    advice = if saved.stalls_by_click { "" } else { ", or see the help" }
+    return "You let go before the first hint. Keep holding next time{advice}."
   }
 
   if held == timing.breath_ms { return "You ran out of breath, {percent}% sure." }

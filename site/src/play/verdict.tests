@@ -35,8 +35,10 @@ test "a click blurts out the first name, and a double click does no more" {
   expect tab.texts(css(".score, .bubble, .of-stranger, .revealed"))
     == ["0 charm", "Blair Tuppence!", "? ? ?"]
   wait(1s)
-  expect verdict(tab)
-    == ["Wrong name. −10 charm", "You let go before the first hint. Keep holding next time."]
+  expect verdict(tab) == [
+    "Wrong name. −10 charm",
+    "You let go before the first hint. Keep holding next time, or see the help.",
+  ]
 }
 
 test "a key that's held past the last breath doesn't skip the verdict" {
