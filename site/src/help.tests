@@ -1,5 +1,7 @@
-import test_tabs { BoundingBox, css, role, wait }
-import ./playing { arrive, bare_click, button_text, is_inside, stall_for, standings, verdict }
+import test_tabs { BoundingBox, BrowserTab, css, role, wait }
+import ./playing {
+  arrive, bare_click, button_text, is_inside, result, stall_for, standings, verdict,
+}
 
 with test_tabs
 
@@ -84,4 +86,43 @@ test "the help fits a phone's width, and a laptop without scrolling" {
   tab.resize(320, 568)
   window = BoundingBox { x: 0.0, y: 0.0, width: 320.0, height: 568.0 }
   expect is_inside(tab.bounding_box(role(:dialog)), window)
+}
+
+// The middle of a box, measured from the page's corner.
+fn middle(tab: BrowserTab, box: BoundingBox) -> (F64, F64) {
+  page = tab.bounding_box(css(".page"))
+  (box.x + box.width / 2.0 - page.x, box.y + box.height / 2.0 - page.y)
+}
+
+// Taps the middle of a box, whatever is there.
+fn tap_at(tab: BrowserTab, box: BoundingBox) {
+  (x, y) = middle(tab, box)
+  tab.finger_down(css(".page"), x, y)
+  tab.finger_up()
+}
+
+test "a double tap on “Back to the party” says no name, and a tap a second later does" {
+  set_time_limit(120s)
+  (held, later) = each(
+    (0s, "Blair Tuppence! Wrong name. −10 charm"),
+    (13.5s, "Drew Mulberry! That’s the one! +76 charm"),
+  )
+  tab = arrive()
+  tab.resize(390, 664)
+  tab.set_reduced_motion(true)
+  tab.key_down("space")
+  wait(held)
+  tab.click("How to play")
+  tab.key_up("space")
+  before = tab.texts(css(".hold, .topic, .blurt"))
+  tab.focus("Back to the party")
+  button = tab.bounding_box("Back to the party")
+  tab.tap("Back to the party")
+  wait(200ms)
+  tap_at(tab, button)
+  wait(1s)
+  expect not tab.is_visible(role(:dialog)) and tab.texts(css(".hold, .topic, .blurt")) == before
+  tap_at(tab, button)
+  wait(1s)
+  expect result(tab) == later
 }
