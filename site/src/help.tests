@@ -1,6 +1,6 @@
 import test_tabs { BoundingBox, BrowserTab, css, role, wait }
 import ./playing {
-  arrive, bare_click, button_text, is_inside, result, stall_for, standings, verdict,
+  arrive, bare_click, button_text, is_inside, play_evening, result, stall_for, standings, verdict,
 }
 
 with test_tabs
@@ -125,4 +125,47 @@ test "a double tap on “Back to the party” says no name, and a tap a second l
   tap_at(tab, button)
   wait(1s)
   expect result(tab) == later
+}
+
+fn close_help(tab: BrowserTab, way: Str) {
+  tab.press_in("How to play", "enter")
+  match way {
+    "button" => tab.click("Back to the party")
+    "escape" => tab.press("escape")
+    else => {
+      tab.point_at(role(:dialog), -20, 20)
+      tab.pointer_down()
+      tab.pointer_up()
+    }
+  }
+
+  expect not tab.is_visible(role(:dialog))
+}
+
+fn state(tab: BrowserTab) -> List<Text> {
+  [tab.screen(), tab.stored(:local, "dear-friend") else "", tab.name_of(css(":focus"))]
+}
+
+// What lies under the help depends on the window, so this tries every control on each screen.
+test "for half a second after the help closes, no click or tap does anything" {
+  set_time_limit(120s)
+  (screen, way) = each(("party", "button"), ("verdict", "outside"), ("report", "escape"))
+  tab = arrive()
+  tab.resize(1280, 1400)
+  tab.set_reduced_motion(true)
+  if screen == "verdict" { stall_for(tab, 0s) }
+  if screen == "report" { play_evening(tab, [0, 0, 0, 0, 0]) }
+  for control in tab.bounding_boxes(css("button, summary")) {
+    close_help(tab, way)
+    before = state(tab)
+    tap_at(tab, control)
+    wait(480ms)
+    expect state(tab) == before
+    (x, y) = middle(tab, control)
+    tab.point_at(css(".page"), x, y)
+    tab.pointer_down()
+    tab.pointer_up()
+    wait(200ms)
+    expect state(tab) == before
+  }
 }
