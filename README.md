@@ -32,6 +32,8 @@ The brief in SPEC.md is loose, so these were decided here.
 - Whenever the button offers a name, letting go says that name, at that moment.
 - A tap is a release too, except in the half second when new guests walk in. The button keeps its
   waiting words and look until then, and a press that outlasts it becomes a hold.
+- For half a second after the help closes, a click or a tap does nothing to what lay under it. A press of
+  the hold button that outlasts that becomes a hold. Keys don't wait, unless the switch makes them clicks.
 - A canceled touch, leaving the window or opening the help only pauses the introduction.
 - The same party, held for the same times, gives the same names and charm by mouse, finger, key or
   click, and with the help's switch on or off.
@@ -156,7 +158,8 @@ Holding, chances and charm:
 - A move changes only the introduction that's under way, and time passes only while the button is held.
 - A name is said in just two ways: the breath runs out, or whatever holds the button lets go.
 - Letting go says a name just when the rules offer one, with no more time passing. While guests walk
-  in, none is offered, and a bare click can't start a hold.
+  in, none is offered, and a bare click can't start a hold. Just after the help closes, the same
+  goes for everything but a key.
 - The next guest comes only after a name, the report only after all five, and another evening only
   after the report.
 - Every book is alphabetical and has no name twice. The stranger is in it, no hint rules them out, and
@@ -225,7 +228,7 @@ A few claims cover all of the page's code too, including any that's added later:
   tested. "Limits" says when an earlier place can still come back.
 - No claim can say what the page draws, such as the button's name or the chart's lines, or which press
   runs which code. Both are only tested. So are the clock's speed, the half second that guests take
-  to walk in, and that only a real release calls those three functions.
+  to walk in, the one after the help and what it does to the other controls, and that only a real release calls those three functions.
 - The page's state is one private var in game.stet. Code in that file could still overwrite it with
   a copy that it had kept, and no claim would notice. Nothing does.
 - Working out a release is proved never to panic, but dealing and the report's figures aren't.
@@ -250,7 +253,7 @@ A few claims cover all of the page's code too, including any that's added later:
 - The exact awkwardness at each second, the evening's other totals, that a book's cards have different
   facts, and that no subject comes up twice.
 - The rest of the page, by examples: the meter, the report and its chart, holds by mouse, key,
-  finger and click, keys on other controls, the half second after a change of screen, saving from one
+  finger and click, keys on other controls, the half second after a change of screen or the help, saving from one
   tab or two, smudged invitations, keeping the page's path, and the layout and the top card's place
   on phones from 320 pixels and on a laptop.
 - Choosing a topic by click, tap, second finger, key and resting, the question that's asked aloud,

@@ -5,6 +5,10 @@
   color: var(--paper);
 }
 
+/* Just after the help closes, only the hold button hears a press, which may last and become a hold. */
+.leaving-help :global(*) { pointer-events: none }
+.leaving-help :global(.hold) { pointer-events: auto }
+
 .party {
   display: grid;
   grid-template:

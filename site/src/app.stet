@@ -54,6 +54,9 @@ claim never uses Introduction.choose except [Play.choose, Bookmark.replay]
 view Page() {
   <div
     class="page light"
+    class.leaving-help={game.is_leaving_help}
+    // A press that does nothing doesn't take the focus either.
+    on.mousedown={if game.is_leaving_help { event.prevent_default() }}
     on.pointerdown={if not event.touch and not event.pen { sound.wake() }}
     on.pointerup={sound.wake()}
     on.keydown={press(event)}

@@ -26,6 +26,7 @@ var presses = Set<Grip>()
 
 pub live evening = @play.evening
 pub live is_over = @play.is_over
+pub live is_leaving_help = @play.is_leaving_help
 pub live grip = @play.grip
 pub live is_held_by_click = @grip == :click
 pub live introduction = @evening.current()
@@ -201,6 +202,15 @@ action change_scene() {
   @play.set_changing_scene(true)
   await sleep(500ms)
   @play.set_changing_scene(false)
+}
+
+// The second half of a double tap mustn't land on what lay under the help.
+pub action leave_help() {
+  restart if running
+
+  @play.set_leaving_help(true)
+  await sleep(500ms)
+  @play.set_leaving_help(false)
 }
 
 pub fn interrupt() {

@@ -1,6 +1,7 @@
 import test_tabs { BoundingBox, BrowserTab, css, role, wait }
 import ./playing {
-  arrive, bare_click, button_text, is_inside, play_evening, result, stall_for, standings, verdict,
+  arrive, bare_click, button_text, click_switch, is_inside, play_evening, result, stall_for,
+  standings, verdict,
 }
 
 with test_tabs
@@ -27,6 +28,8 @@ test "opening the help pauses a click's hold, and another click takes it up agai
   wait(40s)
   expect tab.has_text(role(:dialog), "If you can’t hold, as with voice control")
   tab.click("Back to the party")
+  bare_click(tab)
+  wait(500ms)
   expect tab.texts(css(".hold strong")) == ["“As I was saying…”"]
   bare_click(tab)
   wait(1.8s)
@@ -168,4 +171,23 @@ test "for half a second after the help closes, no click or tap does anything" {
     wait(200ms)
     expect state(tab) == before
   }
+}
+
+test "a press that outlasts the half second after the help becomes a hold" {
+  set_time_limit(120s)
+  is_switch_on = each(false, true)
+  tab = arrive()
+  tab.click("How to play")
+  if is_switch_on { tab.click(click_switch) }
+  tab.click("Back to the party")
+  wait(200ms)
+  tab.finger_down(css(".hold"), 40, 30)
+  wait(290ms)
+  expect tab.texts(css(".hold:not(.held) strong")) == ["“This is my dear friend…”"]
+  wait(20ms)
+  if is_switch_on { tab.finger_up() }
+  wait(13.5s)
+  if is_switch_on { tab.tap(css(".hold")) } else { tab.finger_up() }
+  wait(1s)
+  expect result(tab) == "Drew Mulberry! That’s the one! +76 charm"
 }

@@ -15,6 +15,11 @@ pub view Masthead() {
     @shows_help = true
   }
 
+  fn close_help() {
+    @shows_help = false
+    game.leave_help()
+  }
+
   <header class="masthead">
     <h1>"This Is My Dear Friend" <span aria-hidden="true">"…"</span></h1>
     <ol class="progress" aria-label="The evening so far">
@@ -31,7 +36,7 @@ pub view Masthead() {
       </button>
     </div>
   </header>
-  if @shows_help { <Help on.close={@shows_help = false}/> }
+  if @shows_help { <Help on.close={close_help()}/> }
 }
 
 view Step(position: Int, listener: Listener) {

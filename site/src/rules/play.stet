@@ -14,6 +14,8 @@ pub type Play {
   pub readonly is_over: Bool,
   // Guests are walking in, or the report is arriving.
   pub readonly is_changing_scene: Bool,
+  // The help has only just closed.
+  pub readonly is_leaving_help: Bool,
 }
   // The report only comes once every name has been said.
   claim if @is_over { @evening.is_finished() }
@@ -59,13 +61,14 @@ pub fn Play.arrive(kept: Bookmark?, invited: Party?, chance: Party) -> Play {
 }
 
 // Does what a reload would if the evening has moved on or ended in another page, and returns true.
-// `known` is what the browser held when this page last looked, and none if it didn't keep the evening.
+// `known` is what the browser held when this page last looked, and none if it didn't keep the
+// evening.
 pub fn Play.catch_up(edit self, known: Kept?, kept: Kept?, invited: Party?, chance: Party) -> Bool {
   spec party = old @evening.party
   claim result
     == (not old @is_over and known is not none and kept != known and match kept {
-      some(:bookmark(bookmark)) =>
-        bookmark.party == party and any latest: Evening { bookmark.marks(latest) }
+      some(:bookmark(bookmark)) => bookmark.party == party
+        and any latest: Evening { bookmark.marks(latest) }
       some(:ending(ending)) => ending.ended_party == party
       none => false
     })
@@ -91,7 +94,7 @@ pub fn Play.catch_up(edit self, known: Kept?, kept: Kept?, invited: Party?, chan
 }
 
 fn Play.at(take evening: Evening) -> Play {
-  Play { evening, grip: none, is_over: false, is_changing_scene: false }
+  Play { evening, grip: none, is_over: false, is_changing_scene: false, is_leaving_help: false }
 }
 
 spec fn Play.is_fresh(self, party: Party) -> Bool {
@@ -104,27 +107,42 @@ pub fn Play.set_changing_scene(edit self, is_changing_scene: Bool) {
   @is_changing_scene = is_changing_scene
 }
 
+pub fn Play.set_leaving_help(edit self, is_leaving_help: Bool) {
+  claim self == Play { ..old self, is_leaving_help }
+
+  @is_leaving_help = is_leaving_help
+}
+
+// Whether this may be the second half of a double click. No key aims at what lay under the help.
+fn Play.is_too_soon(self, by: Grip) -> Bool {
+  @is_changing_scene or (@is_leaving_help and by is not :key(_))
+}
+
 // Whether the button shows the top name, and promises to say it.
 pub fn Play.offers_name(self) -> Bool {
-  @grip is not none and @evening.current().spoken is none and not @is_changing_scene
+  @grip is some(by) and @evening.current().spoken is none and not @is_too_soon(by)
 }
 
 pub fn Play.take_hold(edit self, by: Grip) {
   // A press can outlast the guests' walk, but a click is over at once.
-  claim if by == :click and old @is_changing_scene {
+  claim if by == :click and (old @is_changing_scene or old @is_leaving_help) {
     self == old self
   } else {
     self == Play { ..old self, grip: old @grip else by }
   }
 
-  if by == :click and @is_changing_scene { return }
+  if by == :click and @is_too_soon(by) { return }
   if @grip is none { @grip = by }
 }
 
 // Returns true if this says a name.
 pub fn Play.let_go(edit self, by: Grip) -> Bool {
   spec before = (old @evening).current()
-  claim result == (old @grip == by and before.spoken is none and not old @is_changing_scene)
+  claim result
+    == (old @grip == by
+      and before.spoken is none
+      and not old @is_changing_scene
+      and (by is :key(_) or not old @is_leaving_help))
 
   // The button never promises a name and then says none, and never says one without a promise.
   claim if old @grip == by { result == (old self).offers_name() }
@@ -134,7 +152,7 @@ pub fn Play.let_go(edit self, by: Grip) -> Bool {
 
   if @grip != by { return false }
   @grip = none
-  if @is_changing_scene or @evening.current().spoken is not none { return false }
+  if @is_too_soon(by) or @evening.current().spoken is not none { return false }
   @evening.release()
   true
 }
