@@ -145,3 +145,14 @@ test "the holds are added up before their seconds are rounded down" {
 
   expect tab.texts(css(".totals > :nth-child(2) > *")) == ["Seconds stalled", seconds]
 }
+
+test "on the narrowest phone, a figure beside a long name stays on one line" {
+  set_time_limit(120s)
+  tab = arrive(address: "/?party=17")
+  tab.resize(320, 568)
+  play_evening(tab, [0, 0, 0, 0, 0])
+  expect tab.texts(css("tbody tr:last-child .said"))
+    == ["Blair Tuppence (wrong) −100", "Blair Tuppence (wrong) −101"]
+  line = tab.bounding_box(css("tbody tr:last-child td:nth-child(4) b")).height
+  expect tab.bounding_boxes(css("tbody tr:last-child .said b")).all(box => box.height < 1.5 * line)
+}
