@@ -50,6 +50,8 @@ The brief in SPEC.md is loose, so these were decided here.
   help doesn't take the focus.
 - "Another evening" does nothing in the report's first half second, to forgive a double click.
 - "Seconds stalled" adds up the holds, and then rounds down once.
+- Every figure in the report stays on one line with its sign, and in view, from 320 pixels up, with or
+  without a scroll bar.
 - "One more hint" means letting go at the moment when the next hint would have come.
 - `?party=2` always deals the same evening, which is how "Challenge a friend" works. The browser keeps
   your choice of sound, the switch, and your best score from the moment that the fifth name is said. A
@@ -265,6 +267,7 @@ A few claims cover all of the page's code too, including any that's added later:
   reloaded, and a script in test/ goes Back and Forward to pages that Chromium has kept alive.
 - That unreadable text, up to 5 MB of it, begins a new evening and leaves the best score and the sound
   alone, and that the game plays when storage is full or refused. No real phone has been tried.
+- That the report's figures are whole and in view, for seven evenings at 19 widths.
 - The notices' contrast and place, and every order of two mouse buttons, by the scripts in test/.
 - That each press and release is one click while the switch is on, and that the same holds then bring
   the same names and charm. A script tries 15 ways of pressing, and Chromium's own accessibility

@@ -25,6 +25,8 @@ function faults_of_figures() {
     }
   }
 
+  const { scrollWidth, clientWidth } = document.documentElement
+  if (scrollWidth > clientWidth) faults.push("the page scrolls sideways")
   return count > 50 ? [...new Set(faults)] : ["the figures weren't found"]
 }
 

@@ -45,3 +45,8 @@ button:hover { background: #ffffff14; color: var(--paper) }
   .progress { gap: 2px; font-size: 0.55rem }
   .score { font-size: 0.7rem }
 }
+
+/* A score of three digits has to fit beside a scroll bar. */
+@media (width < 21rem) {
+  .masthead { gap: 0.2rem }
+}

@@ -12,6 +12,9 @@
 .said.wrong { color: var(--red) }
 .said span { color: var(--ink) }
 
+/* The table would break a figure wherever it ran out of room. */
+.figure { white-space: nowrap }
+
 .asked {
   padding: 0.1em 0.45em;
   border-radius: 0.3rem;

@@ -47,7 +47,7 @@ view Cell(outcome: Outcome, field: Str) {
     </span>
     "release" => <Said release={outcome.release}/>
     "wait" => if later is some(release) { <Said release={release}/> } else { "No hints were left" }
-    "gain" => <b>{figures.signed(hindsight.gain(outcome))}</b>
+    "gain" => <b class="figure">{figures.signed(hindsight.gain(outcome))}</b>
     else => <i>{gossip.lesson(outcome.release.is_right, later?.is_right)}</i>
   }
 }
@@ -59,6 +59,6 @@ view Said(release: Release) {
     <span class="sr-only">
       if release.is_right { "(right)" } else { "(wrong)" }
     </span>
-    <b>{figures.signed(release.charm)}</b>
+    <b class="figure">{figures.signed(release.charm)}</b>
   </span>
 }
