@@ -126,6 +126,17 @@ test "with a smudged invitation, each notice has its turn" {
   expect notices(tab).is_empty()
 }
 
+const smudged = "That invitation is too smudged to read."
+
+test "a smudged invitation doesn't call your own evening a different party" {
+  tab = arrive()
+  play_evening(tab, [0])
+  tab.visit("/?party=2.0")
+  expect place(tab) == "−10 charm, Aunt Prudence, 3 questions left" and notices(tab) == [smudged]
+  wait(5.5s)
+  expect notices(tab) == [welcome]
+}
+
 test "there's a notice only once the player has done something" {
   tab = arrive()
   wait(10s)
