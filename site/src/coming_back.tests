@@ -137,6 +137,25 @@ test "a smudged invitation doesn't call your own evening a different party" {
   expect notices(tab) == [welcome]
 }
 
+test "whatever was kept, a smudged invitation brings the same notice, and no untrue one" {
+  set_time_limit(120s)
+  smudge = each("", "2.0", "soon")
+  (text, comes_back) = each(
+    ("", false),
+    (kept([`{"held":0,"is_said":false}`]), false),
+    (kept([tap]), true),
+    (kept([tap], party: 3), true),
+    (`{"ended_party":2}`, false),
+    ("nonsense", false),
+  )
+  tab = open_blank_tab()
+  if text != "" { tab.store(:local, evening_key, text) }
+  tab.visit("/?party={smudge}")
+  expect notices(tab) == [smudged]
+  wait(5.5s)
+  expect notices(tab) == if comes_back { [welcome] } else { [] }
+}
+
 test "there's a notice only once the player has done something" {
   tab = arrive()
   wait(10s)
