@@ -57,8 +57,8 @@ The brief in SPEC.md is loose, so these were decided here.
   your choice of sound, the switch, and your best score from the moment that the fifth name is said. A
   replayed party counts as a best score too.
 - If the address has a `party` that's empty, or isn't a number from 1 to 999999, it counts as no
-  invitation, and a notice says that it's smudged. "Another evening" drops an invitation from the
-  address, good or smudged.
+  invitation, and a notice says "That invitation is too smudged to read." "Another evening" drops an
+  invitation from the address, good or smudged.
 - A notice has a contrast of at least 4.5 to 1. At the party it lies over the picture, and never over
   a button or a card. Only the newest shows there, and an older one waits behind it.
 

@@ -31,8 +31,7 @@ test "a link to a party that doesn't exist starts some other party, and says so"
     each("", "=", "=0", "=-3", "=2.", "=1000000", "=soon", "=99999999999999999999", "=%ff", "=%")
   tab = arrive(address: "/?from=chat&party{damage}")
   expect tab.count(css(".entry")) == 4
-  expect tab.texts(css(".toast span"))
-    == ["That invitation is smudged, so this is a different party."]
+  expect tab.texts(css(".toast span")) == ["That invitation is too smudged to read."]
   stall_for(tab, 1.5s)
   expect verdict(tab)[1].starts_with("You let go after 1 hint")
 }

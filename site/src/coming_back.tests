@@ -114,10 +114,12 @@ test "the evening comes back with no invitation, a smudged one, or one to the sa
   expect place(tab) == "162 charm, Your boss, 3 questions left"
 }
 
+const smudged = "That invitation is too smudged to read."
+
 test "with a smudged invitation, each notice has its turn" {
   leave_at_third_guest()
   tab = open_later("/?party=abc")
-  expect notices(tab) == ["That invitation is smudged, so this is a different party."]
+  expect notices(tab) == [smudged]
   wait(5.5s)
   expect notices(tab) == [welcome]
   wait(4s)
@@ -125,8 +127,6 @@ test "with a smudged invitation, each notice has its turn" {
   wait(2s)
   expect notices(tab).is_empty()
 }
-
-const smudged = "That invitation is too smudged to read."
 
 test "a smudged invitation doesn't call your own evening a different party" {
   tab = arrive()

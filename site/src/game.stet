@@ -80,7 +80,7 @@ action explain_arrival() {
   }
 
   if is_smudged {
-    toasts.show("That invitation is smudged, so this is a different party.", kind: :warning)
+    toasts.show("That invitation is too smudged to read.", kind: :warning)
   }
 
   // A window beside the one that's being played in catches up every second, and one notice will do.
