@@ -117,7 +117,7 @@ The brief in SPEC.md is loose, so these were decided here.
   reopens an ended evening.
 - A browser keeps one evening, that of the tab that was last opened or played in. If that's at another
   party, an open tab goes on with its own, and its report doesn't end the other's evening.
-- If what was kept can't be read, or no way of playing leads to it, a new evening begins. If the
+- If what was kept can't be read, or no way of playing leads to it, a load begins a new evening. If the
   browser won't keep the evening, nothing is said, each page goes on with its own, and the next load
   begins a new one.
 - An evening with reloads between its guests ends with the same report and best score as without.
@@ -205,9 +205,9 @@ Keeping your place, which is done with a *bookmark* of the party's number and wh
   guest, time, hints, questions, names and charm. A bookmark that no way of playing leads to is refused.
 - With a good bookmark, play begins at that evening with nothing held, unless the invitation is to
   another party. Otherwise a new evening begins, at the invitation's party if there is one.
-- An open page catches up just when the browser holds something new for its party, which is a good
-  bookmark or the evening's end. It then has that bookmark's evening or a new one, with nothing held. A
-  report never catches up, and nor does a page whose evening the browser didn't keep.
+- When an open page checks, it catches up just if the browser holds something new for its party, which
+  is a good bookmark or the evening's end. It then has that bookmark's evening or a new one, with nothing
+  held. A report never catches up, and nor does a page that last found nothing kept.
 - Once a bookmark has been read as the page loads, bringing it back can't panic, except in the dealing,
   as a new evening could.
 
@@ -230,7 +230,8 @@ A few claims cover all of the page's code too, including any that's added later:
   tested. "Limits" says when an earlier place can still come back.
 - No claim can say what the page draws, such as the button's name or the chart's lines, or which press
   runs which code. Both are only tested. So are the clock's speed, the half second that guests take
-  to walk in, the one after the help and what it does to the other controls, and that only a real release calls those three functions.
+  to walk in, the one after the help and what it does to the other controls, and that only a real
+  release calls those three functions.
 - The page's state is one private var in game.stet. Code in that file could still overwrite it with
   a copy that it had kept, and no claim would notice. Nothing does.
 - Working out a release is proved never to panic, but dealing and the report's figures aren't.
@@ -255,9 +256,9 @@ A few claims cover all of the page's code too, including any that's added later:
 - The exact awkwardness at each second, the evening's other totals, that a book's cards have different
   facts, and that no subject comes up twice.
 - The rest of the page, by examples: the meter, the report and its chart, holds by mouse, key,
-  finger and click, keys on other controls, the half second after a change of screen or the help, saving from one
-  tab or two, smudged invitations, keeping the page's path, and the layout and the top card's place
-  on phones from 320 pixels and on a laptop.
+  finger and click, keys on other controls, the half second after a change of screen or the help,
+  saving from one tab or two, smudged invitations, keeping the page's path, and the layout and the top
+  card's place on phones from 320 pixels and on a laptop.
 - Choosing a topic by click, tap, second finger, key and resting, the question that's asked aloud,
   what the report shows of it, and that the topics are in view, at 28 sizes.
 - That the browser keeps the bookmark and gives it back: at each verdict and guest, in mid-hold, by each
