@@ -2,20 +2,11 @@
 import test_tabs { BrowserTab, css, open_blank_tab, wait }
 import ./playing {
   arrive, beginning, button_text, evening_key, first_book, next_guest, notices, open_later, place,
-  play_evening, questions_left, result, shown_hints, stall_for, standings, verdict, waiting_topics,
-  welcome,
+  play_evening, questions_left, result, shown_hints, stall_asking, stall_for, standings, verdict,
+  waiting_topics, welcome,
 }
 
 with test_tabs
-
-fn stall_asking(tab: BrowserTab, topic: Str, chosen_at: Duration, held: Duration) {
-  tab.key_down("space")
-  wait(chosen_at)
-  tab.click(topic)
-  wait(held - chosen_at)
-  tab.key_up("space")
-  wait(1s)
-}
 
 test "a reload brings back the same guest, with the names, the charm and the questions" {
   tab = arrive()
@@ -337,4 +328,20 @@ test "one tab's report doesn't end the evening at another tab's party" {
   first.click("Read the report")
   second.reload()
   expect place(second).contains("Aunt Prudence")
+}
+
+// Players' browsers hold this very text, so it has to go on opening whatever the code's names are.
+test "an evening with questions is read and written in the form that browsers already hold" {
+  text = kept([
+    `{"held":9500,"question":{"topic":"pet","place":2},"is_said":true}`,
+    `{"held":0,"question":{"topic":"job","place":0},"is_said":false}`,
+  ])
+  tab = arrive()
+  tab.hide()
+  tab.store(:local, evening_key, text)
+  later = open_later("/")
+  expect place(later) == "−24 charm, Aunt Prudence, 2 questions left"
+  expect waiting_topics(later) == ["Job"]
+  for _ in 0..2 { later.click("Job") }
+  expect later.stored(:local, evening_key) == text
 }

@@ -191,3 +191,25 @@ test "a press that outlasts the half second after the help becomes a hold" {
   wait(1s)
   expect result(tab) == "Drew Mulberry! That’s the one! +76 charm"
 }
+
+test "a key doesn't wait for the half second after the help" {
+  tab = arrive()
+  tab.click("How to play")
+  tab.press("escape")
+  wait(200ms)
+  stall_for(tab, 0s)
+  expect result(tab) == "Blair Tuppence! Wrong name. −10 charm"
+}
+
+test "with the switch on, a key is a click, and does wait for the half second after the help" {
+  tab = arrive()
+  tab.click("How to play")
+  tab.click(click_switch)
+  tab.press("escape")
+  wait(200ms)
+  tab.press("space")
+  wait(1s)
+  expect button_text(tab) == "Click to stall, here or on the space bar “This is my dear friend…”"
+  tab.press("space")
+  expect button_text(tab) == "Click again to say “Blair Tuppence!”"
+}

@@ -3,9 +3,9 @@
 import random
 import test_tabs { BrowserTab, css, wait }
 import ./playing {
-  arrive, beginning, button_text, evening_key, first_book, next_guest, notices, open_later,
-  open_topics, place, play_evening, result, shown_hints, stall_for, standings, waiting_topics,
-  welcome,
+  arrive, beginning, button_text, evening_key, first_book, flip_click_switch, next_guest, notices,
+  open_later, open_topics, place, play_evening, questions_left, result, shown_hints, stall_for,
+  standings, waiting_topics, welcome,
 }
 
 with test_tabs
@@ -200,4 +200,32 @@ test "wherever the player goes on, it's as if there were one tab, which was relo
   }
 
   expect reports > 0
+}
+
+test "the switch that's turned on in one tab is on in another, with no reload" {
+  set_time_limit(120s)
+  first = arrive()
+  first.hide()
+  second = open_later("/?party=2")
+  flip_click_switch(second)
+  switch_tabs(second, first)
+  expect button_text(first).starts_with("Click to stall")
+  first.click(css(".hold"))
+  wait(2s)
+  first.click("Hobby")
+  wait(3.5s)
+  first.click(css(".hold"))
+  wait(1s)
+  expect result(first) == "Drew Mulberry! That’s the one! +94 charm"
+  expect questions_left(first) == "2 questions left"
+}
+
+test "a tab whose party is begun again, after another, joins the new evening" {
+  first = arrive()
+  play_evening(first, [13])
+  first.hide()
+  second = open_later("/?party=3")
+  second.visit("/?party=2")
+  switch_tabs(second, first)
+  expect place(first) == beginning and standings(first) == first_book and notices(first).is_empty()
 }

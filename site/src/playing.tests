@@ -70,6 +70,16 @@ pub fn stall_for(tab: BrowserTab, time: Duration) {
   wait(1s)
 }
 
+// The same, but chooses a topic on the way.
+pub fn stall_asking(tab: BrowserTab, topic: Str, chosen_at: Duration, held: Duration) {
+  tab.key_down("space")
+  wait(chosen_at)
+  tab.click(topic)
+  wait(held - chosen_at)
+  tab.key_up("space")
+  wait(1s)
+}
+
 // The name that was said, and what it brought.
 pub fn result(tab: BrowserTab) -> Text { "{tab.texts(css(".blurt"))[0]} {verdict(tab)[0]}" }
 

@@ -318,3 +318,30 @@ test "with the switch on, nothing is a click while guests walk in, nor is the ke
   tab.key_up("enter")
   expect tab.texts(css(".hold strong")) == ["“This is my dear friend…”"]
 }
+
+test "a hold that's paused to turn the switch on goes on by clicks" {
+  set_time_limit(120s)
+  tab = arrive()
+  tab.key_down("space")
+  wait(5.5s)
+  flip_click_switch(tab)
+  tab.key_up("space")
+  expect tab.texts(css(".hold small")) == ["You were interrupted. Click to go on"]
+  tab.click(css(".hold"))
+  wait(8s)
+  tab.click(css(".hold"))
+  wait(1s)
+  expect result(tab) == "Drew Mulberry! That’s the one! +76 charm"
+}
+
+test "a click's hold that's paused to turn the switch off goes on by holding" {
+  set_time_limit(120s)
+  tab = arrive()
+  flip_click_switch(tab)
+  tab.click(css(".hold"))
+  wait(5.5s)
+  flip_click_switch(tab)
+  expect tab.texts(css(".hold small")) == ["You were interrupted. Hold to go on"]
+  stall_for(tab, 8s)
+  expect result(tab) == "Drew Mulberry! That’s the one! +76 charm"
+}

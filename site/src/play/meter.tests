@@ -1,7 +1,9 @@
 import test_tabs { css, wait }
 import ../playing { arrive }
 
-test "each second adds awkwardness, which comes off both stakes" with test_tabs {
+with test_tabs
+
+test "each second adds awkwardness, which comes off both stakes" {
   tab = arrive()
   expect tab.texts(css(".meter b")) == ["0", "+100", "−10"]
   tab.key_down("space")
@@ -11,4 +13,18 @@ test "each second adds awkwardness, which comes off both stakes" with test_tabs 
     expect tab.texts(css(".meter b"))
       == ["{awkwardness}", "+{100 - awkwardness}", "−{10 + awkwardness}"]
   }
+}
+
+test "the meter says how the room is taking it" {
+  (held, awkwardness, words) = each(
+    (4.5s, "5", "Nobody suspects a thing."),
+    (5.5s, "6", "A little effusive."),
+    (13.5s, "24", "An eyebrow goes up."),
+    (14.5s, "27", "Somebody coughs."),
+    (31.5s, "94", "You will have to move abroad."),
+  )
+  tab = arrive()
+  tab.key_down("space")
+  wait(held)
+  expect tab.texts(css(".reading > *")) == [awkwardness, words]
 }

@@ -1,5 +1,5 @@
 import test_tabs { BrowserTab, css, role, wait }
-import ../playing { arrive, next_guest, play_evening, stall_for }
+import ../playing { arrive, next_guest, play_evening, stall_asking, stall_for }
 
 with test_tabs
 
@@ -120,17 +120,7 @@ test "wherever the bands are, nothing in the chart touches a caption" {
 fn report_asking(topic: Str, chosen_at: Duration, held: Duration, position: Int = 0) -> BrowserTab {
   tab = arrive()
   for guest in 0..5 {
-    if guest == position {
-      tab.key_down("space")
-      wait(chosen_at)
-      tab.click(topic)
-      wait(held - chosen_at)
-      tab.key_up("space")
-      wait(1s)
-    } else {
-      stall_for(tab, 0s)
-    }
-
+    if guest == position { stall_asking(tab, topic, chosen_at, held) } else { stall_for(tab, 0s) }
     next_guest(tab)
   }
 
@@ -199,4 +189,11 @@ test "a topic that couldn't be chosen has the chance that the top card already h
     "School 67%",
     "Hobby 67%",
   ]
+}
+
+test "a wait that's worth nothing on the odds is a toss-up" {
+  tab = arrive()
+  play_evening(tab, [5, 0, 0, 0, 0])
+  expect tab.texts(css(".account > :last-child > *"))
+    == ["Luck aside", "On what you knew, waiting for one more hint was a toss-up."]
 }

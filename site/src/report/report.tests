@@ -1,5 +1,5 @@
 import test_tabs { css, wait }
-import ../playing { arrive, play_evening, stall_for, standings }
+import ../playing { arrive, next_guest, play_evening, stall_asking, stall_for, standings }
 
 with test_tabs
 
@@ -155,4 +155,43 @@ test "on the narrowest phone, a figure beside a long name stays on one line" {
     == ["Blair Tuppence (wrong) −100", "Blair Tuppence (wrong) −101"]
   line = tab.bounding_box(css("tbody tr:last-child td:nth-child(4) b")).height
   expect tab.bounding_boxes(css("tbody tr:last-child .said b")).all(box => box.height < 1.5 * line)
+}
+
+test "the headline follows the names that were right, and the charm" {
+  (seconds, charm, headline) = each(
+    ([0, 0, 0, 0, 0], "−260", "Partygoer Last Seen Leaving by Bathroom Window"),
+    ([13, 9, 17, 0, 0], "56", "Partygoer Recognizes Narrow Majority of Friends"),
+    ([13, 9, 17, 13, 21], "152", "Delightful Evening Marred by Single Incident"),
+    ([29, 29, 29, 29, 29], "80", "Introductions Correct, but Guests Miss Last Train"),
+    ([13, 9, 17, 13, 25], "336", "Five Dear Friends, and a Name for Each"),
+  )
+  tab = arrive()
+  play_evening(tab, seconds)
+  expect tab.texts(css(".score b, h2")) == [charm, headline]
+}
+
+test "three good questions can earn the best headline" {
+  tab = arrive()
+  for position in 0..5 {
+    match position {
+      0 => stall_asking(tab, "Hobby", 0s, 1.5s)
+      1 => stall_asking(tab, "Job", 0s, 1.5s)
+      2 => stall_for(tab, 17.5s)
+      3 => stall_for(tab, 13.5s)
+      else => stall_asking(tab, "Job", 13.5s, 17.5s)
+    }
+
+    next_guest(tab)
+  }
+
+  expect tab.texts(css(".score b, h2")) == ["402", "Local Marvel Knows Absolutely Everyone"]
+}
+
+test "a challenge gives the charm, and the page's address with the party's number" {
+  tab = arrive()
+  play_evening(tab, [0, 0, 0, 0, 0])
+  tab.click("Challenge a friend")
+  (boast, link) = (tab.copied() else "").cut_text("http")
+  expect boast == "I left this party with −260 charm. Your turn: "
+  expect ((link else "").cut_text("://").1 else "").cut('/').1 == "?party=2"
 }
