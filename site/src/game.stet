@@ -1,19 +1,17 @@
 // The evening that's being played, and the gestures that move it along.
-import router
-import widgets/toasts
+import ./arrival
+import ./invitation
 import ./rules/cards { Topic }
 import ./rules/evening { Party, party_count }
 import ./rules/hints { Hint }
 import ./rules/introduction { Outcome }
 import ./rules/play { Grip, Play }
 import ./saved
-import ./words/compliments
-import ./words/questions
 
 pub type Phase = waiting | stalling | interrupted | blurting | right | wrong
 
 // Change this only by its methods, whose claims keep the rules. Don't assign to it.
-var play = Play.arrive(saved.bookmark(), invited_party(), random_party())
+var play = Play.arrive(saved.bookmark(), invitation.party(), random_party())
 
 // What the browser held of the evening when this page last read or wrote it.
 var known = saved.kept()
@@ -39,13 +37,6 @@ pub fn variation_at(position: Int) -> Int { @evening.party + position }
 
 pub live variation = variation_at(@evening.position)
 
-// A question takes the compliment's place. Once it's answered, it stays until the next line is due.
-pub live line: Text = match @introduction.question {
-  some(question) if not question.is_answered_by(compliments.line_start(@introduction.held)) =>
-    questions.question(question.topic, @variation)
-  else => compliments.compliment(@introduction.held, @variation)
-}
-
 pub live waiting = @introduction.waiting()
 pub live open_topics = Topic.all.filter(topic => @play.can_choose(topic))
 
@@ -66,38 +57,17 @@ pub live outcomes: List<Outcome> = if @phase == :blurting {
 pub live outcome: Outcome? = @outcomes.get(@evening.position)
 pub live charm = @outcomes.sum(past => past.release.charm)
 
-fn invited_party() -> Party? { Party.of(try (try router.query("party")).to_int()) }
-
-task greet { explain_arrival() }
-
-action explain_arrival() {
-  skip if running
-
-  is_smudged = router.query("party") is not none and invited_party() is none
-  if not @evening.is_untouched() {
-    // Only the newest notice shows, so this has to outlast the other.
-    toasts.show("You slip back in. Nobody noticed.", duration: if is_smudged { 10s } else { 5s })
-  }
-
-  if is_smudged {
-    toasts.show("That invitation is too smudged to read.", kind: :warning)
-  }
-
-  // A window beside the one that's being played in catches up every second, and one notice will do.
-  if not @evening.is_untouched() { await sleep(5s) }
-}
-
 fn random_party() -> Party { 1 + Random.below(party_count) }
 
 // Returns true if the evening had moved on or ended in another page, and this one now shows that.
 fn catch_up() -> Bool {
   kept = saved.kept()
-  if not @play.catch_up(@known, kept, invited_party(), random_party()) { return false }
+  if not @play.catch_up(@known, kept, invitation.party(), random_party()) { return false }
   @known = kept
   @is_following = true
   @presses.clear()
   hush.stop()
-  explain_arrival()
+  arrival.greet()
   true
 }
 
@@ -188,8 +158,7 @@ pub fn start_another() {
   if @play.is_changing_scene or not @play.start_another(random_party()) { return }
 
   // The invitation has been used, so a reload shouldn't go back to that party.
-  // Only the query goes, since the site may be in a folder.
-  if router.query("party") is not none { router.replace("?") }
+  invitation.drop()
   change_scene()
 }
 

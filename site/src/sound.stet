@@ -2,6 +2,7 @@
 import browser
 import icons { Icon }
 import ./game
+import ./play/stalling_line
 import ./rules/timing
 import ./saved
 
@@ -20,9 +21,9 @@ pub fn wake() {
 // The player's voice climbs as the awkwardness grows.
 task voice_player {
   run while game.phase == :stalling
-  restart on game.line
+  restart on stalling_line.text
 
-  play(babble(game.line, -5 + timing.awkwardness(game.introduction.held) / 5), 0.08)
+  play(babble(stalling_line.text, -5 + timing.awkwardness(game.introduction.held) / 5), 0.08)
 }
 
 task voice_stranger {

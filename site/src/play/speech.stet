@@ -5,6 +5,7 @@ import ../rules/introduction { Outcome }
 import ../words/remarks
 import ../words/small_talk
 import ./fact_chip { FactChip }
+import ./stalling_line
 
 live part = small_talk.part(game.introduction.listener())
 
@@ -27,7 +28,7 @@ pub view Speech() {
 }
 
 view Stalling() {
-  <p class="bubble compliment" key={game.line}>{game.line}</p>
+  <p class="bubble compliment" key={stalling_line.text}>{stalling_line.text}</p>
   <div aria-live="polite">
     if game.hints.last() is some(hint) { <Remark hint={hint} key={game.hints.size}/> }
   </div>
