@@ -1,6 +1,7 @@
 // The evening that's being played, and the gestures that move it along.
 import ./arrival
 import ./invitation
+import ./keeping { Role }
 import ./rules/cards { Topic }
 import ./rules/evening { Party, party_count }
 import ./rules/hints { Hint }
@@ -12,12 +13,6 @@ pub type Phase = waiting | stalling | interrupted | blurting | right | wrong
 
 // Change this only by its methods, whose claims keep the rules. Don't assign to it.
 var play = Play.arrive(saved.bookmark(), invitation.party(), random_party())
-
-// What the browser held of the evening when this page last read or wrote it.
-var known = saved.kept()
-
-// The page has caught up with another, and hasn't been played in since.
-pub var is_following = false
 
 // While the help's switch is on, these are down on the hold button, and each will be a click.
 var presses = Set<Grip>()
@@ -59,38 +54,22 @@ pub live charm = @outcomes.sum(past => past.release.charm)
 
 fn random_party() -> Party { 1 + Random.below(party_count) }
 
-// Returns true if the evening had moved on or ended in another page, and this one now shows that.
-fn catch_up() -> Bool {
+// Replaces the evening if it has moved on or ended in another page, and returns true if so.
+pub fn catch_up() -> Bool {
   kept = saved.kept()
-  if not @play.catch_up(@known, kept, invitation.party(), random_party()) { return false }
-  @known = kept
-  @is_following = true
+  if not @play.catch_up(keeping.last_seen, kept, invitation.party(), random_party()) { return false }
+  keeping.follow(kept)
   @presses.clear()
   hush.stop()
   arrival.greet()
   true
 }
 
-// A hidden or frozen page waits until the player is back. Like a reload, it keeps a new evening.
-task notice_returning {
-  loop {
-    await Window.wait_for(["focus", "pageshow", "visibilitychange"])
-    if Window.is_visible() and catch_up() { keep_evening() }
-  }
-}
-
-// This saves nothing, so a window that's only in view never begins another party in the browser.
-task follow_other_pages {
-  loop {
-    await Window.wait_for(["storage"])
-    if Window.is_visible() { _ = catch_up() }
-  }
-}
-
-// A move that was made on a page that's out of date does nothing but bring it up to date.
-fn may_play() -> Bool {
-  @is_following = catch_up()
-  not @is_following
+// Each move starts with this, and is dropped if the page was out of date.
+fn catch_up_or_lead() -> Role {
+  if catch_up() { return :following }
+  keeping.lead()
+  :leading
 }
 
 pub fn press(by: Grip) {
@@ -106,15 +85,15 @@ pub fn toggle_hold() {
 }
 
 fn take_hold(by: Grip) {
-  if may_play() { @play.take_hold(by) }
+  if catch_up_or_lead() == :leading { @play.take_hold(by) }
 }
 
 fn let_go(by: Grip) {
-  if @grip == by and may_play() and @play.let_go(by) { hush() }
+  if @grip == by and catch_up_or_lead() == :leading and @play.let_go(by) { hush() }
 }
 
 pub fn choose(topic: Topic) {
-  if may_play() { @play.choose(topic) }
+  if catch_up_or_lead() == :leading { @play.choose(topic) }
 }
 
 // The name hangs in the air for a moment before anyone reacts.
@@ -125,33 +104,11 @@ action hush() {
 }
 
 pub fn move_on() {
-  if may_play() and @play.move_on() { change_scene() }
-}
-
-// The player may never open the report, so this doesn't wait for it.
-task keep_best_score {
-  run while @evening.is_finished()
-
-  saved.record_evening(@evening)
-}
-
-// Hints and awkwardness only change on a whole second, so a hold needn't be saved at every frame.
-// Leaving the page pauses it, which saves the rest.
-task keep_place {
-  run while not @is_following
-  restart on @is_over, @phase, @evening.position, @introduction.question, @introduction.held / 1000
-
-  keep_evening()
-}
-
-fn keep_evening() {
-  if catch_up() { return }
-  if @is_over { saved.end_evening(@evening.party) } else { saved.keep_evening(@evening) }
-  @known = saved.kept()
+  if catch_up_or_lead() == :leading and @play.move_on() { change_scene() }
 }
 
 pub fn go_home() {
-  if may_play() and @play.go_home() { change_scene() }
+  if catch_up_or_lead() == :leading and @play.go_home() { change_scene() }
 }
 
 pub fn start_another() {

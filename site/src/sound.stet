@@ -2,6 +2,7 @@
 import browser
 import icons { Icon }
 import ./game
+import ./keeping
 import ./play/stalling_line
 import ./rules/timing
 import ./saved
@@ -59,7 +60,7 @@ fn tune(pitches: [Int], beat: F64) -> List<Note> {
 }
 
 fn play(notes: [Note], loudness: F64) {
-  if saved.is_muted or game.is_following { return }
+  if saved.is_muted or keeping.role == :following { return }
   context = @audio else return
   var start = context.current_time
   for note in notes {
