@@ -6,6 +6,7 @@ import ./play/address_book { AddressBook }
 import ./play/hint_strip { HintStrip }
 import ./play/hold_button { HoldButton }
 import ./play/meter { Meter }
+import ./play/presses
 import ./play/scene { Scene }
 import ./play/speech { Speech }
 import ./play/topics { Topics }
@@ -40,7 +41,7 @@ claim before saved.end_evening(_) { Play.catch_up returned false }
 
 // Letting go goes through the functions for a key or a pointer coming up or a bare click, and only
 // the task that runs during a hold passes time.
-claim never uses Play.let_go except [lift_key, hold_button.lift_pointer, hold_button.click]
+claim never uses Play.let_go except [presses.lift_key, presses.lift_pointer, presses.click]
 claim never uses Play.stall except [game.keep_talking]
 
 // Nothing finds out a stranger or a hint early, by dealing the party again or playing on in a copy.
@@ -59,8 +60,11 @@ view Page() {
     on.mousedown={if game.is_leaving_help { event.prevent_default() }}
     on.pointerdown={if not event.touch and not event.pen { sound.wake() }}
     on.pointerup={sound.wake()}
-    on.keydown={press(event)}
-    on.keyup={lift_key(event)}
+    on.keydown={
+      if not masthead.shows_help { topics.press_key(event) }
+      presses.press_key_on_page(event)
+    }
+    on.keyup={presses.lift_key(event)}
   >
     <Masthead/>
     if game.is_over { <Report/> } else { <Party/> }
@@ -79,18 +83,3 @@ view Party() {
     <div class="cards"><AddressBook/></div>
   </main>
 }
-
-fn press(event: KeyEvent) {
-  if not masthead.shows_help { topics.press_key(event) }
-  if event.key is not " " | "Enter" { return }
-  sound.wake()
-  if event.repeat {
-    // A key that's still down when the breath runs out mustn't press the next button.
-    event.prevent_default()
-  } else if event.key == " " and event.target_is_self and game.outcome is none {
-    // The space bar also holds the button when no control has the focus.
-    hold_button.press_key(event)
-  }
-}
-
-fn lift_key(event: KeyEvent) { game.lift(:key(event.key)) }

@@ -2,6 +2,7 @@
 import ./arrival
 import ./invitation
 import ./keeping { Role }
+import ./play/presses
 import ./rules/cards { Topic }
 import ./rules/evening { Party, party_count }
 import ./rules/hints { Hint }
@@ -13,9 +14,6 @@ pub type Phase = waiting | stalling | interrupted | blurting | right | wrong
 
 // Change this only by its methods, whose claims keep the rules. Don't assign to it.
 var play = Play.arrive(saved.bookmark(), invitation.party(), random_party())
-
-// While the help's switch is on, these are down on the hold button, and each will be a click.
-var presses = Set<Grip>()
 
 pub live evening = @play.evening
 pub live is_over = @play.is_over
@@ -59,7 +57,7 @@ pub fn catch_up() -> Bool {
   kept = saved.kept()
   if not @play.catch_up(keeping.last_seen, kept, invitation.party(), random_party()) { return false }
   keeping.follow(kept)
-  @presses.clear()
+  presses.forget_pending_clicks()
   hush.stop()
   arrival.greet()
   true
@@ -72,23 +70,11 @@ fn catch_up_or_lead() -> Role {
   :leading
 }
 
-pub fn press(by: Grip) {
-  if saved.stalls_by_click { @presses.add(by) } else { take_hold(by) }
-}
-
-pub fn lift(by: Grip) {
-  if @presses.swap_remove(by) { toggle_hold() } else { let_go(by) }
-}
-
-pub fn toggle_hold() {
-  if @is_held_by_click { let_go(:click) } else { take_hold(:click) }
-}
-
-fn take_hold(by: Grip) {
+pub fn take_hold(by: Grip) {
   if catch_up_or_lead() == :leading { @play.take_hold(by) }
 }
 
-fn let_go(by: Grip) {
+pub fn let_go(by: Grip) {
   if @grip == by and catch_up_or_lead() == :leading and @play.let_go(by) { hush() }
 }
 
@@ -124,7 +110,7 @@ pub fn start_another() {
 action change_scene() {
   restart if running
 
-  @presses.clear()
+  presses.forget_pending_clicks()
   @play.set_changing_scene(true)
   await sleep(500ms)
   @play.set_changing_scene(false)
@@ -140,13 +126,8 @@ pub action leave_help() {
 }
 
 pub fn interrupt() {
-  @presses.clear()
+  presses.forget_pending_clicks()
   @play.interrupt()
-}
-
-pub fn lose_hold(by: Grip) {
-  _ = @presses.swap_remove(by)
-  if @play.grip == by { interrupt() }
 }
 
 // A key that's let go in another window is never reported.
