@@ -1,4 +1,5 @@
-// The evening that's being played, and the gestures that move it along.
+// The one `Play`, what the page shows of it, and all that changes it: the player's moves, the clock
+// and catching up with another page.
 import ./arrival
 import ./invitation
 import ./keeping { Role }
@@ -7,17 +8,21 @@ import ./rules/cards { Topic }
 import ./rules/evening { Party, party_count }
 import ./rules/hints { Hint }
 import ./rules/introduction { Outcome }
-import ./rules/play { Grip, Play }
+import ./rules/play { Change, Grip, Play }
 import ./saved
-
-pub type Phase = waiting | stalling | interrupted | blurting | right | wrong
 
 // Change this only by its methods, whose claims keep the rules. Don't assign to it.
 var play = Play.arrive(saved.bookmark(), invitation.party(), random_party())
 
+fn random_party() -> Party { 1 + Random.below(party_count) }
+
+// What the page shows.
+
+pub type Phase = waiting | stalling | interrupted | blurting | right | wrong
+
 pub live evening = @play.evening
 pub live is_over = @play.is_over
-pub live is_leaving_help = @play.is_leaving_help
+pub live is_leaving_help = @play.is_settling(:help_closed)
 pub live grip = @play.grip
 pub live is_held_by_click = @grip == :click
 pub live introduction = @evening.current()
@@ -50,7 +55,7 @@ pub live outcomes: List<Outcome> = if @phase == :blurting {
 pub live outcome: Outcome? = @outcomes.get(@evening.position)
 pub live charm = @outcomes.sum(past => past.release.charm)
 
-fn random_party() -> Party { 1 + Random.below(party_count) }
+// Catching up.
 
 // Replaces the evening if it has moved on or ended in another page, and returns true if so.
 pub fn catch_up() -> Bool {
@@ -63,12 +68,14 @@ pub fn catch_up() -> Bool {
   true
 }
 
-// Each move starts with this, and is dropped if the page was out of date.
+// Each move at the party starts with this, and is dropped if the page was out of date.
 fn catch_up_or_lead() -> Role {
   if catch_up() { return :following }
   keeping.lead()
   :leading
 }
+
+// The player's moves.
 
 pub fn take_hold(by: Grip) {
   if catch_up_or_lead() == :leading { @play.take_hold(by) }
@@ -82,13 +89,6 @@ pub fn choose(topic: Topic) {
   if catch_up_or_lead() == :leading { @play.choose(topic) }
 }
 
-// The name hangs in the air for a moment before anyone reacts.
-action hush() {
-  restart if running
-
-  await sleep(800ms)
-}
-
 pub fn move_on() {
   if catch_up_or_lead() == :leading and @play.move_on() { change_scene() }
 }
@@ -98,32 +98,19 @@ pub fn go_home() {
 }
 
 pub fn start_another() {
-  if @play.is_changing_scene or not @play.start_another(random_party()) { return }
+  if not @play.start_another(random_party()) { return }
 
   // The invitation has been used, so a reload shouldn't go back to that party.
   invitation.drop()
   change_scene()
 }
 
-// While the guests walk in or the report arrives, the second half of a double click mustn't blurt
-// out a name or throw the report away.
-action change_scene() {
-  restart if running
-
+fn change_scene() {
   presses.forget_pending_clicks()
-  @play.set_changing_scene(true)
-  await sleep(500ms)
-  @play.set_changing_scene(false)
+  settle(:new_scene)
 }
 
-// The second half of a double tap mustn't land on what lay under the help.
-pub action leave_help() {
-  restart if running
-
-  @play.set_leaving_help(true)
-  await sleep(500ms)
-  @play.set_leaving_help(false)
-}
+pub fn leave_help() { settle(:help_closed) }
 
 pub fn interrupt() {
   presses.forget_pending_clicks()
@@ -138,17 +125,38 @@ task notice_leaving {
   }
 }
 
+// The clock.
+
+// A frame counts for no more than this, so a browser that freezes for a moment skips no hint.
+const longest_frame_ms = 500
+
 task keep_talking {
   run while @phase == :stalling
 
-  // A browser that freezes for a moment mustn't skip a hint.
+  // Time passes by at most half a second at once.
   claim before Play.stall(_, ms) { ms <= 500 }
 
   var last_frame = await Window.next_frame()
   loop {
     now = await Window.next_frame()
-    @play.stall((now.round() - last_frame.round()).to_int_clamped(0, 500))
+    @play.stall((now.round() - last_frame.round()).to_int_clamped(0, longest_frame_ms))
     last_frame = now
     if @introduction.spoken is not none { hush() }
   }
+}
+
+// The name hangs in the air for a moment before anyone reacts.
+action hush() {
+  restart if running
+
+  await sleep(800ms)
+}
+
+// The rules say what has to wait until a change has settled. This only keeps the time.
+action settle(change: Change) {
+  restart if running for change
+
+  @play.set_settling(change, true)
+  await sleep(change.settles_in)
+  @play.set_settling(change, false)
 }

@@ -8,14 +8,18 @@ import ./evening { Evening, Party }
 // clicks holds it from one click to the next.
 pub type Grip = pointer(Int) | key(Text) | click
 
+// For a moment after one of these, a press may be the second half of a double click that was aimed
+// at the screen before. In a new scene, guests are walking in or the report is arriving.
+pub table Change | settles_in: Duration {
+  new_scene      | 500ms
+  help_closed    | 500ms
+}
+
 pub type Play {
   pub readonly evening: Evening,
   pub readonly grip: Grip?,
   pub readonly is_over: Bool,
-  // Guests are walking in, or the report is arriving.
-  pub readonly is_changing_scene: Bool,
-  // The help has only just closed.
-  pub readonly is_leaving_help: Bool,
+  settling: Set<Change>,
 }
   // The report only comes once every name has been said.
   claim if @is_over { @evening.is_finished() }
@@ -46,7 +50,7 @@ pub fn Play.arrive(kept: Bookmark?, invited: Party?, chance: Party) -> Play {
     result.is_fresh(invited else chance)
   }
 
-  claim result.grip is none and not result.is_over and not result.is_changing_scene
+  claim result.grip is none and not result.is_over and not result.is_settling(:new_scene)
 
   // Whatever was kept, coming back has no way to go wrong that a new evening hasn't.
   claim never panics except [deal.deal_party, deal.deal, deal.deal_fact]
@@ -94,28 +98,28 @@ pub fn Play.catch_up(edit self, known: Kept?, kept: Kept?, invited: Party?, chan
 }
 
 fn Play.at(take evening: Evening) -> Play {
-  Play { evening, grip: none, is_over: false, is_changing_scene: false, is_leaving_help: false }
+  Play { evening, grip: none, is_over: false, settling: Set() }
 }
 
 spec fn Play.is_fresh(self, party: Party) -> Bool {
   @evening.party == party and @evening.is_untouched() and @grip is none and not @is_over
 }
 
-pub fn Play.set_changing_scene(edit self, is_changing_scene: Bool) {
-  claim self == Play { ..old self, is_changing_scene }
+pub fn Play.is_settling(self, change: Change) -> Bool { @settling.has(change) }
 
-  @is_changing_scene = is_changing_scene
-}
+pub fn Play.set_settling(edit self, change: Change, is_settling: Bool) {
+  claim self == Play { ..old self, settling: @settling }
+  claim every any_change: Change {
+    @is_settling(any_change)
+      == if any_change == change { is_settling } else { (old self).is_settling(any_change) }
+  }
 
-pub fn Play.set_leaving_help(edit self, is_leaving_help: Bool) {
-  claim self == Play { ..old self, is_leaving_help }
-
-  @is_leaving_help = is_leaving_help
+  if is_settling { @settling.add(change) } else { _ = @settling.swap_remove(change) }
 }
 
 // Whether this may be the second half of a double click. No key aims at what lay under the help.
 fn Play.is_too_soon(self, by: Grip) -> Bool {
-  @is_changing_scene or (@is_leaving_help and by is not :key(_))
+  @is_settling(:new_scene) or (@is_settling(:help_closed) and by is not :key(_))
 }
 
 // Whether the button shows the top name, and promises to say it.
@@ -125,7 +129,8 @@ pub fn Play.offers_name(self) -> Bool {
 
 pub fn Play.take_hold(edit self, by: Grip) {
   // A press can outlast the guests' walk, but a click is over at once.
-  claim if by == :click and (old @is_changing_scene or old @is_leaving_help) {
+  claim if by == :click
+      and ((old self).is_settling(:new_scene) or (old self).is_settling(:help_closed)) {
     self == old self
   } else {
     self == Play { ..old self, grip: old @grip else by }
@@ -141,8 +146,8 @@ pub fn Play.let_go(edit self, by: Grip) -> Bool {
   claim result
     == (old @grip == by
       and before.spoken is none
-      and not old @is_changing_scene
-      and (by is :key(_) or not old @is_leaving_help))
+      and not (old self).is_settling(:new_scene)
+      and (by is :key(_) or not (old self).is_settling(:help_closed)))
 
   // The button never promises a name and then says none, and never says one without a promise.
   claim if old @grip == by { result == (old self).offers_name() }
@@ -159,11 +164,11 @@ pub fn Play.let_go(edit self, by: Grip) -> Bool {
 
 pub fn Play.can_choose(self, topic: Topic) -> Bool {
   claim result
-    == (not @is_changing_scene
+    == (not @is_settling(:new_scene)
       and @evening.questions_left() > 0
       and @evening.current().can_choose(topic))
 
-  not @is_changing_scene and @evening.can_choose(topic)
+  not @is_settling(:new_scene) and @evening.can_choose(topic)
 }
 
 // Asks about the topic, or takes the question back if it's the one that's waiting.
@@ -231,12 +236,12 @@ pub fn Play.go_home(edit self) -> Bool {
   @is_over
 }
 
-// Returns false unless the last evening's report has been reached.
+// Returns false unless the last evening's report has been reached, and has settled.
 pub fn Play.start_another(edit self, party: Party) -> Bool {
-  claim result == old @is_over
+  claim result == (old @is_over and not (old self).is_settling(:new_scene))
   claim if result { @is_fresh(party) } else { self == old self }
 
-  if not @is_over { return false }
+  if not @is_over or @is_settling(:new_scene) { return false }
   self = Play(party)
   true
 }

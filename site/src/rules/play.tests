@@ -39,6 +39,22 @@ test "five names lead to the report, and the report to another evening" {
   expect play == Play(3)
 }
 
+test "the report can't be left until it has settled, whatever the help does" {
+  var play = Play(2)
+  for _ in 0..5 {
+    play.take_hold(finger)
+    _ = play.let_go(finger)
+    _ = play.move_on()
+  }
+
+  expect play.go_home()
+  for change in Change.all { play.set_settling(change, true) }
+  play.set_settling(:help_closed, false)
+  expect not play.start_another(3)
+  play.set_settling(:new_scene, false)
+  expect play.start_another(3)
+}
+
 // The ticket's rules for one introduction, a hint at a time.
 type Model { met: Encounter, heard: List<Hint> = [], used: Int = 0, waiting: Topic? = none }
 
@@ -67,7 +83,7 @@ test "questions go as a plain model says, whatever is chosen and when" (party: P
       for _ in 0..rng.below(eagerness + 1) {
         (topic, is_walking) = (Topic.all[rng.below(4)], rng.below(8) == 0)
         if rng.below(2) == 0 { play.interrupt() }
-        play.set_changing_scene(is_walking)
+        play.set_settling(:new_scene, is_walking)
         is_allowed = left > 0 and not is_walking and model.can_choose(topic)
         expect play.can_choose(topic) == is_allowed
         play.choose(topic)
@@ -77,7 +93,7 @@ test "questions go as a plain model says, whatever is chosen and when" (party: P
       }
 
       expect play.evening.current().waiting() == model.waiting
-      play.set_changing_scene(false)
+      play.set_settling(:new_scene, false)
       play.take_hold(space)
       play.stall(1000)
       held += 1
