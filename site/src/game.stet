@@ -12,7 +12,7 @@ import ./rules/play { Change, Grip, Play }
 import ./saved
 
 // Change this only by its methods, whose claims keep the rules. Don't assign to it.
-var play = Play.arrive(saved.bookmark(), invitation.party(), random_party())
+var play = Play.arrive(keeping.last_seen, invitation.party(), random_party())
 
 fn random_party() -> Party { 1 + Random.below(party_count) }
 

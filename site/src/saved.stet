@@ -35,20 +35,18 @@ fn save(change: pure fn(edit Saved)) {
 // which would keep a copy of any nonsense, and could fill the room that the best score needs.
 const evening_key = "dear-friend-evening"
 
-pub fn bookmark() -> Bookmark? {
-  json.try_decode<Bookmark>(try Storage.get(:local, evening_key))
-}
-
 pub fn kept() -> Kept? {
-  if bookmark() is some(found) { return :bookmark(found) }
-  :ending(try json.try_decode<Ending>(try Storage.get(:local, evening_key)))
+  text = try Storage.get(:local, evening_key)
+  if json.try_decode<Bookmark>(text) is some(bookmark) { return :bookmark(bookmark) }
+  :ending(try json.try_decode<Ending>(text))
 }
 
 pub fn keep_evening(evening: Evening) { keep(json.encode(Bookmark(evening))) }
 
 // Another tab may have gone to another party since, and that evening isn't over.
 pub fn end_evening(party: Party) {
-  if (bookmark()?.party else party) == party { keep(json.encode(Ending { ended_party: party })) }
+  if kept() is some(:bookmark(other)) and other.party != party { return }
+  keep(json.encode(Ending { ended_party: party }))
 }
 
 // If there's no room, the older bookmark goes too, since it would take back what has happened.

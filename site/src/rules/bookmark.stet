@@ -22,6 +22,13 @@ Ending is Json { is_saved = true }
 // What a browser holds of its one evening.
 pub type Kept = bookmark(Bookmark) | ending(Ending)
 
+pub fn Kept.party(self) -> Party {
+  match self {
+    :bookmark(bookmark) => bookmark.party
+    :ending(ending) => ending.ended_party
+  }
+}
+
 pub spec fn Bookmark.marks(self, evening: Evening) -> Bool {
   @party == evening.party
     and @turns.size == evening.position + 1

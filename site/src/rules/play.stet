@@ -40,9 +40,10 @@ pub fn Play.new(party: Party) -> Play {
 
 // How the page begins. `chance` is the party to deal if there's no evening to go back to, and no
 // invitation.
-pub fn Play.arrive(kept: Bookmark?, invited: Party?, chance: Party) -> Play {
-  spec is_welcome = invited is none or invited == kept?.party
-  claim if is_welcome and kept is some(bookmark) and any left: Evening { bookmark.marks(left) } {
+pub fn Play.arrive(kept: Kept?, invited: Party?, chance: Party) -> Play {
+  claim if kept is some(:bookmark(bookmark))
+      and (invited is none or invited == bookmark.party)
+      and any left: Evening { bookmark.marks(left) } {
     every left: Evening {
       if bookmark.marks(left) { result.evening == left }
     }
@@ -55,22 +56,21 @@ pub fn Play.arrive(kept: Bookmark?, invited: Party?, chance: Party) -> Play {
   // Whatever was kept, coming back has no way to go wrong that a new evening hasn't.
   claim never panics except [deal.deal_party, deal.deal, deal.deal_fact]
 
-  if kept is some(bookmark)
-      and (invited else bookmark.party) == bookmark.party
-      and bookmark.replay() is some(evening) {
-    return Play.at(evening)
+  new_party = invited else chance
+  if kept is some(latest) and (invited else latest.party()) == latest.party() {
+    if Play.take_up(latest, new_party) is some(play) { return play }
   }
 
-  Play(invited else chance)
+  Play(new_party)
 }
 
 // Does what a reload would if the evening has moved on or ended in another page, and returns true.
-// `known` is what the browser held when this page last looked, and none if it didn't keep the
+// `last_seen` is what the browser held when this page last looked, and none if it didn't keep the
 // evening.
-pub fn Play.catch_up(edit self, known: Kept?, kept: Kept?, invited: Party?, chance: Party) -> Bool {
+pub fn Play.catch_up(edit self, last_seen: Kept?, kept: Kept?, invited: Party?, chance: Party) -> Bool {
   spec party = old @evening.party
   claim result
-    == (not old @is_over and known is not none and kept != known and match kept {
+    == (not old @is_over and last_seen is not none and kept != last_seen and match kept {
       some(:bookmark(bookmark)) => bookmark.party == party
         and any latest: Evening { bookmark.marks(latest) }
       some(:ending(ending)) => ending.ended_party == party
@@ -85,16 +85,25 @@ pub fn Play.catch_up(edit self, known: Kept?, kept: Kept?, invited: Party?, chan
     }
   }
 
-  if @is_over or known is none or kept == known { return false }
-  match kept {
-    some(:bookmark(bookmark)) if bookmark.party == @evening.party =>
-      self = Play.at(bookmark.replay() else return false)
-    some(:ending(ending)) if ending.ended_party == @evening.party =>
-      self = Play(invited else chance)
-    else => return false
+  // Only an invitation to some other party would make a reload go differently.
+  claim if result and (invited is none or invited == party) {
+    self == Play.arrive(kept, invited, chance)
   }
 
+  if @is_over or last_seen is none or kept == last_seen { return false }
+  latest = kept else return false
+  if latest.party() != @evening.party { return false }
+  self = Play.take_up(latest, invited else chance) else return false
   true
+}
+
+// What comes of what was kept, whether the page is loading or catching up. A bookmark brings its
+// evening back, unless no way of playing leads to it, and after an ending a new one begins.
+fn Play.take_up(kept: Kept, new_party: Party) -> Play? {
+  match kept {
+    :bookmark(bookmark) => Play.at(try bookmark.replay())
+    :ending(_) => Play(new_party)
+  }
 }
 
 fn Play.at(take evening: Evening) -> Play {
