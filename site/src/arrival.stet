@@ -17,7 +17,9 @@ pub fn greet() {
     keep_quiet()
   }
 
-  if is_smudged { toasts.show("That invitation is too smudged to read.", kind: :warning) }
+  if is_smudged {
+    toasts.show("That invitation is too smudged to read.", kind: :warning)
+  }
 }
 
 // Nobody is greeted while this runs. A window beside the one that's being played in catches up

@@ -60,7 +60,10 @@ pub live charm = @outcomes.sum(past => past.release.charm)
 // Replaces the evening if it has moved on or ended in another page, and returns true if so.
 pub fn catch_up() -> Bool {
   kept = saved.kept()
-  if not @play.catch_up(keeping.last_seen, kept, invitation.party(), random_party()) { return false }
+  if not @play.catch_up(keeping.last_seen, kept, invitation.party(), random_party()) {
+    return false
+  }
+
   keeping.follow(kept)
   presses.forget_pending_clicks()
   hush.stop()

@@ -57,6 +57,11 @@ task keep_place {
 // from another page.
 fn save_place() {
   if game.catch_up() { return }
-  if game.is_over { saved.end_evening(game.evening.party) } else { saved.keep_evening(game.evening) }
+  if game.is_over {
+    saved.end_evening(game.evening.party)
+  } else {
+    saved.keep_evening(game.evening)
+  }
+
   @last_seen = saved.kept()
 }

@@ -11,7 +11,7 @@ pub view AddressBook() {
       <h2>"Your address book"</h2>
       <p>
         if game.outcome is some(outcome) {
-          "It was {outcome.encounter.stranger.name}"
+          "It was {outcome.stranger().name}"
         } else {
           "It’s one of these {game.standings.size}"
         }
@@ -37,7 +37,7 @@ view Entry(standing: Standing) {
   <li
     class="entry"
     class.top={rank == 0}
-    class.revealed={game.outcome?.encounter.stranger == card}
+    class.revealed={game.outcome?.stranger() == card}
     class.out={percent == 0}
     style.--rank={rank}
     aria-posinset={rank + 1}

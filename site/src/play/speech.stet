@@ -23,7 +23,7 @@ pub view Speech() {
     }
     <p class="tag of-listener">{@part.title}</p>
     <p class="tag of-player">"You"</p>
-    <p class="tag of-stranger">{game.outcome?.encounter.stranger.name else "? ? ?"}</p>
+    <p class="tag of-stranger">{game.outcome?.stranger().name else "? ? ?"}</p>
   </div>
 }
 
@@ -60,7 +60,7 @@ view Reactions(outcome: Outcome) {
     <p class="bubble from-listener">{@part.approves}</p>
   } else {
     <p class="bubble from-stranger">
-      {small_talk.correction(outcome.encounter.stranger.name, game.variation)}
+      {small_talk.correction(outcome.stranger().name, game.variation)}
     </p>
     <p class="bubble from-listener">{@part.winces}</p>
   }

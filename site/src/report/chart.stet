@@ -67,18 +67,20 @@ view AnswerMark(x: Int) {
 }
 
 view Chances(outcome: Outcome) {
-  met = outcome.encounter
+  encounter = outcome.with_answer
 
-  for card in met.book key card.name { <polyline class="other" points={course(card, met)}/> }
-  if not outcome.release.is_right {
-    <polyline class="mistaken" points={course(outcome.release.said, met)}/>
+  for card in encounter.book key card.name {
+    <polyline class="other" points={course(card, encounter)}/>
   }
-  <polyline class="actual" points={course(met.stranger, met)}/>
+  if not outcome.release.is_right {
+    <polyline class="mistaken" points={course(outcome.release.said, encounter)}/>
+  }
+  <polyline class="actual" points={course(encounter.stranger, encounter)}/>
 }
 
-fn course(card: Card, met: Encounter) -> Text {
+fn course(card: Card, encounter: Encounter) -> Text {
   points = List.filled_by(hint_count + 1, hints => {
-    "{x_of(hints)},{y_of_percent(ranking.percent(card, met.book, met.script[..hints]))}"
+    "{x_of(hints)},{y_of_percent(ranking.percent(card, encounter.book, encounter.script[..hints]))}"
   })
 
   points.join(" ")

@@ -40,7 +40,7 @@ view Cell(outcome: Outcome, field: Str) {
 
   match field {
     "listener" => <span>
-      <b>{small_talk.part(outcome.encounter.listener).title}</b>
+      <b>{small_talk.part(outcome.listener()).title}</b>
       if outcome.answered() is some(question) {
         " " <small class="asked">"Asked: {question.topic.label}"</small>
       }

@@ -24,7 +24,7 @@ pub view Replays() {
       on.select={@chosen = value}
     >
       view label(position) {
-        {small_talk.part(game.outcomes[position].encounter.listener).title}
+        {small_talk.part(game.outcomes[position].listener()).title}
       }
     </tabs.Tabs>
     <tabs.Panel id="replay">
@@ -38,7 +38,7 @@ view Replay(outcome: Outcome, variation: Int) {
     <figure>
       <Chart outcome={outcome}/>
       <figcaption>
-        <span class="actual">"{outcome.encounter.stranger.name}, who it was"</span>
+        <span class="actual">"{outcome.stranger().name}, who it was"</span>
         if not outcome.release.is_right {
           <span class="mistaken">"{outcome.release.said.name}, who you said"</span>
         }

@@ -1,4 +1,5 @@
-// All that is settled before an introduction begins.
+// Who an introduction is with, and the script of hints that they'll drop. The dealer settles all of
+// it beforehand, and a question then makes a second encounter with its answer in the script.
 import json { Json }
 import ./cards { Card, Topic, is_alphabetical }
 import ./hints { Hint }

@@ -24,16 +24,16 @@ test "a party's strangers are the same however it's played" (party: Party, ms: u
 }
 
 fn strangers(evening: Evening) -> List<Text> {
-  evening.outcomes().map(outcome => outcome.encounter.stranger.name)
+  evening.outcomes().map(outcome => outcome.stranger().name)
 }
 
 // Boils down every hint, name and charm of these parties, when no topic is ever chosen.
 fn fingerprint(parties: Int) -> u64 {
   var hash: u64 = 0
   for party in 1..=parties {
-    for met in Evening(party).introductions {
+    for unplayed in Evening(party).introductions {
       for hints in 1..=8 {
-        var introduction = copy met
+        var introduction = copy unplayed
         introduction.stall(hints * 4000 - 2500)
         introduction.release()
         hint = introduction.hints()[hints - 1]

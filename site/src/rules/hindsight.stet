@@ -1,6 +1,6 @@
 // What waiting for another hint would have brought, and what a question did.
 import ./cards { Fact, Topic }
-import ./encounter { Encounter, Release }
+import ./encounter { Encounter, Release, charm_for }
 import ./foresight { Knowledge }
 import ./hints { Hint }
 import ./introduction { Outcome }
@@ -10,22 +10,22 @@ import ./timing
 pub data Wait { hint: Hint, release: Release }
 
 pub fn one_more_hint(outcome: Outcome) -> Wait? {
-  spec heard = outcome.encounter.hints_at(outcome.release.held)
+  spec heard = outcome.with_answer.hints_at(outcome.release.held)
   claim (result is none) == (heard.size == timing.hint_count)
   claim if result is some(wait) {
     wait.release.held > outcome.release.held
-      and wait.release == outcome.encounter.release_at(wait.release.held)
-      and outcome.encounter.hints_at(wait.release.held) == heard + [wait.hint]
-      and outcome.encounter.hints_at(wait.release.held - 1) == heard
+      and wait.release == outcome.with_answer.release_at(wait.release.held)
+      and outcome.with_answer.hints_at(wait.release.held) == heard + [wait.hint]
+      and outcome.with_answer.hints_at(wait.release.held - 1) == heard
   }
 
   claim if outcome.waiting() is some(topic) {
-    result?.hint == :answer(outcome.encounter.stranger.fact(topic))
+    result?.hint == :answer(outcome.stranger().fact(topic))
   }
 
   shown = timing.hints_by(outcome.release.held)
-  hint = try outcome.encounter.script.get(shown)
-  Wait { hint, release: outcome.encounter.release_at(timing.time_of(shown + 1)) }
+  hint = try outcome.with_answer.script.get(shown)
+  Wait { hint, release: outcome.with_answer.release_at(timing.time_of(shown + 1)) }
 }
 
 // The charm that the wait would have added. With no hint left to wait for, it adds nothing.
@@ -41,7 +41,7 @@ pub fn gain(outcome: Outcome) -> Int {
 
   wait = one_more_hint(outcome) else return 0
   prove wait.release.charm
-    == encounter.charm_for(outcome.encounter.listener, wait.release.held, wait.release.is_right)
+    == charm_for(outcome.listener(), wait.release.held, wait.release.is_right)
   wait.release.charm - outcome.release.charm
 }
 
@@ -50,7 +50,7 @@ pub fn every_release(outcome: Outcome) -> List<Release> {
   spec heard = timing.hints_by(outcome.release.held)
   claim result.size == timing.hint_count + 1 and result[heard] == outcome.release
   claim every hints in 0..result.size {
-    result[hints] == outcome.encounter.release_at(result[hints].held)
+    result[hints] == outcome.with_answer.release_at(result[hints].held)
       and timing.hints_by(result[hints].held) == hints
       and (hints == heard or result[hints].held == timing.time_of(hints))
   }
@@ -63,7 +63,7 @@ pub fn every_release(outcome: Outcome) -> List<Release> {
     if hints == shown {
       outcome.release
     } else {
-      outcome.encounter.release_at(timing.time_of(hints))
+      outcome.with_answer.release_at(timing.time_of(hints))
     }
   })
 }
@@ -71,22 +71,21 @@ pub fn every_release(outcome: Outcome) -> List<Release> {
 // The mean gain over every hint that might have come next, going only by what the player knew.
 // This tells a good decision from a lucky one.
 pub fn expected_gain(outcome: Outcome) -> Int? {
-  spec met = outcome.encounter
   spec held = outcome.release.held
   claim (result is none) == (one_more_hint(outcome) is none)
   claim if result is some(mean) {
     mean
       == Knowledge {
-        listener: met.listener,
-        book: met.book,
-        heard: met.hints_at(held),
+        listener: outcome.listener(),
+        book: outcome.with_answer.book,
+        heard: outcome.with_answer.hints_at(held),
         waiting: outcome.waiting(),
         held,
       }.expected_gain()
   }
 
-  Encounter { listener, book, .. } = outcome.encounter
-  heard = outcome.encounter.hints_at(outcome.release.held)
+  Encounter { listener, book, .. } = outcome.with_answer
+  heard = outcome.with_answer.hints_at(outcome.release.held)
   if heard.size == timing.hint_count { return none }
   Knowledge {
     listener,
@@ -102,25 +101,25 @@ pub fn expected_gain(outcome: Outcome) -> Int? {
 pub data Review { answer: Fact, without: Release, percents: List<Int> }
 
 pub fn review_question(outcome: Outcome) -> Review? {
-  spec heard = outcome.encounter.hints_at(outcome.release.held)
+  spec heard = outcome.with_answer.hints_at(outcome.release.held)
   claim (result is none) == (outcome.answered() is none)
   claim if result is some(review) and outcome.answered() is some(question) {
     heard[question.place] == :answer(review.answer)
-      and review.without == outcome.dealt.release_at(outcome.release.held)
+      and review.without == outcome.without_answer.release_at(outcome.release.held)
       and review.percents.size == Topic.all.size
       and every topic: Topic {
         review.percents[Int(topic)]
-          == foresight.percent_on_top(outcome.encounter.book, heard[..question.place], topic)
+          == foresight.percent_on_top(outcome.with_answer.book, heard[..question.place], topic)
       }
   }
 
   question = try outcome.answered()
-  met = outcome.encounter
+  Encounter { book, stranger, script, .. } = outcome.with_answer
   Review {
-    answer: met.stranger.fact(question.topic),
-    without: outcome.dealt.release_at(outcome.release.held),
+    answer: stranger.fact(question.topic),
+    without: outcome.without_answer.release_at(outcome.release.held),
     percents: Topic.all.map(
-      topic => foresight.percent_on_top(met.book, met.script[..question.place], topic)
+      topic => foresight.percent_on_top(book, script[..question.place], topic)
     ),
   }
 }

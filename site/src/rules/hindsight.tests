@@ -4,16 +4,16 @@ import ./timing { Held }
 import ./introduction { Introduction }
 import ./samples { bo, clear, half_heard, meeting_bo }
 
-fn letting_go(met: Encounter, held: Held) -> Outcome {
-  var introduction = Introduction(met)
+fn letting_go(encounter: Encounter, held: Held) -> Outcome {
+  var introduction = Introduction(encounter)
   introduction.stall(held)
   introduction.release()
   introduction.outcome() else panic("a name has been said")
 }
 
 // Chooses the topic, if it can be chosen, and lets go some time later.
-fn asking(met: Encounter, topic: Topic, chosen_at: Held, held: Held) -> Outcome {
-  var introduction = Introduction(met)
+fn asking(encounter: Encounter, topic: Topic, chosen_at: Held, held: Held) -> Outcome {
+  var introduction = Introduction(encounter)
   introduction.stall(chosen_at)
   introduction.choose(topic)
   introduction.stall(held - chosen_at)
@@ -57,20 +57,20 @@ fn times_heard(hint: Hint, stranger: Card, clear_percent: Int) -> Int {
 
 // Plays out every stranger and next hint that the player couldn't rule out. Returns the real gains,
 // each with its odds.
-fn every_future(met: Encounter, held: Held) -> List<(i128, Int)> {
-  heard = met.hints_at(held)
-  clues = deal.next_subjects(met.book, heard).flat_map(subject => [subject, subject.opposite])
+fn every_future(encounter: Encounter, held: Held) -> List<(i128, Int)> {
+  heard = encounter.hints_at(held)
+  clues = deal.next_subjects(encounter.book, heard).flat_map(subject => [subject, subject.opposite])
   var futures = List<(i128, Int)>()
-  for stranger in met.book {
+  for stranger in encounter.book {
     for next in clues.flat_map(clue => [clear(clue), half_heard(clue)]) {
       var script = heard + [next], odds: i128 = 1
       for hint in script {
-        odds *= times_heard(hint, stranger, met.listener.clear_percent)
+        odds *= times_heard(hint, stranger, encounter.listener.clear_percent)
       }
 
       if odds == 0 { continue }
       script.grow_by(timing.hint_count - script.size, next)
-      futures.push((odds, gain(letting_go(Encounter { ..met, stranger, script }, held))))
+      futures.push((odds, gain(letting_go(Encounter { ..encounter, stranger, script }, held))))
     }
   }
 
@@ -82,12 +82,12 @@ test "the expected gain is the mean over every way that the wait could have gone
   held: Held,
 ) {
   set_time_limit(120s)
-  for met in deal.deal_party(seed) {
-    expected = expected_gain(letting_go(met, held))
+  for encounter in deal.deal_party(seed) {
+    expected = expected_gain(letting_go(encounter, held))
     expect (expected is none) == (held >= 29_000)
     mean = expected else continue
     var total_odds: i128 = 0, total_gain: i128 = 0
-    for (odds, gain) in every_future(met, held) {
+    for (odds, gain) in every_future(encounter, held) {
       total_odds += odds
       total_gain += odds * gain
     }
@@ -106,7 +106,7 @@ test "over many parties, the expected gain is the mean of the real ones" {
   set_time_limit(300s)
   encounters = List.filled_by(2000, seed => deal.deal_party(seed)).flat_map(party => party)
   surprises = List.filled_by(timing.hint_count, hints => {
-    encounters.sum(met => surprise(letting_go(met, timing.time_of(hints))))
+    encounters.sum(encounter => surprise(letting_go(encounter, timing.time_of(hints))))
   })
 
   // Chance alone moves a mean of 10,000 gains by about 0.6, and one of 80,000 by about 0.2.
@@ -130,22 +130,22 @@ test "if a question was waiting, one more hint is its answer" {
 // Plays out every way that the dealer could have gone on from the hints that were heard, with the
 // same question asked. Returns the real gains, each with its odds.
 fn every_future_of(outcome: Outcome, topic: Topic, chosen_at: Held) -> List<(i128, Int)> {
-  (met, held) = (outcome.dealt, outcome.release.held)
-  heard = outcome.encounter.hints_at(held)
-  dealt = met.script[..heard.count(hint => not hint.is_answer())]
-  clues = deal.next_subjects(met.book, dealt).flat_map(subject => [subject, subject.opposite])
+  (encounter, held) = (outcome.without_answer, outcome.release.held)
+  heard = outcome.with_answer.hints_at(held)
+  dealt = encounter.script[..heard.count(hint => not hint.is_answer())]
+  clues = deal.next_subjects(encounter.book, dealt).flat_map(subject => [subject, subject.opposite])
   var futures = List<(i128, Int)>()
-  for stranger in met.book {
+  for stranger in encounter.book {
     for next in clues.flat_map(clue => [clear(clue), half_heard(clue)]) {
       var script = dealt + [next], odds: i128 = 1
       for hint in script {
-        odds *= times_heard(hint, stranger, met.listener.clear_percent)
+        odds *= times_heard(hint, stranger, encounter.listener.clear_percent)
       }
 
       if odds == 0 { continue }
       script.grow_by(timing.hint_count - script.size, next)
-      future = asking(Encounter { ..met, stranger, script }, topic, chosen_at, held)
-      if future.encounter.hints_at(held) == heard { futures.push((odds, gain(future))) }
+      future = asking(Encounter { ..encounter, stranger, script }, topic, chosen_at, held)
+      if future.with_answer.hints_at(held) == heard { futures.push((odds, gain(future))) }
     }
   }
 
@@ -157,11 +157,11 @@ test "with a question waiting or answered, the expected gain is still the mean o
   topic: Topic,
 ) {
   set_time_limit(120s)
-  for position, met in deal.deal_party(seed) {
+  for position, encounter in deal.deal_party(seed) {
     // Between them, these wait for the answer, and let go after it by up to three more hints.
     place = Int(seed % 4)
     chosen_at = timing.time_of(place)
-    outcome = asking(met, topic, chosen_at, timing.time_of(place + position) + 500)
+    outcome = asking(encounter, topic, chosen_at, timing.time_of(place + position) + 500)
     mean = expected_gain(outcome) else panic("a hint was still to come")
     var total_odds: i128 = 0, total_gain: i128 = 0
     for (odds, gain) in every_future_of(outcome, topic, chosen_at) {
@@ -186,10 +186,10 @@ test "over many parties, a topic puts the right name on top as often as its chan
   topic = each(Topic.all)
   var asked = 0, surplus = 0
   for seed in 0..2000 {
-    for met in deal.deal_party(seed) {
-      outcome = asking(met, topic, 6000, 9000)
+    for encounter in deal.deal_party(seed) {
+      outcome = asking(encounter, topic, 6000, 9000)
       review = review_question(outcome) else continue
-      expect review.without == letting_go(met, 9000).release
+      expect review.without == letting_go(encounter, 9000).release
       asked += 1
       surplus += (if outcome.release.is_right { 100 } else { 0 }) - review.percents[Int(topic)]
     }

@@ -6,38 +6,43 @@ import ./listeners { Listener }
 import ./ranking
 import ./timing { Held, breath_ms }
 
-// The encounter is private, so the page can't see the stranger's card or a hint that's still to
-// come until `outcome` gives them out. `dealt` is how it would go with no question.
+// `without_answer` is the encounter as it was dealt. `with_answer` is the one that's played, whose
+// script has the answer to any question in it, even before that's due. Both are private, so the
+// page can't see the stranger's card or a hint that's still to come until `outcome` gives them out.
 pub type Introduction {
-  dealt: Encounter,
+  without_answer: Encounter,
   pub readonly question: Question?,
-  encounter: Encounter,
+  with_answer: Encounter,
   pub readonly held: Held,
   pub readonly spoken: Release?,
 }
-  claim @encounter == @dealt.asking(@question)
+  claim @with_answer == @without_answer.asking(@question)
   claim if @question is some(question) { question.place <= timing.hints_by(@held) }
-  claim if @spoken is some(release) { release.held == @held and @encounter.gives(release) }
+  claim if @spoken is some(release) { release.held == @held and @with_answer.gives(release) }
   // However a name came out, by letting go or for lack of breath, it's the one that's on top.
   claim if @spoken is some(release) {
-    release.said == ranking.ranked(@encounter.book, @encounter.hints_at(@held))[0]
+    release.said == ranking.ranked(@with_answer.book, @with_answer.hints_at(@held))[0]
   }
   // Nobody outlasts their breath, or asks what would have told them nothing.
   claim if @held == breath_ms { @spoken is not none }
-  claim if @question is some(question) { @dealt.is_telling(question) }
+  claim if @question is some(question) { @without_answer.is_telling(question) }
   // This covers each method that changes an introduction, including any that's added later.
   claim every method { @follows(old self) }
 
 // Only an introduction that has ended can make one, so the report can't be given a release that
 // belongs to some other encounter.
 pub type Outcome {
-  pub readonly dealt: Encounter,
+  pub readonly without_answer: Encounter,
   pub readonly question: Question?,
-  pub readonly encounter: Encounter,
+  pub readonly with_answer: Encounter,
   pub readonly release: Release,
 }
-  claim @encounter == @dealt.asking(@question) and @encounter.gives(@release)
+  claim @with_answer == @without_answer.asking(@question) and @with_answer.gives(@release)
   claim if @question is some(question) { question.place <= timing.hints_by(@release.held) }
+
+pub fn Outcome.listener(self) -> Listener { @with_answer.listener }
+
+pub fn Outcome.stranger(self) -> read Card { @with_answer.stranger }
 
 pub fn Outcome.answered(self) -> Question? {
   question = try @question
@@ -50,35 +55,45 @@ pub fn Outcome.waiting(self) -> Topic? {
 }
 
 pub fn Introduction.new(encounter: Encounter) -> Introduction {
-  claim result.dealt == encounter
-  claim result.encounter == encounter and result.hints().is_empty() and result.is_untouched()
+  claim result.without_answer == encounter
+  claim result.with_answer == encounter and result.hints().is_empty() and result.is_untouched()
 
-  Introduction { dealt: encounter, question: none, encounter, held: 0, spoken: none }
+  Introduction {
+    without_answer: encounter,
+    question: none,
+    with_answer: encounter,
+    held: 0,
+    spoken: none,
+  }
 }
 
 pub fn Introduction.is_untouched(self) -> Bool {
   @held == 0 and @spoken is none and @question is none
 }
 
-pub spec fn Introduction.was_dealt_no_answer(self) -> Bool { @dealt.has_no_answer() }
+pub spec fn Introduction.was_dealt_no_answer(self) -> Bool { @without_answer.has_no_answer() }
 
-pub spec fn Introduction.was_dealt(self, encounter: Encounter) -> Bool { @dealt == encounter }
+pub spec fn Introduction.was_dealt(self, encounter: Encounter) -> Bool {
+  @without_answer == encounter
+}
 
-pub spec fn Introduction.has_same_deal(self, other: Introduction) -> Bool { @dealt == other.dealt }
+pub spec fn Introduction.has_same_deal(self, other: Introduction) -> Bool {
+  @without_answer == other.without_answer
+}
 
-pub fn Introduction.listener(self) -> Listener { @encounter.listener }
+pub fn Introduction.listener(self) -> Listener { @with_answer.listener }
 
-pub fn Introduction.book(self) -> [Card] { @encounter.book }
+pub fn Introduction.book(self) -> [Card] { @with_answer.book }
 
 // The hints that have been shown so far.
 pub fn Introduction.hints(self) -> [Hint] {
-  claim result.is_prefix_of(@encounter.script) and result.size == timing.hints_by(@held)
+  claim result.is_prefix_of(@with_answer.script) and result.size == timing.hints_by(@held)
 
-  @encounter.hints_at(@held)
+  @with_answer.hints_at(@held)
 }
 
 pub fn Introduction.ranked(self) -> List<Card> {
-  claim is_permutation(result, @encounter.book)
+  claim is_permutation(result, @with_answer.book)
   claim every later in 0..result.size {
     every earlier in 0..later { ranking.outranks(result[earlier], result[later], @hints()) }
   }
@@ -131,7 +146,7 @@ pub fn Introduction.has_answer(self) -> Bool {
 // The topic that the next hint will answer.
 pub fn Introduction.waiting(self) -> Topic? {
   claim if result is some(topic) {
-    @encounter.script.get(@hints().size) == :answer(@dealt.stranger.fact(topic))
+    @with_answer.script.get(@hints().size) == :answer(@without_answer.stranger.fact(topic))
   }
 
   if @spoken is none and not @has_answer() { @question?.topic } else { none }
@@ -156,18 +171,25 @@ pub fn Introduction.outcome(self) -> Outcome? {
   claim result?.release == @spoken
   claim if result is some(outcome) { (outcome.answered() is not none) == @has_answer() }
   claim if result is some(outcome) {
-    outcome.encounter == @encounter and outcome.dealt == @dealt and outcome.question == @question
+    outcome.with_answer == @with_answer
+      and outcome.without_answer == @without_answer
+      and outcome.question == @question
   }
 
-  Outcome { dealt: @dealt, question: @question, encounter: @encounter, release: try @spoken }
+  Outcome {
+    without_answer: @without_answer,
+    question: @question,
+    with_answer: @with_answer,
+    release: try @spoken,
+  }
 }
 
 // What every step has to keep: the stranger and the hints that were dealt are the same, no time,
 // hint or answer is taken back, a name that was ruled out still is, and a name that was said stays
 // said.
 pub spec fn Introduction.follows(self, before: Introduction) -> Bool {
-  @dealt == before.dealt
-    and @encounter.stranger == before.encounter.stranger
+  @without_answer == before.without_answer
+    and @with_answer.stranger == before.with_answer.stranger
     and (@question == before.question or (before.spoken is none and not before.has_answer()))
     and @held >= before.held
     and before.hints().is_prefix_of(@hints())
@@ -215,7 +237,7 @@ pub fn Introduction.choose(edit self, topic: Topic) {
     Question { topic, place: @hints().size }
   }
 
-  @encounter = @dealt.asking(question)
+  @with_answer = @without_answer.asking(question)
   @question = question
 }
 
@@ -225,14 +247,14 @@ pub fn Introduction.stall(edit self, ms: Size) {
 
   if @spoken is not none { return }
   @held = min(@held + ms, breath_ms)
-  if @held == breath_ms { @spoken = @encounter.release_at(@held) }
+  if @held == breath_ms { @spoken = @with_answer.release_at(@held) }
 }
 
 pub fn Introduction.release(edit self) {
   claim @is_released(old self)
   claim @spoken is some(release) and release.said == (old self).ranked()[0]
 
-  @spoken = @encounter.release_at(@held)
+  @spoken = @with_answer.release_at(@held)
 }
 
 // Two introductions that have shown the same things rank the names alike, whoever the strangers
@@ -253,7 +275,7 @@ pub proof fn answers_are_true_and_on_time(introduction: Introduction, place: Int
   claim if hint is :answer(fact) {
     introduction.has_answer()
       and introduction.question?.topic == fact.topic
-      and introduction.dealt.stranger.has(fact)
+      and introduction.without_answer.stranger.has(fact)
   }
 }
 
@@ -261,8 +283,8 @@ pub proof fn answers_are_true_and_on_time(introduction: Introduction, place: Int
 // deal.
 pub proof fn unanswered_questions_change_nothing(introduction: Introduction) {
   require not introduction.has_answer()
-  claim introduction.hints() == introduction.dealt.hints_at(introduction.held)
+  claim introduction.hints() == introduction.without_answer.hints_at(introduction.held)
   claim if introduction.spoken is some(release) {
-    release == introduction.dealt.release_at(introduction.held)
+    release == introduction.without_answer.release_at(introduction.held)
   }
 }

@@ -67,7 +67,13 @@ pub fn Play.arrive(kept: Kept?, invited: Party?, chance: Party) -> Play {
 // Does what a reload would if the evening has moved on or ended in another page, and returns true.
 // `last_seen` is what the browser held when this page last looked, and none if it didn't keep the
 // evening.
-pub fn Play.catch_up(edit self, last_seen: Kept?, kept: Kept?, invited: Party?, chance: Party) -> Bool {
+pub fn Play.catch_up(
+  edit self,
+  last_seen: Kept?,
+  kept: Kept?,
+  invited: Party?,
+  chance: Party,
+) -> Bool {
   spec party = old @evening.party
   claim result
     == (not old @is_over and last_seen is not none and kept != last_seen and match kept {

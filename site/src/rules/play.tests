@@ -56,10 +56,10 @@ test "the report can't be left until it has settled, whatever the help does" {
 }
 
 // The ticket's rules for one introduction, a hint at a time.
-type Model { met: Encounter, heard: List<Hint> = [], used: Int = 0, waiting: Topic? = none }
+type Model { encounter: Encounter, heard: List<Hint> = [], used: Int = 0, waiting: Topic? = none }
 
 fn Model.can_choose(self, topic: Topic) -> Bool {
-  possible = @met.book.filter(card => not @heard.any(hint => hint.rules_out(card)))
+  possible = @encounter.book.filter(card => not @heard.any(hint => hint.rules_out(card)))
   @used == @heard.size
     and @heard.size < 8
     and Set.of(possible.map(card => card.fact(topic))).size > 1
@@ -67,17 +67,17 @@ fn Model.can_choose(self, topic: Topic) -> Bool {
 
 fn Model.hear_next(edit self) {
   if @waiting.take() is some(topic) {
-    @heard.push(:answer(@met.stranger.fact(topic)))
+    @heard.push(:answer(@encounter.stranger.fact(topic)))
   } else {
-    @heard.push(@met.script[@used])
+    @heard.push(@encounter.script[@used])
     @used += 1
   }
 }
 
 test "questions go as a plain model says, whatever is chosen and when" (party: Party, seed: u32) {
   var play = Play(party), rng = random.new(seed), left = 3
-  for met in deal.deal_party(party) {
-    var model = Model { met }, held = 0
+  for encounter in deal.deal_party(party) {
+    var model = Model { encounter }, held = 0
     eagerness = rng.below(4)
     for _ in 0..rng.below(32) {
       for _ in 0..rng.below(eagerness + 1) {
@@ -107,7 +107,7 @@ test "questions go as a plain model says, whatever is chosen and when" (party: P
 
     play.take_hold(space)
     expect play.let_go(space) and not Topic.all.any(topic => play.can_choose(topic))
-    expect play.evening.current().outcome()?.encounter.stranger == met.stranger
+    expect play.evening.current().outcome()?.stranger() == encounter.stranger
     _ = play.move_on()
   }
 }
