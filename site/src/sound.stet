@@ -4,6 +4,7 @@ import icons { Icon }
 import ./game
 import ./keeping
 import ./play/stalling_line
+import ./rules/hints { Hint }
 import ./rules/timing
 import ./saved
 
@@ -31,10 +32,15 @@ task voice_stranger {
   restart on game.hints.size
 
   hint = game.hints.last() else return
-  play(
-    babble((hint.clue()?.name else hint.facts()[0].name).repeat(2), 9),
-    if hint.is_clear() { 0.1 } else { 0.04 },
-  )
+  play(babble(keyword(hint).repeat(2), 9), if hint.is_clear() { 0.1 } else { 0.04 })
+}
+
+// The stranger babbles the letters of one word, so that each hint has a tune of its own.
+fn keyword(hint: Hint) -> Str {
+  match hint {
+    :clear(clue) | :half_heard(clue) => clue.name
+    :answer(fact) => fact.name
+  }
 }
 
 task mark_verdict {

@@ -20,8 +20,8 @@ fn y_of_charm(charm: Int) -> F64 { 232.0 - F64(charm) / 3.0 }
 pub view Chart(outcome: Outcome) {
   shown = timing.hints_by(outcome.release.held)
   releases = hindsight.every_release(outcome)
-  answer_place = outcome.question.map(question => question.place + 1)
-  answer_note = answer_place.map(place => ". The answer is hint {place}") else ""
+  answer_number = outcome.question.map(question => question.answer_number())
+  answer_note = answer_number.map(number => ". The answer is hint {number}") else ""
 
   <svg
     class="chart"
@@ -31,7 +31,7 @@ pub view Chart(outcome: Outcome) {
   >
     <g class="yours"><Band hints={shown} label="You"/></g>
     if shown < hint_count { <g class="next"><Band hints={shown + 1} label="Next"/></g> }
-    if answer_place is some(hints) { <AnswerMark x={x_of(hints)}/> }
+    if answer_number is some(hints) { <AnswerMark x={x_of(hints)}/> }
     <text class="title" x="0" y="14">"Each card’s chance"</text>
     for percent in [0, 50, 100] {
       <path class="rule" d="M{left} {y_of_percent(percent)}H{right}"/>

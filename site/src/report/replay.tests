@@ -133,7 +133,7 @@ fn your_question(tab: BrowserTab) -> List<Text> {
 }
 
 // The number on the chart's axis that's marked as the answer's.
-fn answer_place(tab: BrowserTab) -> List<Text> {
+fn answer_number(tab: BrowserTab) -> List<Text> {
   tab.texts(
     css(".chart > text[y='330'][x='{tab.attribute(css(".chart .answer circle"), "cx") else ""}']")
   )
@@ -152,7 +152,7 @@ test "a question that was answered is named in its row, marked in its chart, and
     "School 75%",
     "Hobby 75%",
   ]
-  expect answer_place(tab) == ["1"] and chances(tab, "actual")[..3] == [25, 100, 100]
+  expect answer_number(tab) == ["1"] and chances(tab, "actual")[..3] == [25, 100, 100]
   tab.click(role(:tab, "Aunt Prudence"))
   expect tab.count(css(".question, .chart .answer")) == 0
 }
@@ -164,7 +164,7 @@ test "after an answer, the next hint is the one that it put off" {
   expect tab.has_text(css(".account .next"), "Half heard: probably Cat or Parrot.")
   expect tab.has_text(css(".account"), "would have gained 8 charm")
   expect your_question(tab)[3..] == ["Job 67%", "Pet 83%", "School 83%", "Hobby 83%"]
-  expect answer_place(tab) == ["3"]
+  expect answer_number(tab) == ["3"]
     and chances(tab, "actual") == [25, 13, 17, 50, 50, 100, 100, 100, 100]
 }
 
@@ -178,7 +178,7 @@ test "a question that was still waiting is the next hint, and isn't reviewed" {
     "At 5 s, with awkwardness 6: Drew Mulberry, 100% likely. Right, for +94.",
     "On what you knew, waiting for one more hint would have gained 52 charm on average.",
   ]
-  expect your_question(tab).is_empty() and answer_place(tab) == ["2"]
+  expect your_question(tab).is_empty() and answer_number(tab) == ["2"]
 }
 
 test "a topic that couldn't be chosen has the chance that the top card already had" {

@@ -1,10 +1,10 @@
 // What it takes to bring an evening back. It only has what the player did, so it gives away no
 // stranger or hint, and the names and the charm are worked out again by playing.
 import json { Json }
-import ./encounter { Question }
 import ./evening { Evening, Party }
 import ./introduction { Introduction }
 import ./listeners { Listener }
+import ./question { Question }
 import ./timing { Held }
 
 // What the player did with one guest.
@@ -83,7 +83,7 @@ fn take_turn(edit evening: Evening, turn: Turn) {
   }
 
   if turn.question is some(question) {
-    evening.stall(timing.time_of(question.place))
+    evening.stall(timing.time_of(question.hints_before))
     prove every played: Evening {
       if is_next(turn, before, played) { evening.can_choose(question.topic) }
     } by {
@@ -113,7 +113,7 @@ proof fn can_ask_again(evening: Evening, played: Evening, question: Question) {
       and evening.introductions[..at] == played.introductions[..at]
       and played.introductions[at].question == question
       and turn_of(evening.current())
-        == Turn { held: timing.time_of(question.place), question: none, is_said: false } {
+        == Turn { held: timing.time_of(question.hints_before), question: none, is_said: false } {
     evening.can_choose(question.topic)
   }
 

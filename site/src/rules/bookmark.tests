@@ -21,8 +21,8 @@ test "an evening comes back just as it was, after any step" (party: Party, seed:
 
 const tap = Turn { held: 0, question: none, is_said: true }
 
-fn asking(topic: Topic, place: Int, held: Held) -> Turn {
-  Turn { held, question: Question { topic, place }, is_said: true }
+fn asking(topic: Topic, hints_before: Int, held: Held) -> Turn {
+  Turn { held, question: Question { topic, hints_before }, is_said: true }
 }
 
 fn is_played(turns: List<Turn>) -> Bool { Bookmark { party: 2, turns }.replay() is not none }

@@ -1,9 +1,9 @@
 // Who an introduction is with, and the script of hints that they'll drop. The dealer settles all of
 // it beforehand, and a question then makes a second encounter with its answer in the script.
-import json { Json }
-import ./cards { Card, Topic, is_alphabetical }
+import ./cards { Card, is_alphabetical }
 import ./hints { Hint }
 import ./listeners { Listener }
+import ./question { Question }
 import ./ranking
 import ./timing { Held }
 
@@ -33,18 +33,12 @@ pub fn Encounter.hints_at(self, held: Held) -> [Hint] {
   @script[..timing.hints_by(held)]
 }
 
-// `place` is the number of hints that had been shown when the topic was chosen.
-pub data Question { topic: Topic, place: Int } where 0 <= place < timing.hint_count
-Question is Json
-
-pub fn Question.is_answered_by(self, held: Held) -> Bool { timing.hints_by(held) > @place }
-
 // The cards that the hints before the question had left didn't all agree on its topic.
 pub spec fn Encounter.is_telling(self, question: Question) -> Bool {
   any card in @book {
     any other in @book {
-      not ranking.is_ruled_out(card, @script[..question.place])
-        and not ranking.is_ruled_out(other, @script[..question.place])
+      not ranking.is_ruled_out(card, @script[..question.hints_before])
+        and not ranking.is_ruled_out(other, @script[..question.hints_before])
         and card.fact(question.topic) != other.fact(question.topic)
     }
   }
@@ -56,14 +50,17 @@ pub fn Encounter.asking(self, question: Question?) -> Encounter {
   claim result.listener == @listener and result.book == @book and result.stranger == @stranger
   claim match question {
     none => result == self
-    some(Question { topic, place }) => result.script[place] == :answer(@stranger.fact(topic))
-      and result.script[..place] == @script[..place]
-      and every later in place + 1..timing.hint_count { result.script[later] == @script[later - 1] }
+    some(Question { topic, hints_before }) => result.script[hints_before]
+        == :answer(@stranger.fact(topic))
+      and result.script[..hints_before] == @script[..hints_before]
+      and every later in hints_before + 1..timing.hint_count {
+        result.script[later] == @script[later - 1]
+      }
   }
 
-  Question { topic, place } = question else return self
+  Question { topic, hints_before } = question else return self
   var script = @script[..timing.hint_count - 1].list()
-  script.insert(place, :answer(@stranger.fact(topic)))
+  script.insert(hints_before, :answer(@stranger.fact(topic)))
   Encounter { ..self, script }
 }
 

@@ -104,12 +104,15 @@ pub fn review_question(outcome: Outcome) -> Review? {
   spec heard = outcome.with_answer.hints_at(outcome.release.held)
   claim (result is none) == (outcome.answered() is none)
   claim if result is some(review) and outcome.answered() is some(question) {
-    heard[question.place] == :answer(review.answer)
+    heard[question.hints_before] == :answer(review.answer)
       and review.without == outcome.without_answer.release_at(outcome.release.held)
       and review.percents.size == Topic.all.size
       and every topic: Topic {
-        review.percents[Int(topic)]
-          == foresight.percent_on_top(outcome.with_answer.book, heard[..question.place], topic)
+        review.percents[Int(topic)] == foresight.percent_on_top(
+          outcome.with_answer.book,
+          heard[..question.hints_before],
+          topic,
+        )
       }
   }
 
@@ -119,7 +122,7 @@ pub fn review_question(outcome: Outcome) -> Review? {
     answer: stranger.fact(question.topic),
     without: outcome.without_answer.release_at(outcome.release.held),
     percents: Topic.all.map(
-      topic => foresight.percent_on_top(book, script[..question.place], topic)
+      topic => foresight.percent_on_top(book, script[..question.hints_before], topic)
     ),
   }
 }

@@ -1,8 +1,9 @@
 // One introduction, from the first press to the name.
 import ./cards { Card, Topic }
-import ./encounter { Encounter, Question, Release }
+import ./encounter { Encounter, Release }
 import ./hints { Hint }
 import ./listeners { Listener }
+import ./question { Question, status_at }
 import ./ranking
 import ./timing { Held, breath_ms }
 
@@ -17,7 +18,7 @@ pub type Introduction {
   pub readonly spoken: Release?,
 }
   claim @with_answer == @without_answer.asking(@question)
-  claim if @question is some(question) { question.place <= timing.hints_by(@held) }
+  claim if @question is some(question) { question.hints_before <= timing.hints_by(@held) }
   claim if @spoken is some(release) { release.held == @held and @with_answer.gives(release) }
   // However a name came out, by letting go or for lack of breath, it's the one that's on top.
   claim if @spoken is some(release) {
@@ -38,20 +39,19 @@ pub type Outcome {
   pub readonly release: Release,
 }
   claim @with_answer == @without_answer.asking(@question) and @with_answer.gives(@release)
-  claim if @question is some(question) { question.place <= timing.hints_by(@release.held) }
+  claim if @question is some(question) { question.hints_before <= timing.hints_by(@release.held) }
 
 pub fn Outcome.listener(self) -> Listener { @with_answer.listener }
 
 pub fn Outcome.stranger(self) -> read Card { @with_answer.stranger }
 
 pub fn Outcome.answered(self) -> Question? {
-  question = try @question
-  if question.is_answered_by(@release.held) { question } else { none }
+  if status_at(@question, @release.held) is :answered(question) { question } else { none }
 }
 
 // The topic that was still waiting for its answer when the name was said.
 pub fn Outcome.waiting(self) -> Topic? {
-  if @answered() is none { @question?.topic } else { none }
+  if status_at(@question, @release.held) is :waiting(topic) { topic } else { none }
 }
 
 pub fn Introduction.new(encounter: Encounter) -> Introduction {
@@ -139,9 +139,7 @@ pub fn Introduction.is_ruled_out(self, card: Card) -> Bool {
   ranking.is_ruled_out(card, @hints())
 }
 
-pub fn Introduction.has_answer(self) -> Bool {
-  @question is some(question) and question.is_answered_by(@held)
-}
+pub fn Introduction.has_answer(self) -> Bool { status_at(@question, @held) is :answered(_) }
 
 // The topic that the next hint will answer.
 pub fn Introduction.waiting(self) -> Topic? {
@@ -149,7 +147,7 @@ pub fn Introduction.waiting(self) -> Topic? {
     @with_answer.script.get(@hints().size) == :answer(@without_answer.stranger.fact(topic))
   }
 
-  if @spoken is none and not @has_answer() { @question?.topic } else { none }
+  if @spoken is none and status_at(@question, @held) is :waiting(topic) { topic } else { none }
 }
 
 pub fn Introduction.can_choose(self, topic: Topic) -> Bool {
@@ -234,7 +232,7 @@ pub fn Introduction.choose(edit self, topic: Topic) {
   question: Question? = if @waiting() == topic {
     none
   } else {
-    Question { topic, place: @hints().size }
+    Question { topic, hints_before: @hints().size }
   }
 
   @with_answer = @without_answer.asking(question)
@@ -271,7 +269,7 @@ pub proof fn answers_are_true_and_on_time(introduction: Introduction, place: Int
   require introduction.was_dealt_no_answer(), 0 <= place < introduction.hints().size
 
   spec hint = introduction.hints()[place]
-  claim hint.is_answer() == (introduction.question?.place == place)
+  claim hint.is_answer() == (introduction.question?.hints_before == place)
   claim if hint is :answer(fact) {
     introduction.has_answer()
       and introduction.question?.topic == fact.topic
