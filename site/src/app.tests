@@ -1,18 +1,18 @@
 import sim { always }
 import test_tabs { css, wait }
-import ./playing { arrive, button_text, play_evening, stall_for, standings, verdict }
+import ./playing { button_text, open_afresh, play_evening, stall_for, standings, verdict }
 
 with test_tabs
 
 test "nothing happens until the button is held" {
-  tab = arrive()
+  tab = open_afresh()
   wait(10s)
   expect standings(tab) == ["Blair 25%", "Drew 25%", "Quinn 25%", "Remy 25%"]
   expect tab.texts(css(".top .fact")) == ["Magician", "Parrot", "Naval", "Knitting"]
 }
 
 test "cards rise and fall with each hint, and letting go says the top one" {
-  tab = arrive()
+  tab = open_afresh()
   tab.key_down("space")
   wait(2s)
   expect standings(tab) == ["Quinn 38%", "Remy 38%", "Blair 13%", "Drew 13%"]
@@ -29,7 +29,7 @@ test "cards rise and fall with each hint, and letting go says the top one" {
 test "a link to a party that doesn't exist starts some other party, and says so" {
   damage =
     each("", "=", "=0", "=-3", "=2.", "=1000000", "=soon", "=99999999999999999999", "=%ff", "=%")
-  tab = arrive(address: "/?from=chat&party{damage}")
+  tab = open_afresh(address: "/?from=chat&party{damage}")
   expect tab.count(css(".entry")) == 4
   expect tab.texts(css(".toast span")) == ["That invitation is too smudged to read."]
   stall_for(tab, 1.5s)
@@ -39,17 +39,17 @@ test "a link to a party that doesn't exist starts some other party, and says so"
 test "a good party's number, or none at all, brings no notice" {
   query =
     each("", "?", "?party=1", "?party=999999", "?party=2&from=chat", "?afterparty=x", "#party=x")
-  tab = arrive(address: "/{query}")
+  tab = open_afresh(address: "/{query}")
   wait(100ms)
   expect tab.count(css(".toast")) == 0 and tab.count(css(".entry")) == 4
 }
 
 test "the rest of a good address doesn't change the party" {
-  expect standings(arrive(address: "/?party=2&from=chat")) == standings(arrive())
+  expect standings(open_afresh(address: "/?party=2&from=chat")) == standings(open_afresh())
 }
 
 test "another evening leaves a smudged invitation behind" {
-  tab = arrive(address: "/?party=2.")
+  tab = open_afresh(address: "/?party=2.")
   play_evening(tab, [0, 0, 0, 0, 0])
   tab.click("Another evening")
   expect tab.address() == "/" and tab.count(css(".toast")) == 0
@@ -59,7 +59,7 @@ test "another evening leaves a smudged invitation behind" {
 test "wherever the page is served, it stays there and its challenges lead there" {
   set_time_limit(120s)
   (path, query) = each(("/", ""), ("/index.html", "?party=2"), ("/friend", "?via=post&party=2#top"))
-  tab = arrive(address: path + query)
+  tab = open_afresh(address: path + query)
   always(
     () => tab.address().cut('?').0 == path,
     () => {
@@ -78,7 +78,7 @@ test "wherever the page is served, it stays there and its challenges lead there"
 // Which button lies under the second half of a double click depends on the window, so try them all.
 test "just after any change of screen, no button says a name or changes it again" {
   set_time_limit(120s)
-  tab = arrive()
+  tab = open_afresh()
   for _ in 0..6 {
     if tab.count(css(".hold")) == 1 { stall_for(tab, 500ms) }
     tab.click(css(".golden"))
@@ -96,7 +96,7 @@ test "just after any change of screen, no button says a name or changes it again
 test "the fullest book fits a phone or a laptop, with its cards in the order of their rank" {
   set_time_limit(120s)
   (width, height) = each((360, 700), (1280, 640))
-  tab = arrive()
+  tab = open_afresh()
   tab.resize(width, height)
   tab.set_reduced_motion(true)
   play_evening(tab, [0, 0, 0, 0])
@@ -119,11 +119,11 @@ test "the fullest book fits a phone or a laptop, with its cards in the order of 
 
 test "nothing that's clicked or pressed at random breaks the page" {
   set_time_limit(120s)
-  arrive().run_random_steps(60)
+  open_afresh().run_random_steps(60)
 }
 
 test "the bars are as long as the chances, the awkwardness and the wait for the next hint" {
-  tab = arrive()
+  tab = open_afresh()
   tab.set_frame_rate(60)
   tab.key_down("space")
   wait(6020ms)

@@ -1,15 +1,15 @@
 // Reloading the page, or opening it again later. The top of playing.tests describes party 2.
 import test_tabs { BrowserTab, css, open_blank_tab, wait }
 import ./playing {
-  arrive, beginning, button_text, evening_key, first_book, next_guest, notices, open_later, place,
-  play_evening, questions_left, result, shown_hints, stall_asking, stall_for, standings, verdict,
-  waiting_topics, welcome,
+  beginning, button_text, evening_key, first_book, next_guest, notices, open_afresh, open_again,
+  place, play_evening, questions_left, result, shown_hints, stall_asking, stall_for, standings,
+  verdict, waiting_topics, welcome,
 }
 
 with test_tabs
 
 test "a reload brings back the same guest, with the names, the charm and the questions" {
-  tab = arrive()
+  tab = open_afresh()
   tab.click("Hobby")
   stall_for(tab, 1.5s)
   expect result(tab) == "Drew Mulberry! That’s the one! +99 charm"
@@ -23,7 +23,7 @@ test "a reload brings back the same guest, with the names, the charm and the que
 }
 
 test "a name that was said comes back with its verdict, and only counts once" {
-  tab = arrive()
+  tab = open_afresh()
   stall_for(tab, 3.5s)
   for _ in 0..3 {
     tab.reload()
@@ -33,7 +33,7 @@ test "a name that was said comes back with its verdict, and only counts once" {
 }
 
 test "a reload before the room reacts doesn't take the name back" {
-  tab = arrive()
+  tab = open_afresh()
   tab.press("space")
   tab.reload()
   expect result(tab) == "Blair Tuppence! Wrong name. −10 charm"
@@ -66,8 +66,9 @@ fn play_with_questions(tab: BrowserTab, reloads: Bool) -> List<Text> {
 
 test "an evening with reloads has the same report and best score, and the report ends it" {
   set_time_limit(120s)
-  tab = arrive()
-  expect play_with_questions(tab, true) == play_with_questions(arrive(browser: "steady"), false)
+  tab = open_afresh()
+  expect play_with_questions(tab, true)
+    == play_with_questions(open_afresh(browser: "steady"), false)
   expect tab.texts(css(".totals dd, .best b")) == ["4 of 5", "53", "290", "352", "290"]
   expect tab.texts(css("tbody tr"))[0].ends_with("+107 One hint too soon")
   expect tab.has_text(css(".account .next"), "The answer to your question: Fishing.")
@@ -86,14 +87,14 @@ test "an evening with reloads has the same report and best score, and the report
 }
 
 test "after the report, a plain address deals a fresh party" {
-  tab = arrive()
+  tab = open_afresh()
   play_evening(tab, [0, 0, 0, 0, 0])
   tab.visit("/")
   expect place(tab) == beginning and standings(tab) != first_book
 }
 
 fn leave_at_third_guest() {
-  tab = arrive()
+  tab = open_afresh()
   play_evening(tab, [13, 9])
   tab.close()
 }
@@ -101,7 +102,7 @@ fn leave_at_third_guest() {
 test "the evening comes back with no invitation, a smudged one, or one to the same party" {
   set_time_limit(120s)
   leave_at_third_guest()
-  tab = open_later(each("/", "/?party=abc", "/?party=", "/?party=2", "/?from=chat&party=02"))
+  tab = open_again(each("/", "/?party=abc", "/?party=", "/?party=2", "/?from=chat&party=02"))
   expect place(tab) == "162 charm, Your boss, 3 questions left"
 }
 
@@ -109,7 +110,7 @@ const smudged = "That invitation is too smudged to read."
 
 test "with a smudged invitation, each notice has its turn" {
   leave_at_third_guest()
-  tab = open_later("/?party=abc")
+  tab = open_again("/?party=abc")
   expect notices(tab) == [smudged]
   wait(5.5s)
   expect notices(tab) == [welcome]
@@ -120,7 +121,7 @@ test "with a smudged invitation, each notice has its turn" {
 }
 
 test "a smudged invitation doesn't call your own evening a different party" {
-  tab = arrive()
+  tab = open_afresh()
   play_evening(tab, [0])
   tab.visit("/?party=2.0")
   expect place(tab) == "−10 charm, Aunt Prudence, 3 questions left" and notices(tab) == [smudged]
@@ -148,7 +149,7 @@ test "whatever was kept, a smudged invitation brings the same notice, and no unt
 }
 
 test "there's a notice only once the player has done something" {
-  tab = arrive()
+  tab = open_afresh()
   wait(10s)
   tab.reload()
   expect notices(tab).is_empty()
@@ -166,7 +167,7 @@ test "there's a notice only once the player has done something" {
 
 test "an invitation to another party starts that one, and drops the old evening" {
   leave_at_third_guest()
-  tab = open_later("/?party=3")
+  tab = open_again("/?party=3")
   expect place(tab) == beginning
   expect standings(tab) == ["Evelyn 25%", "Mika 25%", "Noor 25%", "Pat 25%"]
   expect notices(tab).is_empty()
@@ -176,7 +177,7 @@ test "an invitation to another party starts that one, and drops the old evening"
 
 test "a fresh party is kept from the start, and so is another evening" {
   set_time_limit(120s)
-  tab = arrive(address: "/")
+  tab = open_afresh(address: "/")
   for _ in 0..2 {
     book = tab.texts(css(".entry"))
     tab.reload()
@@ -194,7 +195,7 @@ test "a fresh party is kept from the start, and so is another evening" {
 }
 
 test "a reload in mid-hold pauses it, and takes back no time, hint or answer" {
-  tab = arrive()
+  tab = open_afresh()
   tab.click("Hobby")
   tab.key_down("space")
   wait(4.7s)
@@ -210,16 +211,16 @@ test "a reload in mid-hold pauses it, and takes back no time, hint or answer" {
 
 // The second tab finds what a page that was killed, with no warning, would have left.
 test "each hint and each second is kept as it comes" {
-  tab = arrive()
+  tab = open_afresh()
   tab.key_down("space")
   wait(14.5s)
-  later = open_later("/")
+  later = open_again("/")
   expect shown_hints(later).size == 4
   expect later.texts(css(".entry, .reading")) == tab.texts(css(".entry, .reading"))
 }
 
 test "a question that's waiting comes back, and one that was taken back doesn't" {
-  tab = arrive()
+  tab = open_afresh()
   tab.click("Pet")
   tab.reload()
   expect waiting_topics(tab) == ["Pet"] and questions_left(tab) == "3 questions left"
@@ -231,17 +232,9 @@ test "a question that's waiting comes back, and one that was taken back doesn't"
 // This is all that the page kept before it kept evenings.
 const best_and_sound = `{"best_charm":290,"is_muted":true}`
 
-fn arrive_with_best() -> BrowserTab {
-  tab = open_blank_tab()
-  tab.store(:local, "dear-friend", best_and_sound)
-  tab.visit("/?party=2")
-  tab.set_frame_rate(10)
-  tab
-}
-
 test "a browser that has only a best score and a choice of sound keeps both, even after nonsense" {
   set_time_limit(120s)
-  tab = arrive_with_best()
+  tab = open_afresh(settings: best_and_sound)
   if each(false, true) {
     play_evening(tab, [1])
     tab.store(:local, evening_key, "nonsense")
@@ -262,7 +255,7 @@ fn kept(turns: [Str], party: Int = 2) -> Text {
 
 test "what can't be read or makes no sense begins a new evening, and harms nothing else" {
   set_time_limit(120s)
-  tab = arrive_with_best()
+  tab = open_afresh(settings: best_and_sound)
   tab.store(:local, evening_key, kept([tap, tap]))
   tab.reload()
   expect place(tab) == "−40 charm, Aunt Prudence, 3 questions left"
@@ -297,7 +290,7 @@ test "what can't be read or makes no sense begins a new evening, and harms nothi
 
 test "a browser that won't keep the evening says nothing, and never comes back to an earlier place" {
   set_time_limit(120s)
-  tab = arrive()
+  tab = open_afresh()
   play_evening(tab, [13])
   tab.set_storage_full(true)
   play_evening(tab, [9])
@@ -309,7 +302,7 @@ test "a browser that won't keep the evening says nothing, and never comes back t
 
 test "a tab that's only left open or closed doesn't put back its older place" {
   set_time_limit(120s)
-  (idle, busy) = (arrive(), arrive())
+  (idle, busy) = (open_afresh(), open_afresh())
   idle.hide()
   play_evening(busy, [13, 9])
   if each(false, true) { idle.show() }
@@ -320,10 +313,10 @@ test "a tab that's only left open or closed doesn't put back its older place" {
 
 test "one tab's report doesn't end the evening at another tab's party" {
   set_time_limit(120s)
-  first = arrive()
+  first = open_afresh()
   play_evening(first, [0, 0, 0, 0])
   stall_for(first, 0s)
-  second = open_later("/?party=3")
+  second = open_again("/?party=3")
   play_evening(second, [0])
   first.click("Read the report")
   second.reload()
@@ -336,10 +329,10 @@ test "an evening with questions is read and written in the form that browsers al
     `{"held":9500,"question":{"topic":"pet","place":2},"is_said":true}`,
     `{"held":0,"question":{"topic":"job","place":0},"is_said":false}`,
   ])
-  tab = arrive()
+  tab = open_afresh()
   tab.hide()
   tab.store(:local, evening_key, text)
-  later = open_later("/")
+  later = open_again("/")
   expect place(later) == "−24 charm, Aunt Prudence, 2 questions left"
   expect waiting_topics(later) == ["Job"]
   for _ in 0..2 { later.click("Job") }

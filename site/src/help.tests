@@ -1,13 +1,13 @@
 import test_tabs { BoundingBox, BrowserTab, css, role, wait }
 import ./playing {
-  arrive, bare_click, button_text, click_switch, is_inside, play_evening, result, stall_for,
+  bare_click, button_text, click_switch, is_inside, open_afresh, play_evening, result, stall_for,
   standings, verdict,
 }
 
 with test_tabs
 
 test "opening the help pauses an introduction, and the space bar takes it up again" {
-  tab = arrive()
+  tab = open_afresh()
   tab.key_down("space")
   wait(2s)
   tab.click("How to play")
@@ -21,7 +21,7 @@ test "opening the help pauses an introduction, and the space bar takes it up aga
 }
 
 test "opening the help pauses a click's hold, and another click takes it up again" {
-  tab = arrive()
+  tab = open_afresh()
   bare_click(tab)
   wait(3s)
   tab.fire_event("How to play", "click")
@@ -40,13 +40,13 @@ test "opening the help pauses a click's hold, and another click takes it up agai
 }
 
 test "the space bar opens the help when its button has the focus" {
-  tab = arrive()
+  tab = open_afresh()
   tab.press_in("How to play", "space")
   expect tab.is_visible(role(:dialog))
 }
 
 test "the note to self is only in the first book" {
-  tab = arrive()
+  tab = open_afresh()
   expect tab.is_visible("Note to self")
   stall_for(tab, 1s)
   tab.click("Next guest")
@@ -54,7 +54,7 @@ test "the note to self is only in the first book" {
 }
 
 test "the help and the note to self teach asking" {
-  tab = arrive()
+  tab = open_afresh()
   expect tab.has_text(css(".note"), "Ask about a topic that the cards differ on.")
   tab.click("How to play")
   expect tab.has_text(role(:dialog), "You have 3 questions an evening, one to a guest")
@@ -62,7 +62,7 @@ test "the help and the note to self teach asking" {
 }
 
 test "the help says that the evening is kept" {
-  tab = arrive()
+  tab = open_afresh()
   tab.click("How to play")
   expect tab.has_text(
     role(:dialog),
@@ -73,7 +73,7 @@ test "the help says that the evening is kept" {
 test "on the smallest phones, the note to self is in view and clear of the topics" {
   set_time_limit(120s)
   (width, height) = each((320, 568), (568, 320))
-  tab = arrive()
+  tab = open_afresh()
   tab.resize(width, height)
   (note, topics) = (tab.bounding_box(css(".note")), tab.bounding_box(css(".topics")))
   expect note.y + note.height <= F64(height) and not note.overlaps(topics)
@@ -81,7 +81,7 @@ test "on the smallest phones, the note to self is in view and clear of the topic
 
 test "the help fits a phone's width, and a laptop without scrolling" {
   set_time_limit(120s)
-  tab = arrive()
+  tab = open_afresh()
   tab.set_reduced_motion(true)
   tab.resize(1280, 720)
   tab.click("How to play")
@@ -110,7 +110,7 @@ test "a double tap on “Back to the party” says no name, and a tap a second l
     (0s, "Blair Tuppence! Wrong name. −10 charm"),
     (13.5s, "Drew Mulberry! That’s the one! +76 charm"),
   )
-  tab = arrive()
+  tab = open_afresh()
   tab.resize(390, 664)
   tab.set_reduced_motion(true)
   tab.key_down("space")
@@ -153,7 +153,7 @@ fn state(tab: BrowserTab) -> List<Text> {
 test "for half a second after the help closes, no click or tap does anything" {
   set_time_limit(120s)
   (screen, way) = each(("party", "button"), ("verdict", "outside"), ("report", "escape"))
-  tab = arrive()
+  tab = open_afresh()
   tab.resize(1280, 1400)
   tab.set_reduced_motion(true)
   if screen == "verdict" { stall_for(tab, 0s) }
@@ -176,7 +176,7 @@ test "for half a second after the help closes, no click or tap does anything" {
 test "a press that outlasts the half second after the help becomes a hold" {
   set_time_limit(120s)
   is_switch_on = each(false, true)
-  tab = arrive()
+  tab = open_afresh()
   tab.click("How to play")
   if is_switch_on { tab.click(click_switch) }
   tab.click("Back to the party")
@@ -193,7 +193,7 @@ test "a press that outlasts the half second after the help becomes a hold" {
 }
 
 test "a key doesn't wait for the half second after the help" {
-  tab = arrive()
+  tab = open_afresh()
   tab.click("How to play")
   tab.press("escape")
   wait(200ms)
@@ -202,7 +202,7 @@ test "a key doesn't wait for the half second after the help" {
 }
 
 test "with the switch on, a key is a click, and does wait for the half second after the help" {
-  tab = arrive()
+  tab = open_afresh()
   tab.click("How to play")
   tab.click(click_switch)
   tab.press("escape")

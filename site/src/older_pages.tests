@@ -3,9 +3,9 @@
 import random
 import test_tabs { BrowserTab, css, wait }
 import ./playing {
-  arrive, beginning, button_text, evening_key, first_book, flip_click_switch, next_guest, notices,
-  open_later, open_topics, place, play_evening, questions_left, result, shown_hints, stall_for,
-  standings, waiting_topics, welcome,
+  beginning, button_text, evening_key, first_book, flip_click_switch, next_guest, notices,
+  open_afresh, open_again, open_topics, place, play_evening, questions_left, result, shown_hints,
+  stall_for, standings, waiting_topics, welcome,
 }
 
 with test_tabs
@@ -16,7 +16,7 @@ fn switch_tabs(from: BrowserTab, to: BrowserTab) {
 }
 
 test "an older tab shows the hold that was left in another, and takes back none of its hints" {
-  (first, second) = (arrive(), open_later("/?party=2"))
+  (first, second) = (open_afresh(), open_again("/?party=2"))
   switch_tabs(second, first)
   first.key_down("space")
   wait(13.5s)
@@ -36,7 +36,7 @@ test "an older tab shows the hold that was left in another, and takes back none 
 fn end_in_second_tab(first: BrowserTab) -> BrowserTab {
   play_evening(first, [0, 0, 0, 0])
   first.hide()
-  second = open_later("/")
+  second = open_again("/")
   stall_for(second, 0s)
   second.click("Read the report")
   wait(1s)
@@ -44,7 +44,7 @@ fn end_in_second_tab(first: BrowserTab) -> BrowserTab {
 }
 
 test "an older tab doesn't reopen an evening that has ended, and the report stays where it is" {
-  first = arrive()
+  first = open_afresh()
   second = end_in_second_tab(first)
   switch_tabs(second, first)
   expect place(first) == beginning and standings(first) == first_book and notices(first).is_empty()
@@ -54,9 +54,9 @@ test "an older tab doesn't reopen an evening that has ended, and the report stay
 }
 
 test "once another party has begun, each tab goes on with its own" {
-  first = arrive()
+  first = open_afresh()
   first.hide()
-  second = open_later("/?party=3")
+  second = open_again("/?party=3")
   stall_for(second, 0s)
   expect result(second) == "Evelyn Crumb! That’s the one! +100 charm"
   next_guest(second)
@@ -68,10 +68,10 @@ test "once another party has begun, each tab goes on with its own" {
 }
 
 test "the end of another party's evening doesn't end this one" {
-  first = arrive()
+  first = open_afresh()
   play_evening(first, [1])
   first.hide()
-  second = open_later("/?party=3")
+  second = open_again("/?party=3")
   play_evening(second, [0, 0, 0, 0, 0])
   switch_tabs(second, first)
   expect place(first) == "−11 charm, Aunt Prudence, 3 questions left"
@@ -79,8 +79,8 @@ test "the end of another party's evening doesn't end this one" {
 
 test "after the report, a plain address has a fresh party, which is only kept on returning to it" {
   set_time_limit(120s)
-  first = arrive()
-  (hidden, beside) = (open_later("/"), open_later("/"))
+  first = open_afresh()
+  (hidden, beside) = (open_again("/"), open_again("/"))
   hidden.hide()
   second = end_in_second_tab(first)
   expect place(beside) == beginning and standings(beside) != first_book
@@ -93,7 +93,7 @@ test "after the report, a plain address has a fresh party, which is only kept on
 }
 
 test "a window that's in view follows the one that's played in, with one notice" {
-  (tab, beside) = (arrive(), open_later("/"))
+  (tab, beside) = (open_afresh(), open_again("/"))
   tab.key_down("space")
   wait(4.5s)
   expect standings(beside) == ["Quinn 38%", "Remy 38%", "Blair 13%", "Drew 13%"]
@@ -104,7 +104,7 @@ test "a window that's in view follows the one that's played in, with one notice"
 test "a move on a page that never heard the news only brings it up to date" {
   set_time_limit(120s)
   (guests, target) = each((0, css(".hold")), (0, "Job"), (1, "Next guest"), (5, "Read the report"))
-  tab = arrive()
+  tab = open_afresh()
   for position in 0..guests {
     if position > 0 { next_guest(tab) }
     stall_for(tab, 0s)
@@ -119,7 +119,7 @@ test "a move on a page that never heard the news only brings it up to date" {
 }
 
 test "a page goes on with its own evening if the browser has lost it, or holds nonsense" {
-  tab = arrive()
+  tab = open_afresh()
   play_evening(tab, [1])
   unplayable = `{"party":2,"turns":[{"held":32000,"is_said":false}]}`
   tab.store(:local, evening_key, each(none, some("nonsense"), some(unplayable)))
@@ -128,7 +128,7 @@ test "a page goes on with its own evening if the browser has lost it, or holds n
 }
 
 test "a page whose evening found no room isn't sent back by an older one" {
-  (older, newer) = (arrive(), open_later("/"))
+  (older, newer) = (open_afresh(), open_again("/"))
   older.hide()
   newer.set_storage_full(true)
   play_evening(newer, [1])
@@ -173,8 +173,8 @@ fn play_alike(tabs: [BrowserTab; 2], edit rng: random.Rng) -> Bool {
 test "wherever the player goes on, it's as if there were one tab, which was reloaded" {
   set_time_limit(120s)
   var rng = random.new(each(0..2)), at = 0, reports = 0
-  tabs = [arrive(), open_later("/?party=2"), open_later("/?party=2")]
-  lone = arrive(browser: "lone")
+  tabs = [open_afresh(), open_again("/?party=2"), open_again("/?party=2")]
+  lone = open_afresh(browser: "lone")
 
   // The last tab is in a window beside the others, so it's never hidden.
   tabs[1].hide()
@@ -204,9 +204,9 @@ test "wherever the player goes on, it's as if there were one tab, which was relo
 
 test "the switch that's turned on in one tab is on in another, with no reload" {
   set_time_limit(120s)
-  first = arrive()
+  first = open_afresh()
   first.hide()
-  second = open_later("/?party=2")
+  second = open_again("/?party=2")
   flip_click_switch(second)
   switch_tabs(second, first)
   expect button_text(first).starts_with("Click to stall")
@@ -221,10 +221,10 @@ test "the switch that's turned on in one tab is on in another, with no reload" {
 }
 
 test "a tab whose party is begun again, after another, joins the new evening" {
-  first = arrive()
+  first = open_afresh()
   play_evening(first, [13])
   first.hide()
-  second = open_later("/?party=3")
+  second = open_again("/?party=3")
   second.visit("/?party=2")
   switch_tabs(second, first)
   expect place(first) == beginning and standings(first) == first_book and notices(first).is_empty()

@@ -4,7 +4,7 @@
 import random
 import test_tabs { BrowserTab, css, wait }
 import ./playing {
-  arrive, button_text, next_guest, open_topics, play_evening, questions_left, shown_hints,
+  button_text, next_guest, open_afresh, open_topics, play_evening, questions_left, shown_hints,
   stall_for, verdict, waiting_topics,
 }
 import ./rules/evening { party_count }
@@ -12,11 +12,7 @@ import ./rules/evening { party_count }
 with test_tabs
 
 // Few frames keep whole evenings quick to test.
-fn attend(party: Int, browser: Str = "tab") -> BrowserTab {
-  tab = arrive(address: "/?party={party}", browser: browser)
-  tab.set_frame_rate(5)
-  tab
-}
+const few_frames = 5
 
 data ShownCard { name: Text, facts: List<Text>, chance: Text }
 
@@ -110,8 +106,8 @@ test "the hints on show rank the book, and its top name is the one that's said" 
   set_time_limit(120s)
   var rng = random.new(each(0..4))
   party = 1 + rng.below(party_count)
-  tab = attend(party)
-  hasty = attend(party, browser: "hasty")
+  tab = open_afresh(address: "/?party={party}", frame_rate: few_frames)
+  hasty = open_afresh(address: "/?party={party}", browser: "hasty", frame_rate: few_frames)
   for position in 0..5 {
     tab.key_down("space")
     keep_holding(tab, rng.below(15_000))
@@ -147,7 +143,8 @@ test "a question moves no card, and its true answer comes among the hints that w
   set_time_limit(120s)
   var rng = random.new(each(0..3)), left = 3
   party = 1 + rng.below(party_count)
-  (tab, silent) = (attend(party), attend(party, browser: "silent"))
+  tab = open_afresh(address: "/?party={party}", frame_rate: few_frames)
+  silent = open_afresh(address: "/?party={party}", browser: "silent", frame_rate: few_frames)
   for _ in 0..5 {
     tab.key_down("space")
     silent.key_down("space")
@@ -185,7 +182,7 @@ test "letting go in the frames around a hint says the name that was drawn" {
   set_time_limit(120s)
   var said = List<Text>()
   for ms in 980..1060 by 16 {
-    tab = arrive()
+    tab = open_afresh()
     tab.set_frame_rate(60)
     tab.key_down("space")
     wait(1ms * ms)
@@ -202,7 +199,8 @@ test "letting go in the frames around a hint says the name that was drawn" {
 
 test "running out of breath says the name on top" {
   set_time_limit(120s)
-  tab = attend(each(1, party_count))
+  party = each(1, party_count)
+  tab = open_afresh(address: "/?party={party}", frame_rate: few_frames)
   tab.key_down("space")
   keep_holding(tab, 31_500)
   on_top = check_book(tab)
@@ -217,9 +215,9 @@ test "the report's wait is what really comes of holding on for the next hint" {
   held = List.filled_by(5, _ => rng.below(29))
   longer =
     held.map(seconds => [1, 5, 9, 13, 17, 21, 25, 29].first_where(due => due > seconds) else never)
-  tab = attend(party)
+  tab = open_afresh(address: "/?party={party}", frame_rate: few_frames)
   play_evening(tab, held)
-  patient = attend(party, browser: "patient")
+  patient = open_afresh(address: "/?party={party}", browser: "patient", frame_rate: few_frames)
   play_evening(patient, longer)
   expect tab.texts(css("tbody td:nth-child(3)")) == patient.texts(css("tbody td:nth-child(2)"))
   expect tab.count(css("tbody td:nth-child(3) .said")) == 5
@@ -231,7 +229,7 @@ test "letting go says a name just when the button offers one, and it's that name
   set_time_limit(120s)
   earlier_names = each(0, 1, 5)
   (pressed_at, lifted_at) = each((0, 0), (200, 499), (499, 500), (200, 501), (500, 500), (0, 1700))
-  tab = attend(2)
+  tab = open_afresh(frame_rate: few_frames)
   for _ in 0..earlier_names {
     wait(1s)
     stall_for(tab, 0s)

@@ -11,13 +11,27 @@ import test_tabs { BoundingBox, BrowserTab, css, open_blank_tab, open_tab, wait 
 
 pub const evening_key = "dear-friend-evening"
 
-// The sound is off, since the simulated browser has none, and Chromium is much slower. There's no
-// earlier evening to come back to.
-pub fn arrive(address: Str = "/?party=2", browser: Str = "tab") -> BrowserTab {
+// The sound is off, since the simulated browser has none, and Chromium is much slower.
+const muted = `{"is_muted":true}`
+
+// Opens a tab in a browser that has kept these settings, and no evening.
+pub fn open_afresh(
+  address: Str = "/?party=2",
+  browser: Str = "tab",
+  settings: Str = muted,
+  frame_rate: Int = 10,
+) -> BrowserTab {
   tab = open_blank_tab(browser: browser)
-  tab.store(:local, "dear-friend", `{"is_muted":true}`)
+  tab.store(:local, "dear-friend", settings)
   tab.store(:local, evening_key, none)
   tab.visit(address)
+  tab.set_frame_rate(frame_rate)
+  tab
+}
+
+// Opens one more tab, which finds whatever the browser has kept.
+pub fn open_again(address: Str) -> BrowserTab {
+  tab = open_tab(address)
   tab.set_frame_rate(10)
   tab
 }
@@ -32,12 +46,6 @@ pub fn notices(tab: BrowserTab) -> List<Text> { tab.texts(css(".toast span")) }
 pub const welcome = "You slip back in. Nobody noticed."
 pub const beginning = "0 charm, Your flatmate, 3 questions left"
 pub const first_book: List<Text> = ["Blair 25%", "Drew 25%", "Quinn 25%", "Remy 25%"]
-
-pub fn open_later(address: Str) -> BrowserTab {
-  tab = open_tab(address)
-  tab.set_frame_rate(10)
-  tab
-}
 
 // The address book from top to bottom, as in "Drew 25%".
 pub fn standings(tab: BrowserTab) -> List<Text> {

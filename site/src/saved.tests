@@ -1,5 +1,5 @@
 import test_tabs { wait }
-import ./playing { arrive }
+import ./playing { open_afresh }
 
 with test_tabs
 
@@ -8,7 +8,7 @@ with test_tabs
 test "a score is saved just when the fifth name is said, however that happens" {
   set_time_limit(120s)
   (is_out_of_breath, charm) = each((false, -260), (true, -160))
-  tab = arrive()
+  tab = open_afresh()
   before = tab.stored(:local, "dear-friend")
   for _ in 0..4 {
     tab.press("space")

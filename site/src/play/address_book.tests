@@ -1,11 +1,11 @@
 import test_tabs { becomes_true, css }
-import ../playing { arrive, button_text }
+import ../playing { button_text, open_afresh }
 
 with test_tabs
 
 test "a card is drawn at the top of the book from the moment that letting go would say it" {
   set_time_limit(120s)
-  tab = arrive()
+  tab = open_afresh()
   tab.resize(1280, 800)
   first_place = tab.bounding_box(css(".top"))
   tab.key_down("space")
@@ -16,7 +16,7 @@ test "a card is drawn at the top of the book from the moment that letting go wou
 test "at every hint, the name on the button is in first place, and no card covers it" {
   set_time_limit(120s)
   (width, height) = each((360, 700), (1280, 640))
-  tab = arrive()
+  tab = open_afresh()
   tab.resize(width, height)
   first_place = tab.bounding_box(css(".top"))
   tab.key_down("space")

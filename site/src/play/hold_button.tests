@@ -1,13 +1,14 @@
 import test_tabs { BrowserTab, css, wait }
+import ../hands { Hand }
 import ../playing {
-  arrive, bare_click, button_text, click_switch, flip_click_switch, play_evening, result, stall_for,
-  standings, verdict,
+  bare_click, button_text, click_switch, flip_click_switch, open_afresh, play_evening, result,
+  stall_for, standings, verdict,
 }
 
 with test_tabs
 
 test "a mouse keeps holding when it slides off the button" {
-  tab = arrive()
+  tab = open_afresh()
   tab.hover(css(".hold"))
   tab.pointer_down()
   tab.point_at(css("h1"), 5, 5)
@@ -19,7 +20,7 @@ test "a mouse keeps holding when it slides off the button" {
 
 test "a key that repeats is one long hold" {
   key = each("space", "enter")
-  tab = arrive()
+  tab = open_afresh()
   tab.key_down(key)
   wait(1s)
   tab.key_repeat(key)
@@ -31,7 +32,7 @@ test "a key that repeats is one long hold" {
 test "a key that's pressed on any other control passes no time, and says no name" {
   set_time_limit(120s)
   key = each("space", "enter")
-  tab = arrive()
+  tab = open_afresh()
 
   // A toast's button outlasts the report, so every control is there.
   play_evening(tab, [0, 0, 0, 0, 0])
@@ -54,14 +55,14 @@ test "a key that's pressed on any other control passes no time, and says no name
 }
 
 test "the space bar still holds after a click elsewhere" {
-  tab = arrive()
+  tab = open_afresh()
   tab.click(each(css("h1"), css(".top"), "Sound"))
   tab.key_down("space")
   expect button_text(tab) == "Let go to say “Blair Tuppence!”"
 }
 
 test "only the key that took hold can let go" {
-  tab = arrive()
+  tab = open_afresh()
   tab.key_down("space")
   tab.click(css(".hold"))
   tab.press("enter")
@@ -71,7 +72,7 @@ test "only the key that took hold can let go" {
 }
 
 test "a second finger doesn't let go for the first" {
-  tab = arrive()
+  tab = open_afresh()
   tab.finger_down(css(".hold"), 40, 30)
   tab.finger_down(css(".hold"), 90, 30, finger: 2)
   tab.finger_up(finger: 2)
@@ -81,13 +82,13 @@ test "a second finger doesn't let go for the first" {
 }
 
 test "a right click says nothing" {
-  tab = arrive()
+  tab = open_afresh()
   tab.right_click(css(".hold"))
   expect tab.texts(css(".hold strong")) == ["“This is my dear friend…”"]
 }
 
 test "a touch that's interrupted says nothing, and the next goes on from there" {
-  tab = arrive()
+  tab = open_afresh()
   tab.finger_down(css(".hold"), 40, 30)
   wait(3s)
   tab.cancel_touch()
@@ -100,7 +101,7 @@ test "a touch that's interrupted says nothing, and the next goes on from there" 
 }
 
 test "leaving the tab with a key down pauses the introduction" {
-  tab = arrive()
+  tab = open_afresh()
   tab.key_down("space")
   wait(3s)
   tab.hide()
@@ -114,7 +115,7 @@ test "leaving the tab with a key down pauses the introduction" {
 
 // Presses the space bar 0.2 s after the first "Next guest".
 fn press_as_guests_walk_in() -> BrowserTab {
-  tab = arrive()
+  tab = open_afresh()
   stall_for(tab, 500ms)
   tab.click("Next guest")
   wait(200ms)
@@ -140,7 +141,7 @@ test "a press that outlasts the guests' walk becomes a hold" {
 }
 
 test "one bare click holds, and the next lets go" {
-  tab = arrive()
+  tab = open_afresh()
   bare_click(tab)
   wait(5.5s)
   expect button_text(tab) == "Click again to say “Quinn Abara!”"
@@ -156,7 +157,7 @@ test "one bare click holds, and the next lets go" {
 test "no ordinary press, nor the click after it, ends a click's hold or takes one up" {
   set_time_limit(120s)
   way = each("mouse", "finger", "space", "enter")
-  tab = arrive()
+  tab = open_afresh()
   stall_for(tab, 0s)
   tab.click("Next guest")
   for expected in ["“This is my dear friend…”", "“Ade Okafor!”"] {
@@ -176,7 +177,7 @@ test "no ordinary press, nor the click after it, ends a click's hold or takes on
 
 test "a press that was interrupted doesn't go on as a click's hold" {
   set_time_limit(120s)
-  tab = arrive()
+  tab = open_afresh()
   tab.hover(css(".hold"))
   tab.pointer_down()
   wait(2s)
@@ -187,7 +188,7 @@ test "a press that was interrupted doesn't go on as a click's hold" {
 }
 
 test "a bare click doesn't end a key's hold" {
-  tab = arrive()
+  tab = open_afresh()
   tab.key_down("space")
   for _ in 0..2 {
     bare_click(tab)
@@ -196,7 +197,7 @@ test "a bare click doesn't end a key's hold" {
 }
 
 test "a bare click does nothing while guests walk in" {
-  tab = arrive()
+  tab = open_afresh()
   stall_for(tab, 0s)
   tab.click("Next guest")
   wait(400ms)
@@ -206,7 +207,7 @@ test "a bare click does nothing while guests walk in" {
 }
 
 test "a click's hold ends with the last breath, and doesn't carry over to the next guest" {
-  tab = arrive()
+  tab = open_afresh()
   bare_click(tab)
   wait(34s)
   expect verdict(tab) == ["That’s the one! 0 charm", "You ran out of breath, 100% sure."]
@@ -216,40 +217,19 @@ test "a click's hold ends with the last breath, and doesn't carry over to the ne
   expect button_text(tab) == "Click again to say “Ade Okafor!”"
 }
 
-fn press(tab: BrowserTab, way: Str) {
-  match way {
-    "mouse" => {
-      tab.hover(css(".hold"))
-      tab.pointer_down()
-    }
-    "finger" => tab.finger_down(css(".hold"), 40, 30)
-    "key" => tab.key_down("space")
-    else => bare_click(tab)
-  }
-}
-
-fn lift(tab: BrowserTab, way: Str) {
-  match way {
-    "mouse" => tab.pointer_up()
-    "finger" => tab.finger_up()
-    "key" => tab.key_up("space")
-    else => {}
-  }
-}
-
 // Each hold ends close to a hint or a second's tick, where a frame's difference would show.
 test "the same holds bring the same names and charm by mouse, finger, key or click, with the switch on or off" {
   set_time_limit(120s)
-  (way, is_on) = (each("mouse", "finger", "key", "click"), each(false, true))
-  tab = arrive()
+  (hand, is_on) = (each(Hand.all), each(false, true))
+  tab = open_afresh()
   if is_on { flip_click_switch(tab) }
   var results = List<Text>()
   for held in [13.15s, 950ms] {
-    press(tab, way)
-    if is_on { lift(tab, way) }
+    hand.press(tab)
+    if is_on { hand.lift(tab) }
     wait(held)
-    if is_on or way == "click" { press(tab, way) }
-    lift(tab, way)
+    if is_on or hand == :tool { hand.press(tab) }
+    hand.lift(tab)
     wait(1s)
     results.append(tab.texts(css(".blurt, .score")))
     tab.click("Next guest")
@@ -259,9 +239,9 @@ test "the same holds bring the same names and charm by mouse, finger, key or cli
   expect results == ["76 charm", "Drew Mulberry!", "46 charm", "Ade Okafor!"]
 }
 
-// `arrive` leaves only what an earlier version of the page could have kept.
+// `open_afresh` leaves only what an earlier version of the page could have kept.
 test "the switch is off at first, and is kept with the sound" {
-  tab = arrive()
+  tab = open_afresh()
   for is_on in [false, true, false] {
     tab.reload()
     tab.click("How to play")
@@ -273,47 +253,47 @@ test "the switch is off at first, and is kept with the sound" {
 
 test "with the switch on, a press of any length is one click, which counts as it's released" {
   set_time_limit(120s)
-  way = each("mouse", "finger", "key")
-  tab = arrive()
+  hand = each(Hand.mouse, Hand.finger, Hand.space_bar)
+  tab = open_afresh()
   flip_click_switch(tab)
-  press(tab, way)
+  hand.press(tab)
   wait(3s)
   expect button_text(tab) == "Click to stall, here or on the space bar “This is my dear friend…”"
-  lift(tab, way)
+  hand.lift(tab)
   wait(11.5s)
-  press(tab, way)
+  hand.press(tab)
   wait(2s)
   expect button_text(tab) == "Click again to say “Drew Mulberry!”"
-  lift(tab, way)
+  hand.lift(tab)
   wait(1s)
   expect result(tab) == "Drew Mulberry! That’s the one! +76 charm"
 }
 
 test "with the switch on, a press that's interrupted is no click" {
   set_time_limit(120s)
-  way = each("mouse", "finger", "key")
-  tab = arrive()
+  hand = each(Hand.mouse, Hand.finger, Hand.space_bar)
+  tab = open_afresh()
   flip_click_switch(tab)
   bare_click(tab)
   wait(2s)
-  press(tab, way)
+  hand.press(tab)
   tab.hide()
   tab.show()
-  lift(tab, way)
+  hand.lift(tab)
   expect button_text(tab) == "You were interrupted. Click to go on “As I was saying…”"
 }
 
 test "with the switch on, nothing is a click while guests walk in, nor is the key that called them" {
   set_time_limit(120s)
-  way = each("mouse", "finger", "key", "click")
-  tab = arrive()
+  hand = each(Hand.all)
+  tab = open_afresh()
   flip_click_switch(tab)
   for _ in 0..2 { tab.press("space") }
   wait(1s)
   expect verdict(tab)[1] == "You let go before the first hint. Keep holding next time."
   tab.key_down("enter")
-  press(tab, way)
-  lift(tab, way)
+  hand.press(tab)
+  hand.lift(tab)
   wait(1s)
   tab.key_up("enter")
   expect tab.texts(css(".hold strong")) == ["“This is my dear friend…”"]
@@ -321,7 +301,7 @@ test "with the switch on, nothing is a click while guests walk in, nor is the ke
 
 test "a hold that's paused to turn the switch on goes on by clicks" {
   set_time_limit(120s)
-  tab = arrive()
+  tab = open_afresh()
   tab.key_down("space")
   wait(5.5s)
   flip_click_switch(tab)
@@ -336,7 +316,7 @@ test "a hold that's paused to turn the switch on goes on by clicks" {
 
 test "a click's hold that's paused to turn the switch off goes on by holding" {
   set_time_limit(120s)
-  tab = arrive()
+  tab = open_afresh()
   flip_click_switch(tab)
   tab.click(css(".hold"))
   wait(5.5s)

@@ -1,10 +1,10 @@
 import test_tabs { css, wait }
-import ../playing { arrive }
+import ../playing { open_afresh }
 
 with test_tabs
 
 test "each second adds awkwardness, which comes off both stakes" {
-  tab = arrive()
+  tab = open_afresh()
   expect tab.texts(css(".meter b")) == ["0", "+100", "−10"]
   tab.key_down("space")
   wait(500ms)
@@ -23,7 +23,7 @@ test "the meter says how the room is taking it" {
     (14.5s, "27", "Somebody coughs."),
     (31.5s, "94", "You will have to move abroad."),
   )
-  tab = arrive()
+  tab = open_afresh()
   tab.key_down("space")
   wait(held)
   expect tab.texts(css(".reading > *")) == [awkwardness, words]

@@ -1,30 +1,15 @@
-import test_tabs { BrowserTab, css, wait }
+import test_tabs { css, wait }
+import ../hands { Hand }
 import ../playing {
-  arrive, button_text, next_guest, result, shown_hints, stall_for, waiting_topics,
+  button_text, next_guest, open_afresh, result, shown_hints, stall_for, waiting_topics,
 }
 
 with test_tabs
 
-type Hand = mouse | finger
-
-fn Hand.press(self, tab: BrowserTab) {
-  if self == :finger { return tab.finger_down(css(".hold"), 40, 30) }
-  tab.hover(css(".hold"))
-  tab.pointer_down()
-}
-
-fn Hand.slide(self, tab: BrowserTab, to: Str, x: F64 = 20.0) {
-  if self == :finger { tab.finger_move(to, x, 15) } else { tab.point_at(to, x, 15) }
-}
-
-fn Hand.lift(self, tab: BrowserTab) {
-  if self == :finger { tab.finger_up() } else { tab.pointer_up() }
-}
-
 test "passing over a topic chooses nothing, resting on one chooses it, and lifting there lets go" {
   set_time_limit(120s)
   (hand, width) = each((Hand.mouse, 1280), (Hand.finger, 390))
-  tab = arrive()
+  tab = open_afresh()
   tab.resize(width, 800)
   hand.press(tab)
   wait(2s)
@@ -44,8 +29,8 @@ test "passing over a topic chooses nothing, resting on one chooses it, and lifti
 
 test "a rest chooses once, until the pointer slides off and comes back" {
   set_time_limit(120s)
-  hand = each(Hand.all)
-  tab = arrive()
+  hand = each(Hand.mouse, Hand.finger)
+  tab = open_afresh()
   hand.press(tab)
   wait(1.2s)
   for x in [20.0, 60.0, 100.0] {
@@ -62,7 +47,7 @@ test "a rest chooses once, until the pointer slides off and comes back" {
 
 test "a slow pass chooses nothing, and a trembling rest does" {
   set_time_limit(120s)
-  tab = arrive()
+  tab = open_afresh()
   tab.resize(1280, 800)
   Hand.mouse.press(tab)
   wait(1.2s)
@@ -82,7 +67,7 @@ test "a slow pass chooses nothing, and a trembling rest does" {
 
 test "a pointer that isn't holding chooses nothing by resting" {
   set_time_limit(120s)
-  tab = arrive()
+  tab = open_afresh()
   Hand.mouse.press(tab)
   wait(1.2s)
   Hand.mouse.slide(tab, "Job")
@@ -100,8 +85,8 @@ test "a pointer that isn't holding chooses nothing by resting" {
 
 test "a rest that's cut short by letting go chooses nothing for the next guest" {
   set_time_limit(120s)
-  hand = each(Hand.all)
-  tab = arrive()
+  hand = each(Hand.mouse, Hand.finger)
+  tab = open_afresh()
   hand.press(tab)
   hand.slide(tab, "Job")
   wait(200ms)
@@ -115,7 +100,7 @@ test "a rest that's cut short by letting go chooses nothing for the next guest" 
 
 test "a rest that began as guests walked in counts from when they're in" {
   set_time_limit(120s)
-  tab = arrive()
+  tab = open_afresh()
   stall_for(tab, 0s)
   tab.click("Next guest")
   Hand.mouse.press(tab)

@@ -1,9 +1,9 @@
 import test_tabs { css, wait }
-import ../playing { arrive }
+import ../playing { open_afresh }
 
 test "the player sweats as the wait grows, and everyone cheers up at the right name"
     with test_tabs {
-  tab = arrive()
+  tab = open_afresh()
   expect tab.count(css(".mood-pleasant")) == 3 and tab.count(css(".drop")) == 0
   tab.key_down("space")
   wait(20s)

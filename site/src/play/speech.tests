@@ -1,10 +1,10 @@
 import test_tabs { css, wait }
-import ../playing { arrive }
+import ../playing { open_afresh }
 
 with test_tabs
 
 test "the compliments go on while the stranger drops hints" {
-  tab = arrive()
+  tab = open_afresh()
   tab.key_down("space")
   wait(500ms)
   expect tab.texts(css(".bubble")) == ["This is my dear friend…"]
@@ -22,7 +22,7 @@ test "the compliments go on while the stranger drops hints" {
 }
 
 test "the hints so far stay on show, and those to come give nothing away" {
-  tab = arrive()
+  tab = open_afresh()
   tab.key_down("space")
   wait(14s)
   expect tab.texts(css(".hints li")) == [

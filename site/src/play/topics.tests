@@ -1,6 +1,6 @@
 import test_tabs { BoundingBox, BrowserTab, css, wait }
 import ../playing {
-  arrive, bare_click, is_inside, next_guest, open_topics, play_evening, questions_left, result,
+  bare_click, is_inside, next_guest, open_afresh, open_topics, play_evening, questions_left, result,
   shown_hints, stall_for, standings, waiting_topics,
 }
 
@@ -9,7 +9,7 @@ with test_tabs
 const every_topic: List<Text> = ["Job", "Pet", "School", "Hobby"]
 
 test "a question that's chosen before the hold is answered by the first hint, and only then spent" {
-  tab = arrive()
+  tab = open_afresh()
   tab.click("Hobby")
   expect standings(tab) == ["Blair 25%", "Drew 25%", "Quinn 25%", "Remy 25%"]
   expect tab.texts(css(".topic[aria-pressed=true] > *")) == ["Hobby", "Waiting"]
@@ -29,7 +29,7 @@ test "a question that's chosen before the hold is answered by the first hint, an
 }
 
 test "a question during the hold takes the next hint's place, and the rest follow" {
-  tab = arrive()
+  tab = open_afresh()
   tab.key_down("space")
   wait(6s)
   tab.press("2")
@@ -50,7 +50,7 @@ test "a question during the hold takes the next hint's place, and the rest follo
 }
 
 test "a question that's still waiting at the release isn't spent, and doesn't carry over" {
-  tab = arrive()
+  tab = open_afresh()
   tab.key_down("space")
   wait(2s)
   tab.click("Hobby")
@@ -69,7 +69,7 @@ test "a question that's still waiting at the release isn't spent, and doesn't ca
 }
 
 test "another topic changes the question, and the same one takes it back" {
-  tab = arrive()
+  tab = open_afresh()
   for (topic, waiting) in [("Job", "Job"), ("Pet", "Pet"), ("Pet", "")] {
     tab.click(topic)
     expect waiting_topics(tab).join(" ") == waiting and tab.is_focused(css(".hold"))
@@ -84,7 +84,7 @@ test "another topic changes the question, and the same one takes it back" {
 test "a second finger or a bare click chooses, and the hold goes on" {
   set_time_limit(120s)
   is_finger = each(true, false)
-  tab = arrive()
+  tab = open_afresh()
   tab.resize(390, 800)
   if is_finger { tab.finger_down(css(".hold"), 40, 30) } else { bare_click(tab) }
   wait(2s)
@@ -104,7 +104,7 @@ test "a second finger or a bare click chooses, and the hold goes on" {
 
 test "a tap chooses once, and leaves the space bar to the hold button" {
   set_time_limit(120s)
-  tab = arrive()
+  tab = open_afresh()
   for waiting in ["Pet", "", "Pet"] {
     tab.tap("Pet")
     wait(500ms)
@@ -116,7 +116,7 @@ test "a tap chooses once, and leaves the space bar to the hold button" {
 }
 
 test "a topic can be chosen in a pause, which it doesn't end" {
-  tab = arrive()
+  tab = open_afresh()
   tab.key_down("space")
   wait(2s)
   tab.hide()
@@ -131,7 +131,7 @@ test "a topic can be chosen in a pause, which it doesn't end" {
 
 test "the keys 1 to 4 choose once, however long they're down, and not with Ctrl" {
   (key, topic) = each(("1", "Job"), ("2", "Pet"), ("3", "School"), ("4", "Hobby"))
-  tab = arrive()
+  tab = open_afresh()
   tab.key_down(key)
   tab.key_repeat(key)
   tab.key_up(key)
@@ -140,7 +140,7 @@ test "the keys 1 to 4 choose once, however long they're down, and not with Ctrl"
 }
 
 test "the keys do nothing while the help is open" {
-  tab = arrive()
+  tab = open_afresh()
   tab.click("How to play")
   tab.press("1")
   tab.click(css("dialog h2"))
@@ -152,14 +152,14 @@ test "the keys do nothing while the help is open" {
 }
 
 test "a topic that has the focus is chosen by the space bar or Enter" {
-  tab = arrive()
+  tab = open_afresh()
   tab.press_in("Pet", each("space", "enter"))
   expect waiting_topics(tab) == ["Pet"]
   expect tab.texts(css(".hold strong")) == ["“This is my dear friend…”"]
 }
 
 test "an evening has three questions, and another evening has three more" {
-  tab = arrive()
+  tab = open_afresh()
   var results = List<Text>()
   for topic in ["Hobby", "Job", "Job"] {
     tab.click(topic)
@@ -192,7 +192,7 @@ test "an evening has three questions, and another evening has three more" {
 
 test "a topic that the remaining cards agree on can't be chosen" {
   set_time_limit(120s)
-  tab = arrive()
+  tab = open_afresh()
   play_evening(tab, [0, 0, 0, 0])
   tab.key_down("space")
   wait(13.5s)
@@ -224,10 +224,11 @@ fn check_in_view(tab: BrowserTab, width: Int, height: Int) {
   tab.point_at(css(".top"), 40, card.height - 2.0)
 }
 
-// Beside the ticket's four sizes, these lie on each side of every change of layout.
+// These are the smallest phone both ways up, a usual one and a laptop, and then a size on each side
+// of every change of layout.
 test "at any size, the topics, their count, the hold button and the top card are in view together" {
   set_time_limit(120s)
-  tab = arrive()
+  tab = open_afresh()
   tab.set_reduced_motion(true)
   tab.set_frame_rate(2)
   play_evening(tab, [0, 0, 0, 0])
@@ -242,7 +243,7 @@ test "at any size, the topics, their count, the hold button and the top card are
 
 test "where the cards show bare icons, each is under its topic's name" {
   set_time_limit(120s)
-  tab = arrive()
+  tab = open_afresh()
   tab.set_reduced_motion(true)
   for (width, height) in [(320, 568), (568, 320), (390, 800), (932, 430)] {
     tab.resize(width, height)

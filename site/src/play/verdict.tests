@@ -1,10 +1,10 @@
 import test_tabs { BoundingBox, BrowserTab, css, wait }
-import ../playing { arrive, is_inside, stall_for, verdict }
+import ../playing { is_inside, open_afresh, stall_for, verdict }
 
 with test_tabs
 
 test "a right name earns 100, less the awkwardness" {
-  tab = arrive()
+  tab = open_afresh()
   stall_for(tab, 13.5s)
   expect verdict(tab) == ["That’s the one! +76 charm", "You let go after 4 hints, 100% sure."]
   expect tab.texts(css(".score")) == ["76 charm"]
@@ -12,7 +12,7 @@ test "a right name earns 100, less the awkwardness" {
 }
 
 test "a wrong name is corrected, and costs more with each listener" {
-  tab = arrive()
+  tab = open_afresh()
   stall_for(tab, 5.5s)
   expect verdict(tab) == ["Wrong name. −16 charm", "You let go after 2 hints, 50% sure."]
   expect tab.texts(css(".bubble")) == [
@@ -30,7 +30,7 @@ test "a wrong name is corrected, and costs more with each listener" {
 }
 
 test "a click blurts out the first name, and a double click does no more" {
-  tab = arrive()
+  tab = open_afresh()
   tab.double_click(css(".hold"))
   expect tab.texts(css(".score, .bubble, .of-stranger, .revealed"))
     == ["0 charm", "Blair Tuppence!", "? ? ?"]
@@ -43,7 +43,7 @@ test "a click blurts out the first name, and a double click does no more" {
 
 test "a key that's held past the last breath doesn't skip the verdict" {
   key = each("space", "enter")
-  tab = arrive()
+  tab = open_afresh()
   tab.key_down(key)
   wait(34s)
   tab.key_repeat(key)
@@ -52,7 +52,7 @@ test "a key that's held past the last breath doesn't skip the verdict" {
 }
 
 test "a stray press as the next guests walk in says nothing" {
-  tab = arrive()
+  tab = open_afresh()
   stall_for(tab, 2s)
   tab.click("Next guest")
   stall_for(tab, 300ms)
@@ -62,7 +62,7 @@ test "a stray press as the next guests walk in says nothing" {
 test "on a small phone the verdict fits its box, and hides neither the awkwardness nor the hints" {
   set_time_limit(120s)
   (width, height) = each((320, 568), (568, 320))
-  tab = arrive()
+  tab = open_afresh()
   tab.resize(width, height)
   stall_for(tab, 0s)
   expect verdict(tab)[0] == "Wrong name. −10 charm"
@@ -87,7 +87,7 @@ test "at any size, the button and the verdict hold their words, and the gauges c
   set_time_limit(120s)
   (width, height) = each((320, 568), (360, 640), (568, 320), (640, 360), (667, 375), (864, 640))
   window = BoundingBox { x: 0.0, y: 0.0, width: F64(width), height: F64(height) }
-  tab = arrive()
+  tab = open_afresh()
   tab.resize(width, height)
   tab.set_reduced_motion(true)
   tab.set_frame_rate(2)

@@ -1,10 +1,10 @@
 import test_tabs { BrowserTab, css, role, wait }
-import ../playing { arrive, next_guest, play_evening, stall_asking, stall_for }
+import ../playing { next_guest, open_afresh, play_evening, stall_asking, stall_for }
 
 with test_tabs
 
 fn report() -> BrowserTab {
-  tab = arrive()
+  tab = open_afresh()
   play_evening(tab, [10, 13, 13, 30, 5])
   tab
 }
@@ -93,7 +93,7 @@ test "nothing in the report is only in a tooltip" {
 
 test "after a release with no hints, the bands are clear of the chart's first caption" {
   set_time_limit(120s)
-  tab = arrive()
+  tab = open_afresh()
   play_evening(tab, [0, 0, 0, 0, 0])
   caption = tab.bounding_box(css(".chart text", text: "Each card’s chance"))
   expect not tab.bounding_boxes(css(".chart :is(.yours, .next) rect"))
@@ -103,7 +103,7 @@ test "after a release with no hints, the bands are clear of the chart's first ca
 // Between them, these put a band in every column.
 test "wherever the bands are, nothing in the chart touches a caption" {
   set_time_limit(120s)
-  tab = arrive(address: "/?party=6")
+  tab = open_afresh(address: "/?party=6")
   tab.set_frame_rate(4)
   tab.set_reduced_motion(true)
   play_evening(tab, [0, 5, 13, 21, 29])
@@ -118,7 +118,7 @@ test "wherever the bands are, nothing in the chart touches a caption" {
 
 // Taps through the evening, but for one guest, who's asked about a topic. Opens that closer look.
 fn report_asking(topic: Str, chosen_at: Duration, held: Duration, position: Int = 0) -> BrowserTab {
-  tab = arrive()
+  tab = open_afresh()
   for guest in 0..5 {
     if guest == position { stall_asking(tab, topic, chosen_at, held) } else { stall_for(tab, 0s) }
     next_guest(tab)
@@ -192,7 +192,7 @@ test "a topic that couldn't be chosen has the chance that the top card already h
 }
 
 test "a wait that's worth nothing on the odds is a toss-up" {
-  tab = arrive()
+  tab = open_afresh()
   play_evening(tab, [5, 0, 0, 0, 0])
   expect tab.texts(css(".account > :last-child > *"))
     == ["Luck aside", "On what you knew, waiting for one more hint was a toss-up."]

@@ -1,12 +1,12 @@
 import test_tabs { css, wait }
-import ../playing { arrive, next_guest, play_evening, stall_asking, stall_for, standings }
+import ../playing { next_guest, open_afresh, play_evening, stall_asking, stall_for, standings }
 
 with test_tabs
 
 // These holds cost 16, 24, 1, 89 and 6 in awkwardness. The next hints were due at 13, 17, 5 and
 // 9 seconds, where it's 24, 36, 6 and 14.
 test "the report compares each release with one more hint" {
-  tab = arrive()
+  tab = open_afresh()
   play_evening(tab, [10, 13, 1, 30, 5])
   expect tab.texts(css("tbody tr")) == [
     "Your flatmate Blair Tuppence (wrong) −26 Drew Mulberry (right) +76 +102 One hint too soon",
@@ -20,7 +20,7 @@ test "the report compares each release with one more hint" {
 }
 
 test "another evening starts from nothing, with new people" {
-  tab = arrive()
+  tab = open_afresh()
   first_book = standings(tab)
   play_evening(tab, [0, 0, 0, 0, 0])
   tab.click("Another evening")
@@ -30,7 +30,7 @@ test "another evening starts from nothing, with new people" {
 }
 
 test "another evening drops the invitation from the address, and keeps the page's own path" {
-  tab = arrive(address: "/index.html?party=2")
+  tab = open_afresh(address: "/index.html?party=2")
   play_evening(tab, [0, 0, 0, 0, 0])
   tab.click("Another evening")
   expect tab.address() == "/index.html"
@@ -39,7 +39,7 @@ test "another evening drops the invitation from the address, and keeps the page'
 // At this size, "Another evening" comes up where "Read the report" was.
 test "a double click on a phone that's on its side doesn't throw the report away" {
   set_time_limit(120s)
-  tab = arrive()
+  tab = open_afresh()
   tab.resize(640, 360)
   play_evening(tab, [0, 0, 0, 0])
   stall_for(tab, 500ms)
@@ -54,7 +54,7 @@ test "a double click on a phone that's on its side doesn't throw the report away
 }
 
 test "the best evening outlasts a reload and a worse evening" {
-  tab = arrive()
+  tab = open_afresh()
   for (seconds, best) in [(1, "−265"), (0, "−260"), (2, "−260")] {
     play_evening(tab, [seconds; 5])
     expect tab.texts(css(".best b")) == [best]
@@ -63,7 +63,7 @@ test "the best evening outlasts a reload and a worse evening" {
 }
 
 test "a second evening can be the best one" {
-  tab = arrive()
+  tab = open_afresh()
   play_evening(tab, [5, 1, 1, 1, 1])
   expect tab.texts(css(".best b")) == ["−270"]
   tab.click("Another evening")
@@ -73,7 +73,7 @@ test "a second evening can be the best one" {
 }
 
 test "a best evening is kept even if its report is never opened" {
-  tab = arrive()
+  tab = open_afresh()
   play_evening(tab, [0, 0, 0, 0])
   stall_for(tab, 500ms)
   tab.visit("/?party=3")
@@ -83,26 +83,26 @@ test "a best evening is kept even if its report is never opened" {
 }
 
 test "a challenge takes a friend to the same party" {
-  tab = arrive(address: "/")
+  tab = open_afresh(address: "/")
   first_book = tab.texts(css(".entry"))
   play_evening(tab, [0, 0, 0, 0, 0])
   tab.click("Challenge a friend")
   query = (tab.copied() else "").cut('?').1 else ""
-  friend = arrive(address: "/?{query}", browser: "friend")
+  friend = open_afresh(address: "/?{query}", browser: "friend")
   expect friend.texts(css(".entry")) == first_book
   play_evening(friend, [0, 0, 0, 0, 0])
   expect friend.texts(css(".dateline, tbody tr")) == tab.texts(css(".dateline, tbody tr"))
 }
 
 test "the report says when the next hint would have misled" {
-  tab = arrive(address: "/?party=6")
+  tab = open_afresh(address: "/?party=6")
   play_evening(tab, [1, 0, 0, 0, 0])
   expect tab.texts(css("tbody tr"))[0]
     == "Your flatmate Drew Mulberry (right) +99 Toni Bellwether (wrong) −16 −115 Just in time"
 }
 
 test "two tabs that play at once keep the better of their evenings" {
-  (better, worse) = (arrive(), arrive(address: "/?party=15"))
+  (better, worse) = (open_afresh(), open_afresh(address: "/?party=15"))
   for position in 0..5 {
     better.key_down("space")
     worse.key_down("space")
@@ -124,7 +124,7 @@ test "two tabs that play at once keep the better of their evenings" {
 
 test "a notice that outlasts the report covers neither the hold button nor a card" {
   set_time_limit(120s)
-  tab = arrive()
+  tab = open_afresh()
   tab.resize(390, 800)
   play_evening(tab, [0, 0, 0, 0, 0])
   tab.click("Challenge a friend")
@@ -135,7 +135,7 @@ test "a notice that outlasts the report covers neither the hold button nor a car
 
 test "the holds are added up before their seconds are rounded down" {
   (held, seconds) = each((900ms, "4"), (500ms, "2"))
-  tab = arrive()
+  tab = open_afresh()
   tab.set_frame_rate(60)
   for _ in 0..5 {
     stall_for(tab, held)
@@ -148,7 +148,7 @@ test "the holds are added up before their seconds are rounded down" {
 
 test "on the narrowest phone, a figure beside a long name stays on one line" {
   set_time_limit(120s)
-  tab = arrive(address: "/?party=17")
+  tab = open_afresh(address: "/?party=17")
   tab.resize(320, 568)
   play_evening(tab, [0, 0, 0, 0, 0])
   expect tab.texts(css("tbody tr:last-child .said"))
@@ -165,30 +165,26 @@ test "the headline follows the names that were right, and the charm" {
     ([29, 29, 29, 29, 29], "80", "Introductions Correct, but Guests Miss Last Train"),
     ([13, 9, 17, 13, 25], "336", "Five Dear Friends, and a Name for Each"),
   )
-  tab = arrive()
+  tab = open_afresh()
   play_evening(tab, seconds)
   expect tab.texts(css(".score b, h2")) == [charm, headline]
 }
 
 test "three good questions can earn the best headline" {
-  tab = arrive()
-  for position in 0..5 {
-    match position {
-      0 => stall_asking(tab, "Hobby", 0s, 1.5s)
-      1 => stall_asking(tab, "Job", 0s, 1.5s)
-      2 => stall_for(tab, 17.5s)
-      3 => stall_for(tab, 13.5s)
-      else => stall_asking(tab, "Job", 13.5s, 17.5s)
-    }
-
+  tab = open_afresh()
+  for topic in ["Hobby", "Job"] {
+    stall_asking(tab, topic, 0s, 1.5s)
     next_guest(tab)
   }
 
+  play_evening(tab, [17, 13])
+  stall_asking(tab, "Job", 13.5s, 17.5s)
+  next_guest(tab)
   expect tab.texts(css(".score b, h2")) == ["402", "Local Marvel Knows Absolutely Everyone"]
 }
 
 test "a challenge gives the charm, and the page's address with the party's number" {
-  tab = arrive()
+  tab = open_afresh()
   play_evening(tab, [0, 0, 0, 0, 0])
   tab.click("Challenge a friend")
   (boast, link) = (tab.copied() else "").cut_text("http")

@@ -55,7 +55,7 @@ test "the report can't be left until it has settled, whatever the help does" {
   expect play.start_another(3)
 }
 
-// The ticket's rules for one introduction, a hint at a time.
+// README.md's rules for leading questions, in one introduction, a hint at a time.
 type Model { encounter: Encounter, heard: List<Hint> = [], used: Int = 0, waiting: Topic? = none }
 
 fn Model.can_choose(self, topic: Topic) -> Bool {
