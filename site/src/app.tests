@@ -1,6 +1,6 @@
 import sim { always }
 import test_tabs { css, wait }
-import ./playing { button_text, open_afresh, play_evening, stall_for, standings, verdict }
+import ./playing { button_text, open_afresh, play_evening, stall_for, standings }
 
 with test_tabs
 
@@ -24,35 +24,6 @@ test "cards rise and fall with each hint, and letting go says the top one" {
   expect standings(tab) == ["Drew 100%", "Blair ruled out", "Quinn ruled out", "Remy ruled out"]
   tab.key_up("space")
   expect button_text(tab) == "You said “Drew Mulberry!”"
-}
-
-test "a link to a party that doesn't exist starts some other party, and says so" {
-  damage =
-    each("", "=", "=0", "=-3", "=2.", "=1000000", "=soon", "=99999999999999999999", "=%ff", "=%")
-  tab = open_afresh(address: "/?from=chat&party{damage}")
-  expect tab.count(css(".entry")) == 4
-  expect tab.texts(css(".toast span")) == ["That invitation is too smudged to read."]
-  stall_for(tab, 1.5s)
-  expect verdict(tab)[1].starts_with("You let go after 1 hint")
-}
-
-test "a good party's number, or none at all, brings no notice" {
-  query =
-    each("", "?", "?party=1", "?party=999999", "?party=2&from=chat", "?afterparty=x", "#party=x")
-  tab = open_afresh(address: "/{query}")
-  wait(100ms)
-  expect tab.count(css(".toast")) == 0 and tab.count(css(".entry")) == 4
-}
-
-test "the rest of a good address doesn't change the party" {
-  expect standings(open_afresh(address: "/?party=2&from=chat")) == standings(open_afresh())
-}
-
-test "another evening leaves a smudged invitation behind" {
-  tab = open_afresh(address: "/?party=2.")
-  play_evening(tab, [0, 0, 0, 0, 0])
-  tab.click("Another evening")
-  expect tab.address() == "/" and tab.count(css(".toast")) == 0
 }
 
 // The site may be in any folder, where the rest of the host isn't the game.

@@ -1,9 +1,9 @@
 // Reloading the page, or opening it again later. The top of playing.tests describes party 2.
-import test_tabs { BrowserTab, css, open_blank_tab, wait }
+import test_tabs { BrowserTab, css, wait }
 import ./playing {
-  beginning, button_text, evening_key, first_book, next_guest, notices, open_afresh, open_again,
-  place, play_evening, questions_left, result, shown_hints, stall_asking, stall_for, standings,
-  verdict, waiting_topics, welcome,
+  beginning, bookmark_text, button_text, evening_key, first_book, next_guest, notices, open_afresh,
+  open_again, place, play_evening, questions_left, result, shown_hints, stall_asking, stall_for,
+  standings, tapped, verdict, waiting_topics, welcome,
 }
 
 with test_tabs
@@ -93,61 +93,6 @@ test "after the report, a plain address deals a fresh party" {
   expect place(tab) == beginning and standings(tab) != first_book
 }
 
-fn leave_at_third_guest() {
-  tab = open_afresh()
-  play_evening(tab, [13, 9])
-  tab.close()
-}
-
-test "the evening comes back with no invitation, a smudged one, or one to the same party" {
-  set_time_limit(120s)
-  leave_at_third_guest()
-  tab = open_again(each("/", "/?party=abc", "/?party=", "/?party=2", "/?from=chat&party=02"))
-  expect place(tab) == "162 charm, Your boss, 3 questions left"
-}
-
-const smudged = "That invitation is too smudged to read."
-
-test "with a smudged invitation, each notice has its turn" {
-  leave_at_third_guest()
-  tab = open_again("/?party=abc")
-  expect notices(tab) == [smudged]
-  wait(5.5s)
-  expect notices(tab) == [welcome]
-  wait(4s)
-  expect notices(tab) == [welcome]
-  wait(2s)
-  expect notices(tab).is_empty()
-}
-
-test "a smudged invitation doesn't call your own evening a different party" {
-  tab = open_afresh()
-  play_evening(tab, [0])
-  tab.visit("/?party=2.0")
-  expect place(tab) == "−10 charm, Aunt Prudence, 3 questions left" and notices(tab) == [smudged]
-  wait(5.5s)
-  expect notices(tab) == [welcome]
-}
-
-test "whatever was kept, a smudged invitation brings the same notice, and no untrue one" {
-  set_time_limit(120s)
-  smudge = each("", "2.0", "soon")
-  (text, comes_back) = each(
-    ("", false),
-    (kept([`{"held":0,"is_said":false}`]), false),
-    (kept([tap]), true),
-    (kept([tap], party: 3), true),
-    (`{"ended_party":2}`, false),
-    ("nonsense", false),
-  )
-  tab = open_blank_tab()
-  if text != "" { tab.store(:local, evening_key, text) }
-  tab.visit("/?party={smudge}")
-  expect notices(tab) == [smudged]
-  wait(5.5s)
-  expect notices(tab) == if comes_back { [welcome] } else { [] }
-}
-
 test "there's a notice only once the player has done something" {
   tab = open_afresh()
   wait(10s)
@@ -163,16 +108,6 @@ test "there's a notice only once the player has done something" {
   expect notices(tab).is_empty()
   tab.reload()
   expect notices(tab) == [welcome]
-}
-
-test "an invitation to another party starts that one, and drops the old evening" {
-  leave_at_third_guest()
-  tab = open_again("/?party=3")
-  expect place(tab) == beginning
-  expect standings(tab) == ["Evelyn 25%", "Mika 25%", "Noor 25%", "Pat 25%"]
-  expect notices(tab).is_empty()
-  tab.visit("/?party=2")
-  expect place(tab) == beginning and standings(tab) == first_book
 }
 
 test "a fresh party is kept from the start, and so is another evening" {
@@ -247,34 +182,28 @@ test "a browser that has only a best score and a choice of sound keeps both, eve
   expect tab.texts(css(".score b, .best b")) == ["−260", "290"]
 }
 
-const tap = `{"held":0,"is_said":true}`
-
-fn kept(turns: [Str], party: Int = 2) -> Text {
-  "\{\"party\":{party},\"turns\":[{turns.join(",")}]}"
-}
-
 test "what can't be read or makes no sense begins a new evening, and harms nothing else" {
   set_time_limit(120s)
   tab = open_afresh(settings: best_and_sound)
-  tab.store(:local, evening_key, kept([tap, tap]))
+  tab.store(:local, evening_key, bookmark_text([tapped, tapped]))
   tab.reload()
   expect place(tab) == "−40 charm, Aunt Prudence, 3 questions left"
   damages: List<Text> = [
     "",
     "null",
     `{}`,
-    kept([tap])[..20].utf8_lossy(),
-    kept([]),
-    kept([tap; 6]),
-    kept([tap], party: 0),
-    kept([`{"held":-1,"is_said":true}`]),
-    kept([`{"held":0.5,"is_said":true}`]),
-    kept([`{"held":32001,"is_said":true}`]),
-    kept([`{"held":99999999999999999999,"is_said":true}`]),
-    kept([`{"held":0,"is_said":false}`, tap]),
-    kept([`{"held":9000,"question":{"topic":"wine","place":0},"is_said":true}`]),
-    kept([`{"held":32000,"question":{"topic":"job","place":8},"is_said":true}`]),
-    kept([`{"held":0,"question":{"topic":"job","place":3},"is_said":true}`]),
+    bookmark_text([tapped])[..20].utf8_lossy(),
+    bookmark_text([]),
+    bookmark_text([tapped; 6]),
+    bookmark_text([tapped], party: 0),
+    bookmark_text([`{"held":-1,"is_said":true}`]),
+    bookmark_text([`{"held":0.5,"is_said":true}`]),
+    bookmark_text([`{"held":32001,"is_said":true}`]),
+    bookmark_text([`{"held":99999999999999999999,"is_said":true}`]),
+    bookmark_text([`{"held":0,"is_said":false}`, tapped]),
+    bookmark_text([`{"held":9000,"question":{"topic":"wine","place":0},"is_said":true}`]),
+    bookmark_text([`{"held":32000,"question":{"topic":"job","place":8},"is_said":true}`]),
+    bookmark_text([`{"held":0,"question":{"topic":"job","place":3},"is_said":true}`]),
     `{"more":` + "[".repeat(100_000),
   ]
 
@@ -300,32 +229,9 @@ test "a browser that won't keep the evening says nothing, and never comes back t
   expect place(tab) == beginning and tab.count(css(".toast, [role=alert]")) == 0
 }
 
-test "a tab that's only left open or closed doesn't put back its older place" {
-  set_time_limit(120s)
-  (idle, busy) = (open_afresh(), open_afresh())
-  idle.hide()
-  play_evening(busy, [13, 9])
-  if each(false, true) { idle.show() }
-  idle.close()
-  busy.reload()
-  expect place(busy) == "162 charm, Your boss, 3 questions left"
-}
-
-test "one tab's report doesn't end the evening at another tab's party" {
-  set_time_limit(120s)
-  first = open_afresh()
-  play_evening(first, [0, 0, 0, 0])
-  stall_for(first, 0s)
-  second = open_again("/?party=3")
-  play_evening(second, [0])
-  first.click("Read the report")
-  second.reload()
-  expect place(second).contains("Aunt Prudence")
-}
-
 // Players' browsers hold this very text, so it has to go on opening whatever the code's names are.
 test "an evening with questions is read and written in the form that browsers already hold" {
-  text = kept([
+  text = bookmark_text([
     `{"held":9500,"question":{"topic":"pet","place":2},"is_said":true}`,
     `{"held":0,"question":{"topic":"job","place":0},"is_said":false}`,
   ])

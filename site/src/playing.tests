@@ -36,6 +36,14 @@ pub fn open_again(address: Str) -> BrowserTab {
   tab
 }
 
+// What a browser holds for an evening with these turns.
+pub fn bookmark_text(turns: [Str], party: Int = 2) -> Text {
+  "\{\"party\":{party},\"turns\":[{turns.join(",")}]}"
+}
+
+// The turn of a guest whose name was said at once.
+pub const tapped = `{"held":0,"is_said":true}`
+
 // Who's listening, the charm and the questions that are left.
 pub fn place(tab: BrowserTab) -> Text {
   tab.texts(css(".of-listener, .score, .questions-left")).join(", ")

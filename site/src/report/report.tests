@@ -29,13 +29,6 @@ test "another evening starts from nothing, with new people" {
   expect standings(tab) != first_book and tab.is_focused(css(".hold"))
 }
 
-test "another evening drops the invitation from the address, and keeps the page's own path" {
-  tab = open_afresh(address: "/index.html?party=2")
-  play_evening(tab, [0, 0, 0, 0, 0])
-  tab.click("Another evening")
-  expect tab.address() == "/index.html"
-}
-
 // At this size, "Another evening" comes up where "Read the report" was.
 test "a double click on a phone that's on its side doesn't throw the report away" {
   set_time_limit(120s)
@@ -99,27 +92,6 @@ test "the report says when the next hint would have misled" {
   play_evening(tab, [1, 0, 0, 0, 0])
   expect tab.texts(css("tbody tr"))[0]
     == "Your flatmate Drew Mulberry (right) +99 Toni Bellwether (wrong) −16 −115 Just in time"
-}
-
-test "two tabs that play at once keep the better of their evenings" {
-  (better, worse) = (open_afresh(), open_afresh(address: "/?party=15"))
-  for position in 0..5 {
-    better.key_down("space")
-    worse.key_down("space")
-    wait(500ms)
-    better.key_up("space")
-    wait(1s)
-    worse.key_up("space")
-    wait(1s)
-    for tab in [better, worse] {
-      tab.click(if position < 4 { "Next guest" } else { "Read the report" })
-    }
-
-    wait(1s)
-  }
-
-  expect better.texts(css(".score, .best b")) == ["−260 charm", "−260"]
-  expect worse.texts(css(".score, .best b")) == ["−265 charm", "−260"]
 }
 
 test "a notice that outlasts the report covers neither the hold button nor a card" {

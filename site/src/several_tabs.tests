@@ -1,4 +1,4 @@
-// Returning to a page that was left open. The top of playing.tests describes party 2. These tabs
+// Several tabs or windows in one browser. The top of playing.tests describes party 2. These tabs
 // load a page again on Back, so test/older_pages.mjs has the cases where it's still alive.
 import random
 import test_tabs { BrowserTab, css, wait }
@@ -139,6 +139,78 @@ test "a page whose evening found no room isn't sent back by an older one" {
   expect place(newer) == "−11 charm, Aunt Prudence, 3 questions left"
 }
 
+test "a tab that's only left open or closed doesn't put back its older place" {
+  set_time_limit(120s)
+  (idle, busy) = (open_afresh(), open_afresh())
+  idle.hide()
+  play_evening(busy, [13, 9])
+  if each(false, true) { idle.show() }
+  idle.close()
+  busy.reload()
+  expect place(busy) == "162 charm, Your boss, 3 questions left"
+}
+
+test "one tab's report doesn't end the evening at another tab's party" {
+  set_time_limit(120s)
+  first = open_afresh()
+  play_evening(first, [0, 0, 0, 0])
+  stall_for(first, 0s)
+  second = open_again("/?party=3")
+  play_evening(second, [0])
+  first.click("Read the report")
+  second.reload()
+  expect place(second).contains("Aunt Prudence")
+}
+
+test "two tabs that play at once keep the better of their evenings" {
+  (better, worse) = (open_afresh(), open_afresh(address: "/?party=15"))
+  for position in 0..5 {
+    better.key_down("space")
+    worse.key_down("space")
+    wait(500ms)
+    better.key_up("space")
+    wait(1s)
+    worse.key_up("space")
+    wait(1s)
+    for tab in [better, worse] {
+      tab.click(if position < 4 { "Next guest" } else { "Read the report" })
+    }
+
+    wait(1s)
+  }
+
+  expect better.texts(css(".score, .best b")) == ["−260 charm", "−260"]
+  expect worse.texts(css(".score, .best b")) == ["−265 charm", "−260"]
+}
+
+test "a tab whose party is begun again, after another, joins the new evening" {
+  first = open_afresh()
+  play_evening(first, [13])
+  first.hide()
+  second = open_again("/?party=3")
+  second.visit("/?party=2")
+  switch_tabs(second, first)
+  expect place(first) == beginning and standings(first) == first_book and notices(first).is_empty()
+}
+
+test "the switch that's turned on in one tab is on in another, with no reload" {
+  set_time_limit(120s)
+  first = open_afresh()
+  first.hide()
+  second = open_again("/?party=2")
+  flip_click_switch(second)
+  switch_tabs(second, first)
+  expect button_text(first).starts_with("Click to stall")
+  first.click(css(".hold"))
+  wait(2s)
+  first.click("Hobby")
+  wait(3.5s)
+  first.click(css(".hold"))
+  wait(1s)
+  expect result(first) == "Drew Mulberry! That’s the one! +94 charm"
+  expect questions_left(first) == "2 questions left"
+}
+
 fn showing(tab: BrowserTab) -> List<Text> {
   tab.texts(
     css(
@@ -200,32 +272,4 @@ test "wherever the player goes on, it's as if there were one tab, which was relo
   }
 
   expect reports > 0
-}
-
-test "the switch that's turned on in one tab is on in another, with no reload" {
-  set_time_limit(120s)
-  first = open_afresh()
-  first.hide()
-  second = open_again("/?party=2")
-  flip_click_switch(second)
-  switch_tabs(second, first)
-  expect button_text(first).starts_with("Click to stall")
-  first.click(css(".hold"))
-  wait(2s)
-  first.click("Hobby")
-  wait(3.5s)
-  first.click(css(".hold"))
-  wait(1s)
-  expect result(first) == "Drew Mulberry! That’s the one! +94 charm"
-  expect questions_left(first) == "2 questions left"
-}
-
-test "a tab whose party is begun again, after another, joins the new evening" {
-  first = open_afresh()
-  play_evening(first, [13])
-  first.hide()
-  second = open_again("/?party=3")
-  second.visit("/?party=2")
-  switch_tabs(second, first)
-  expect place(first) == beginning and standings(first) == first_book and notices(first).is_empty()
 }
