@@ -4,19 +4,17 @@ import ./timing { Held }
 import ./introduction { Introduction }
 import ./samples { bo, clear, half_heard, meeting_bo }
 
-fn letting_go(encounter: Encounter, held: Held) -> Outcome {
-  var introduction = Introduction(encounter)
-  introduction.stall(held)
-  introduction.release()
-  introduction.outcome() else panic("a name has been said")
-}
+// The player chooses this topic, if it can be chosen, after holding for this long.
+data Ask { topic: Topic, at: Held }
 
-// Chooses the topic, if it can be chosen, and lets go some time later.
-fn asking(encounter: Encounter, topic: Topic, chosen_at: Held, held: Held) -> Outcome {
+fn letting_go(encounter: Encounter, held: Held, ask: Ask? = none) -> Outcome {
   var introduction = Introduction(encounter)
-  introduction.stall(chosen_at)
-  introduction.choose(topic)
-  introduction.stall(held - chosen_at)
+  if ask is some(Ask { topic, at }) {
+    introduction.stall(at)
+    introduction.choose(topic)
+  }
+
+  introduction.stall(held - introduction.held)
   introduction.release()
   introduction.outcome() else panic("a name has been said")
 }
@@ -55,26 +53,46 @@ fn times_heard(hint: Hint, stranger: Card, clear_percent: Int) -> Int {
   }
 }
 
-// Plays out every stranger and next hint that the player couldn't rule out. Returns the real gains,
-// each with its odds.
-fn every_future(encounter: Encounter, held: Held) -> List<(i128, Int)> {
-  heard = encounter.hints_at(held)
-  clues = deal.next_subjects(encounter.book, heard).flat_map(subject => [subject, subject.opposite])
+// Plays out every way that the dealer could have gone on from the hints that were heard, with the
+// same question asked, if any was. Returns the real gains, each with its odds.
+fn every_future(encounter: Encounter, held: Held, ask: Ask?) -> List<(i128, Int)> {
+  heard = letting_go(encounter, held, ask: ask).with_answer.hints_at(held)
+  dealt = encounter.script[..heard.count(hint => not hint.is_answer())]
+  clues = deal.next_subjects(encounter.book, dealt).flat_map(subject => [subject, subject.opposite])
   var futures = List<(i128, Int)>()
   for stranger in encounter.book {
     for next in clues.flat_map(clue => [clear(clue), half_heard(clue)]) {
-      var script = heard + [next], odds: i128 = 1
+      var script = dealt + [next], odds: i128 = 1
       for hint in script {
         odds *= times_heard(hint, stranger, encounter.listener.clear_percent)
       }
 
       if odds == 0 { continue }
       script.grow_by(timing.hint_count - script.size, next)
-      futures.push((odds, gain(letting_go(Encounter { ..encounter, stranger, script }, held))))
+      future = letting_go(Encounter { ..encounter, stranger, script }, held, ask: ask)
+      if future.with_answer.hints_at(held) == heard { futures.push((odds, gain(future))) }
     }
   }
 
   futures
+}
+
+fn check_expected_gain(encounter: Encounter, held: Held, ask: Ask?) {
+  expected = expected_gain(letting_go(encounter, held, ask: ask))
+  expect (expected is none) == (held >= 29_000)
+  mean = expected else return
+  var total_odds: i128 = 0, total_gain: i128 = 0
+  for (odds, gain) in every_future(encounter, held, ask) {
+    total_odds += odds
+    total_gain += odds * gain
+  }
+
+  // It's off by no more than the half point of rounding.
+  expect total_odds > 0 and -total_odds <= 2 * (total_odds * mean - total_gain) <= total_odds
+
+  // On the odds, a hint never does harm, so waiting costs no more than its awkwardness.
+  later = timing.time_of(timing.hints_by(held) + 1)
+  expect mean >= timing.awkwardness(held) - timing.awkwardness(later)
 }
 
 test "the expected gain is the mean over every way that the wait could have gone" (
@@ -82,26 +100,24 @@ test "the expected gain is the mean over every way that the wait could have gone
   held: Held,
 ) {
   set_time_limit(120s)
-  for encounter in deal.deal_party(seed) {
-    expected = expected_gain(letting_go(encounter, held))
-    expect (expected is none) == (held >= 29_000)
-    mean = expected else continue
-    var total_odds: i128 = 0, total_gain: i128 = 0
-    for (odds, gain) in every_future(encounter, held) {
-      total_odds += odds
-      total_gain += odds * gain
-    }
+  for encounter in deal.deal_party(seed) { check_expected_gain(encounter, held, none) }
+}
 
-    // It's off by no more than the half point of rounding.
-    expect -total_odds <= 2 * (total_odds * mean - total_gain) <= total_odds
+test "with a question waiting or answered, the expected gain is still the mean over every way" (
+  seed: u32,
+  topic: Topic,
+) {
+  set_time_limit(120s)
+  hints_before = Int(seed % 4)
+  ask = Ask { topic, at: timing.time_of(hints_before) }
 
-    // On the odds, a hint never does harm, so waiting costs no more than its awkwardness.
-    later = timing.time_of(timing.hints_by(held) + 1)
-    expect mean >= timing.awkwardness(held) - timing.awkwardness(later)
+  // Between them, these wait for the answer, and let go after it by up to three more hints.
+  for position, encounter in deal.deal_party(seed) {
+    check_expected_gain(encounter, timing.time_of(hints_before + position) + 500, ask)
   }
 }
 
-// The test above takes the dealer's odds from the rules, and this one from real deals.
+// The tests above take the dealer's odds from the rules, and this one from real deals.
 test "over many parties, the expected gain is the mean of the real ones" {
   set_time_limit(300s)
   encounters = List.filled_by(2000, seed => deal.deal_party(seed)).flat_map(party => party)
@@ -119,7 +135,7 @@ fn surprise(outcome: Outcome) -> Int {
 }
 
 test "if a question was waiting, one more hint is its answer" {
-  outcome = asking(meeting_bo(), :pet, 2000, 3000)
+  outcome = letting_go(meeting_bo(), 3000, ask: Ask { topic: :pet, at: 2000 })
   release = Release { held: 5000, said: bo, percent: 100, is_right: true, charm: 94 }
   expect one_more_hint(outcome) == Wait { hint: :answer(:parrot), release }
 
@@ -127,58 +143,13 @@ test "if a question was waiting, one more hint is its answer" {
   expect expected_gain(outcome) == 91
 }
 
-// Plays out every way that the dealer could have gone on from the hints that were heard, with the
-// same question asked. Returns the real gains, each with its odds.
-fn every_future_of(outcome: Outcome, topic: Topic, chosen_at: Held) -> List<(i128, Int)> {
-  (encounter, held) = (outcome.without_answer, outcome.release.held)
-  heard = outcome.with_answer.hints_at(held)
-  dealt = encounter.script[..heard.count(hint => not hint.is_answer())]
-  clues = deal.next_subjects(encounter.book, dealt).flat_map(subject => [subject, subject.opposite])
-  var futures = List<(i128, Int)>()
-  for stranger in encounter.book {
-    for next in clues.flat_map(clue => [clear(clue), half_heard(clue)]) {
-      var script = dealt + [next], odds: i128 = 1
-      for hint in script {
-        odds *= times_heard(hint, stranger, encounter.listener.clear_percent)
-      }
-
-      if odds == 0 { continue }
-      script.grow_by(timing.hint_count - script.size, next)
-      future = asking(Encounter { ..encounter, stranger, script }, topic, chosen_at, held)
-      if future.with_answer.hints_at(held) == heard { futures.push((odds, gain(future))) }
-    }
-  }
-
-  futures
-}
-
-test "with a question waiting or answered, the expected gain is still the mean over every way" (
-  seed: u32,
-  topic: Topic,
-) {
-  set_time_limit(120s)
-  for position, encounter in deal.deal_party(seed) {
-    // Between them, these wait for the answer, and let go after it by up to three more hints.
-    place = Int(seed % 4)
-    chosen_at = timing.time_of(place)
-    outcome = asking(encounter, topic, chosen_at, timing.time_of(place + position) + 500)
-    mean = expected_gain(outcome) else panic("a hint was still to come")
-    var total_odds: i128 = 0, total_gain: i128 = 0
-    for (odds, gain) in every_future_of(outcome, topic, chosen_at) {
-      total_odds += odds
-      total_gain += odds * gain
-    }
-
-    expect total_odds > 0 and -total_odds <= 2 * (total_odds * mean - total_gain) <= total_odds
-  }
-}
-
 test "a question's review goes only by the hints before its answer" {
   // Ade, Bo, Cy and Di stand at 3, 1, 3 and 1. Ade hides Di's job and Bo's hobby, and Cy Bo's
   // school.
-  review = review_question(asking(meeting_bo(), :school, 2000, each(5000, 32_000)))
+  ask = Ask { topic: :school, at: 2000 }
+  review = review_question(letting_go(meeting_bo(), each(5000, 32_000), ask: ask))
   expect review?.answer == :naval and review?.percents == [88, 100, 88, 88]
-  expect review_question(asking(meeting_bo(), :school, 2000, 4999)) is none
+  expect review_question(letting_go(meeting_bo(), 4999, ask: ask)) is none
 }
 
 test "over many parties, a topic puts the right name on top as often as its chance says" {
@@ -187,7 +158,7 @@ test "over many parties, a topic puts the right name on top as often as its chan
   var asked = 0, surplus = 0
   for seed in 0..2000 {
     for encounter in deal.deal_party(seed) {
-      outcome = asking(encounter, topic, 6000, 9000)
+      outcome = letting_go(encounter, 9000, ask: Ask { topic, at: 6000 })
       review = review_question(outcome) else continue
       expect review.without == letting_go(encounter, 9000).release
       asked += 1
