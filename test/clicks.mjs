@@ -2,7 +2,8 @@
 // With the help's switch on, whatever presses the hold button makes one click. The top of
 // site/src/playing.tests describes party 2.
 import assert from "node:assert/strict"
-import { in_chromium } from "./support/chromium.mjs"
+import { check } from "./support/chromium.mjs"
+import { place, settings_key, visit_afresh } from "./support/playing.mjs"
 import { flags, voice_control } from "./support/voice_control.mjs"
 
 // This runs in the page.
@@ -36,20 +37,12 @@ for (const [key, code, text] of [[" ", "Space", " "], ["Enter", "Enter", "\r"]])
   }
 }
 
-await in_chromium(async tab => {
-  const say = await voice_control(tab)
-
-  // With the switch off, the page can't tell this from a mouse's click.
+await check("with the switch on, any way of pressing starts a hold, and any way ends it", async tab => {
   await tab.visit("/?party=2")
-  await say("This is my dear friend")
-  await tab.wait(1000)
-  assert.deepEqual(await tab.texts(".blurt, #verdict strong"), ["Blair Tuppence!", "Wrong name. −10 charm"])
-
-  // Any way starts a hold, and any way ends it.
-  await tab.run(() => localStorage.setItem("dear-friend", '{"is_muted":true,"stalls_by_click":true}'))
+  await tab.run(key => localStorage.setItem(key, '{"is_muted":true,"stalls_by_click":true}'), settings_key)
   for (const way of Object.keys(ways)) {
     for (const [first, second] of [[way, way], [way, "click, counted 1"], ["mouse", way]]) {
-      await tab.visit("/?party=2")
+      await visit_afresh(tab)
       await ways[first](tab)
       await tab.wait(1500)
       assert.deepEqual(await tab.texts(".hold > *"), ["Click again to say", "“Quinn Abara!”"], `${first} doesn't stall`)
@@ -58,8 +51,18 @@ await in_chromium(async tab => {
       assert.deepEqual(await tab.texts(".hold > *"), ["You said", "“Quinn Abara!”"], `${second} doesn't end ${first}`)
     }
   }
+})
 
-  await tab.run(() => localStorage.clear())
+await check("with the switch off, voice control says a name at once, as a mouse's click does", async tab => {
+  const say = await voice_control(tab)
+  await tab.visit("/?party=2")
+  await say("This is my dear friend")
+  await tab.wait(1000)
+  assert.equal(await place(tab), "−10 charm, Blair Tuppence!, Your flatmate, Wrong name. −10 charm")
+}, flags)
+
+await check("with the switch on, voice control can stall and then say the name", async tab => {
+  const say = await voice_control(tab)
   await tab.visit("/?party=2")
   await say("How to play")
   await tab.wait(100)
@@ -71,5 +74,5 @@ await in_chromium(async tab => {
   assert.deepEqual(await tab.texts(".hold small"), ["Click again to say"])
   await say("Click again to say")
   await tab.wait(1000)
-  assert.deepEqual(await tab.texts(".blurt, #verdict strong"), ["Drew Mulberry!", "That’s the one! +76 charm"])
+  assert.equal(await place(tab), "76 charm, Drew Mulberry!, Your flatmate, That’s the one! +76 charm")
 }, flags)

@@ -1,7 +1,8 @@
 #!/usr/bin/env node
 // Every figure in the report is on one line with its sign, and in view, at any width from 320 pixels.
 import assert from "node:assert/strict"
-import { in_chromium } from "./support/chromium.mjs"
+import { check } from "./support/chromium.mjs"
+import { play_guests, visit_afresh } from "./support/playing.mjs"
 
 // This runs in the page. It finds the figures by reading the text, so it knows no class.
 function faults_of_figures() {
@@ -35,18 +36,12 @@ const widths = [320, 330, 344, 360, 390, 480, 568, 600, 639, 640, 641, 660, 700,
 // Between them, these have the longest names, three digits of either sign, and answers.
 const evenings = [[17, 0], [12, 0], [2, 0], [2, 13_500], [6, 1500], [15, 30_000], [999_999, 5500]]
 
-await in_chromium(async tab => {
+await check("every figure in the report is whole and in view, at any width", async tab => {
   for (const [party, held] of evenings) {
-    await tab.visit(`/?party=${party}`)
+    await visit_afresh(tab, `/?party=${party}`)
     for (let guest = 0; guest < 5; guest++) {
       if (held > 0 && guest > 1) await tab.click(".topic-job")
-      await tab.point_at(".hold")
-      await tab.press("left")
-      await tab.wait(held)
-      await tab.lift("left")
-      await tab.wait(1000)
-      await tab.click(".golden")
-      await tab.wait(600)
+      await play_guests(tab, [held])
     }
 
     await tab.click("[role=tab]:last-child")

@@ -1,7 +1,8 @@
 #!/usr/bin/env node
 // Only the mouse's main button holds and lets go. The top of site/src/playing.tests describes party 2.
 import assert from "node:assert/strict"
-import { in_chromium } from "./support/chromium.mjs"
+import { check } from "./support/chromium.mjs"
+import { take_hold, visit_afresh } from "./support/playing.mjs"
 
 // Every way to interleave two lists of steps.
 function orders(one, other) {
@@ -12,10 +13,9 @@ function orders(one, other) {
   ]
 }
 
-await in_chromium(async tab => {
+await check("lifting the main button lets go, though another is still down", async tab => {
   await tab.visit("/?party=2")
-  await tab.point_at(".hold")
-  await tab.press("left")
+  await take_hold(tab)
   await tab.wait(11_000)
   await tab.press("right")
   await tab.wait(1000)
@@ -24,13 +24,14 @@ await in_chromium(async tab => {
   await tab.wait(2000)
   await tab.lift("right")
   assert.deepEqual(await tab.texts(".blurt, #verdict small"), ["Blair Tuppence!", "You let go after 3 hints, 25% sure."])
+})
 
-  // After each step, the button's words depend only on what the main button has done.
+await check("in any order of two buttons, the hold goes only by what the main one has done", async tab => {
   const words = { press: "Let go to say", lift: "You said" }
   for (const other of ["right", "middle", "back", "forward"]) {
     for (const steps of orders([["press", "left"], ["lift", "left"]], [["press", other], ["lift", other]])) {
       for (const slides_off of [false, true]) {
-        await tab.visit("/?party=2")
+        await visit_afresh(tab)
         await tab.point_at(".hold")
         let expected = "Press and hold, here or on the space bar"
         for (const [move, button] of steps) {
@@ -43,10 +44,11 @@ await in_chromium(async tab => {
       }
     }
   }
+})
 
-  // A tool's click may count itself as a first click, just as the mouse's does.
+await check("a tool's click is a bare click, even if it counts itself as the mouse's does", async tab => {
   for (const detail of [0, 1]) {
-    await tab.visit("/?party=2")
+    await visit_afresh(tab)
     for (const expected of ["Click again to say", "You said"]) {
       await tab.run(detail => {
         document.querySelector(".hold").dispatchEvent(new MouseEvent("click", { bubbles: true, detail }))
@@ -56,11 +58,12 @@ await in_chromium(async tab => {
       assert.deepEqual(await tab.texts(".hold small"), [expected])
     }
   }
+})
 
-  // The hold button never saw this pointer go down, and still has to follow it.
+await check("the hold follows a pointer whose other button went down elsewhere", async tab => {
   await tab.visit("/?party=2")
-  for (const [place, move, button] of [["h1", "press", "middle"], [".hold", "press", "left"], ["h1", "lift", "left"]]) {
-    await tab.point_at(place)
+  for (const [target, move, button] of [["h1", "press", "middle"], [".hold", "press", "left"], ["h1", "lift", "left"]]) {
+    await tab.point_at(target)
     await tab[move](button)
     await tab.wait(100)
   }

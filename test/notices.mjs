@@ -1,7 +1,8 @@
 #!/usr/bin/env node
 // The notices can be read and are out of the way, whether or not the browser lets the page copy.
 import assert from "node:assert/strict"
-import { in_chromium } from "./support/chromium.mjs"
+import { check } from "./support/chromium.mjs"
+import { five_taps, play_guests, visit_afresh } from "./support/playing.mjs"
 
 // This runs in the page. It gives WCAG's contrast ratio for each piece of text in a notice.
 function contrasts() {
@@ -30,7 +31,7 @@ async function check_contrast(tab) {
 }
 
 // This runs in the page. At either end of its scroll, a notice should be whole and cover nothing.
-async function faults_of_place() {
+async function faults_of_position() {
   const faults = []
   for (const top of [document.body.scrollHeight, 0]) {
     scrollTo({ top, behavior: "instant" })
@@ -52,13 +53,9 @@ async function faults_of_place() {
   return [...new Set(faults)]
 }
 
-async function play_evening(tab) {
-  for (let guest = 0; guest < 5; guest++) {
-    await tab.click(".hold")
-    await tab.wait(1000)
-    await tab.click(".golden")
-    await tab.wait(600)
-  }
+async function check_position(tab, { width, height }) {
+  const faults = await tab.run(faults_of_position)
+  assert.deepEqual(faults, [], `at ${width} by ${height}, ${faults.join(" and ")}`)
 }
 
 // This works a button that a notice may be covering.
@@ -73,24 +70,21 @@ async function challenge(tab, may_copy) {
   return (await tab.texts(".toast span"))[0]
 }
 
-await in_chromium(async tab => {
+await check("a challenge's notice says whether the link was copied, and can be read", async tab => {
   for (const width of [1280, 390]) {
     for (const may_copy of [true, false]) {
-      await tab.visit("/?party=2", { width })
-      await play_evening(tab)
+      await visit_afresh(tab, "/?party=2", { width })
+      await play_guests(tab, five_taps)
       assert.match(await challenge(tab, may_copy), may_copy ? /^Copied a link/ : /It’s http.*\?party=2$/)
       await check_contrast(tab)
     }
   }
+})
 
-  await tab.visit("/?party=2.")
-  await tab.wait_for(".toast")
-  await check_contrast(tab)
-
-  // A notice takes its colors from its kind, the device and what it's drawn in, so try them all.
+await check("each kind of notice can be read, light or dark, at the report, the party and the help", async tab => {
   for (const scheme of ["light", "dark"]) {
-    await tab.visit("/?party=2", { scheme })
-    await play_evening(tab)
+    await visit_afresh(tab, "/?party=2", { scheme })
+    await play_guests(tab, five_taps)
     await challenge(tab, false)
     for (const next_step of [".golden", "[aria-label='How to play']", null]) {
       for (const kind of ["info", "success", "warning", "error"]) {
@@ -104,28 +98,42 @@ await in_chromium(async tab => {
 
     assert.equal((await tab.texts("dialog h2, .hold")).length, 2, "the help is open over a party")
   }
+})
 
-  // A refusal stays until it's dismissed, so any number can last through every size of book.
-  const sizes = [[320, 568], [390, 800], [568, 320], [640, 360], [844, 390], [768, 1024], [880, 420], [1280, 800]]
-  for (const [width, height] of sizes) {
-    await tab.visit("/?party=2.", { width, height })
+const sizes = [[320, 568], [390, 800], [568, 320], [640, 360], [844, 390], [768, 1024], [880, 420], [1280, 800]]
+  .map(([width, height]) => ({ width, height }))
+
+await check("the notice of a smudged invitation can be read, and covers nothing", async tab => {
+  for (const size of sizes) {
+    await visit_afresh(tab, "/?party=2.", size)
     await tab.wait_for(".toast")
-    assert.deepEqual(await tab.run(faults_of_place), [])
-    await tab.visit("/?party=2", { width, height })
+    await check_position(tab, size)
+    await check_contrast(tab)
+  }
+})
+
+await check("the notice on coming back can be read, and covers nothing", async tab => {
+  for (const size of sizes) {
+    await visit_afresh(tab, "/?party=2", size)
     await tab.click(".hold")
     await tab.reload()
     await tab.wait_for(".toast")
     assert.deepEqual(await tab.texts(".toast span"), ["You slip back in. Nobody noticed."])
-    assert.deepEqual(await tab.run(faults_of_place), [])
+    await check_position(tab, size)
     await check_contrast(tab)
-    await tab.visit("/?party=2", { width, height })
-    await play_evening(tab)
+  }
+})
+
+// A refusal stays until it's dismissed, so any number can last through every size of book.
+await check("notices that outlast the report cover nothing, all through the next evening", async tab => {
+  for (const size of sizes) {
+    await visit_afresh(tab, "/?party=2", size)
+    await play_guests(tab, five_taps)
     for (let refusals = 0; refusals < 4; refusals++) await challenge(tab, false)
     await activate(tab, ".golden")
     for (let step = 0; step < 10; step++) {
       await tab.wait(1000)
-      const faults = await tab.run(faults_of_place)
-      assert.deepEqual(faults, [], `at ${width} by ${height}, ${faults.join(" and ")}`)
+      await check_position(tab, size)
       await tab.click(".hold, .golden")
     }
 

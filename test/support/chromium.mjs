@@ -28,11 +28,6 @@ function stop_the_clock() {
   }
 }
 
-// This runs in the page. Only a reload comes back to an evening, so each visit starts afresh.
-function drop_the_evening() {
-  if (performance.getEntriesByType("navigation")[0].type !== "reload") localStorage.removeItem("dear-friend-evening")
-}
-
 function connect(chromium) {
   const waiting = new Map()
   let unread = "", last_id = 0
@@ -53,14 +48,13 @@ function connect(chromium) {
   return { send, hear }
 }
 
-async function open_tab(browser, origin, { keeps_evening = false } = {}) {
+const call_of = (code, values) => `(${code})(...${JSON.stringify(values)})`
+
+async function open_tab(browser, origin) {
   const { targetId } = await browser.send("Target.createTarget", { url: "about:blank" })
   const { sessionId } = await browser.send("Target.attachToTarget", { targetId, flatten: true })
   const send = (method, params) => browser.send(method, params, sessionId)
   await send("Page.enable")
-  for (const code of keeps_evening ? [stop_the_clock] : [stop_the_clock, drop_the_evening]) {
-    await send("Page.addScriptToEvaluateOnNewDocument", { source: `(${code})()` })
-  }
 
   let mouse = { x: 0, y: 0, buttons: 0 }
 
@@ -74,11 +68,13 @@ async function open_tab(browser, origin, { keeps_evening = false } = {}) {
     send,
     // Calls a function in the page.
     async run(code, ...values) {
-      const expression = `(${code})(...${JSON.stringify(values)})`
+      const expression = call_of(code, values)
       const reply = await send("Runtime.evaluate", { expression, awaitPromise: true, returnByValue: true })
       if (reply.exceptionDetails) throw new Error(reply.result.description)
       return reply.result.value
     },
+    // Calls a function in each page that this tab loads from now on, ahead of the page's own code.
+    before_each_load: (code, ...values) => send("Page.addScriptToEvaluateOnNewDocument", { source: call_of(code, values) }),
     async visit(address, { width = 1280, height = 800, scheme = "light" } = {}) {
       const features = [
         { name: "prefers-color-scheme", value: scheme },
@@ -107,7 +103,6 @@ async function open_tab(browser, origin, { keeps_evening = false } = {}) {
       do await scheduler.postTask(() => pass(1), { delay: 10 })
       while (document.hidden)
     }),
-    close: () => browser.send("Target.closeTarget", { targetId }),
     allow_copying: is_allowed => browser.send("Browser.setPermission", {
       permission: { name: "clipboard-write" },
       setting: is_allowed ? "granted" : "denied",
@@ -136,12 +131,13 @@ async function open_tab(browser, origin, { keeps_evening = false } = {}) {
     },
   }
 
+  await tab.before_each_load(stop_the_clock)
   return tab
 }
 
-// Serves the site, and gives `steps` a tab and a way to open more. Everything is stopped afterward, or
-// after five minutes.
-export async function in_chromium(steps, flags = []) {
+// Checks one rule in a browser of its own, which has kept nothing, and names the rule if it fails.
+// `steps` gets a tab and a way to open more. Everything is stopped afterward, or after five minutes.
+export async function check(rule, steps, flags = []) {
   const server = createServer((request, response) => {
     const path = new URL(request.url, "http://site").pathname.replace(/\/$/, "/index.html")
     response.setHeader("content-type", types[extname(path)] ?? "image/svg+xml")
@@ -157,12 +153,14 @@ export async function in_chromium(steps, flags = []) {
   )
   const exited = once(chromium, "exit")
   const browser = connect(chromium)
-  const open = options => open_tab(browser, `http://127.0.0.1:${server.address().port}`, options)
+  const open = () => open_tab(browser, `http://127.0.0.1:${server.address().port}`)
   try {
     await Promise.race([
       open().then(tab => steps(tab, open)),
       exited.then(() => Promise.reject(new Error("Chromium stopped, or ran out of time"))),
     ])
+  } catch (cause) {
+    throw new Error(`This check failed: ${rule}`, { cause })
   } finally {
     browser.send("Browser.close").catch(() => {})
     await exited
