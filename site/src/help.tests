@@ -1,5 +1,8 @@
 import test_tabs { BoundingBox, BrowserTab, css, role, wait }
-import ./playing { bare_click, button_text, click_switch, is_inside, open_afresh, play_evening, result, stall_for, standings, verdict }
+import ./playing {
+  bare_click, button_text, click_switch, is_inside, open_afresh, play_evening, result, stall_for,
+  standings, verdict,
+}
 
 with test_tabs
 

@@ -3,7 +3,10 @@
 // seconds, so the seeds are listed, and not generated by the hundred.
 import random
 import test_tabs { BrowserTab, css, wait }
-import ./playing { button_text, next_guest, open_afresh, open_topics, play_evening, questions_left, shown_hints, stall_for, verdict, waiting_topics }
+import ./playing {
+  button_text, next_guest, open_afresh, open_topics, play_evening, questions_left, shown_hints,
+  stall_for, verdict, waiting_topics,
+}
 import ./rules/evening { party_count }
 
 with test_tabs

@@ -1,6 +1,9 @@
 import test_tabs { BrowserTab, css, wait }
 import ../hands { Hand }
-import ../playing { bare_click, button_text, click_switch, flip_click_switch, open_afresh, play_evening, result, stall_for, standings, verdict }
+import ../playing {
+  bare_click, button_text, click_switch, flip_click_switch, open_afresh, play_evening, result,
+  stall_for, standings, verdict,
+}
 
 with test_tabs
 

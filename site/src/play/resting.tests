@@ -1,6 +1,8 @@
 import test_tabs { css, wait }
 import ../hands { Hand }
-import ../playing { button_text, next_guest, open_afresh, result, shown_hints, stall_for, waiting_topics }
+import ../playing {
+  button_text, next_guest, open_afresh, result, shown_hints, stall_for, waiting_topics,
+}
 
 with test_tabs
 

@@ -1,5 +1,8 @@
 import test_tabs { BoundingBox, BrowserTab, css, wait }
-import ../playing { bare_click, is_inside, next_guest, open_afresh, open_topics, play_evening, questions_left, result, shown_hints, stall_for, standings, waiting_topics }
+import ../playing {
+  bare_click, is_inside, next_guest, open_afresh, open_topics, play_evening, questions_left, result,
+  shown_hints, stall_for, standings, waiting_topics,
+}
 
 with test_tabs
 
